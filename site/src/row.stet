@@ -1,0 +1,89 @@
+// The row of spaces, and how its rings hop. The row has no ends, so a ring that's still in the
+// tunnel, or has drifted out of sight, is as much a part of it as any other.
+
+// Spaces are numbered in the direction of travel. `rings` has each ring's space, rearmost first.
+pub type Row { pub readonly rings: List<Int> }
+  // No space holds two rings.
+  claim every ahead in 0..@rings.size {
+    every behind in 0..ahead { @rings[behind] < @rings[ahead] }
+  }
+
+// A group of rings in neighboring spaces, with an empty space at each end.
+pub data Train { rear: Int, length: Int }
+
+// Makes a row with a ring in each of these spaces, which may come in any order.
+pub fn Row.new(spaces: [Int]) -> Row {
+  var row = Row { rings: [] }
+  for space in spaces {
+    if not row.has(space) { row = row.toggled(space) }
+  }
+
+  row
+}
+
+pub fn Row.has(self, space: Int) -> Bool { @rings.has(space) }
+
+// Disperses the ring in this space, or adds one if it's empty.
+pub fn Row.toggled(self, space: Int) -> Row {
+  claim result.has(space) != @has(space)
+  claim every other: Int { other == space or result.has(other) == @has(other) }
+  claim result.rings.size == @rings.size + (if @has(space) { -1 } else { 1 })
+
+  var rings = copy @rings
+  index = rings.find_where(ring => ring >= space) else rings.size
+  if rings.get(index) == space { _ = rings.remove(index) } else { rings.insert(index, space) }
+  Row { rings }
+}
+
+// Whether a space is taken at the moment when ring number `index` hops. The rings behind it have
+// landed by then, and those ahead of it have yet to leave.
+spec fn is_taken(before: [Int], after: [Int], index: Int, space: Int) -> Bool {
+  (any behind in 0..index { after[behind] == space })
+    or (any ahead in index + 1..before.size { before[ahead] == space })
+}
+
+// Plays one turn. The ring in `rings[i]` lands in `result.rings[i]`.
+pub fn Row.hopped(self) -> Row {
+  claim result.rings.size == @rings.size
+
+  // Every ring moves ahead, to a space that's empty, and passes no empty space on the way.
+  claim every i, ring in @rings { result.rings[i] > ring }
+  claim every i in 0..@rings.size { not is_taken(@rings, result.rings, i, result.rings[i]) }
+  claim every i, ring in @rings {
+    every space in ring + 1..result.rings[i] { is_taken(@rings, result.rings, i, space) }
+  }
+
+  var landings = List<Int>()
+  for ring in @rings {
+    // The ring before this one found no gap short of where it landed.
+    var space = max(ring, landings.last() else ring) + 1
+    while @has(space) { space += 1 }
+    landings.push(space)
+  }
+
+  Row { rings: landings }
+}
+
+// The row that hops to this one. Running the rule in a mirror runs it backward in time.
+pub fn Row.unhopped(self) -> Row { @mirrored().hopped().mirrored() }
+
+fn Row.mirrored(self) -> Row { Row(@rings.map(ring => -ring)) }
+
+// The row's trains, rearmost first.
+pub fn Row.trains(self) -> List<Train> {
+  var trains = List<Train>()
+  for ring in @rings {
+    if @has(ring - 1) {
+      trains[trains.size - 1].length += 1
+    } else {
+      trains.push(Train { rear: ring, length: 1 })
+    }
+  }
+
+  trains
+}
+
+// For each ring, the length of the train that it's in.
+pub fn Row.train_lengths(self) -> List<Int> {
+  @trains().flat_map(train => List.filled(train.length, train.length))
+}
