@@ -1,0 +1,140 @@
+// A game in progress: what the player may do in a turn, when it ends, and its forecast.
+import ./row { Row }
+
+// The player can reach spaces 1 to `length`. Those before them are in the tunnel. With no
+// chimneys there's nothing to win, and the rings just run until the last turn.
+pub data Puzzle { start: Row, chimneys: Row, length: Int, last_turn: Size }
+
+// `landed` is the row as the turn began, and `puff` is the one space that the player changed.
+pub data Turn { landed: Row, puff: Int? = none }
+
+// The row with the player's change, which is the one that hops.
+pub fn Turn.row(self) -> Row {
+  if @puff is some(space) { @landed.toggled(space) } else { @landed }
+}
+
+pub data Move { turn: Int, space: Int }
+
+pub type Outcome = under_way | arrived | out_of_turns
+
+// The trains have arrived when a hop leaves a ring over every chimney, and none anywhere else.
+fn Puzzle.outcome(self, turn: Int, landed: Row) -> Outcome {
+  if turn > 0 and not @chimneys.rings.is_empty() and landed == @chimneys { return :arrived }
+  if turn >= @last_turn { :out_of_turns } else { :under_way }
+}
+
+pub type Game { pub readonly puzzle: Puzzle, pub readonly past: List<Turn>, pub readonly now: Turn }
+  claim @past.size <= @puzzle.last_turn
+
+pub fn Game.new(puzzle: Puzzle) -> Game {
+  Game { puzzle, past: [], now: Turn { landed: puzzle.start } }
+}
+
+// Turns are numbered from 0, so this is also the number of hops so far.
+pub fn Game.turn(self) -> Size { @past.size }
+
+pub fn Game.row(self) -> Row { @now.row() }
+
+pub fn Game.outcome(self) -> Outcome { @puzzle.outcome(@turn(), @now.landed) }
+
+pub fn Game.is_over(self) -> Bool { @outcome() != :under_way }
+
+pub fn Game.can_touch(self, space: Int) -> Bool { not @is_over() and 1 <= space <= @puzzle.length }
+
+// Chooses the space to change this turn, in place of any earlier choice.
+pub fn Game.set_puff(edit self, puff: Int?) {
+  spec is_allowed = if puff is some(space) { (old self).can_touch(space) } else { true }
+  claim @now.puff == (if is_allowed { puff } else { old @now.puff })
+  claim @now.landed == old @now.landed and @past == old @past and @puzzle == old @puzzle
+
+  // However often the player chooses again, just one space differs from how the turn began.
+  claim every space: Int {
+    (@row().has(space) != @now.landed.has(space)) == (@now.puff == space)
+  }
+
+  if puff is some(space) and not @can_touch(space) { return }
+  @now.puff = puff
+}
+
+// The game after this turn has ended.
+pub fn Game.hopped(self) -> Game {
+  claim result.row().rings.size == @row().rings.size
+  claim identical(result.puzzle, @puzzle)
+  claim if @is_over() {
+    identical(result, self)
+  } else {
+    identical(result.now, Turn { landed: @row().hopped() }) and result.past == @past + [@now]
+  }
+
+  if @is_over() { return self }
+  var later = copy self
+  later.past.push(replace(edit later.now, Turn { landed: @row().hopped() }))
+  later
+}
+
+// Goes back to an earlier turn, as it was just before its rings hopped.
+pub fn Game.rewind(edit self, turn: Int) {
+  claim if 0 <= turn < old @past.size {
+    @now == (old @past)[turn] and @past == (old @past)[..turn]
+  } else {
+    identical(self, old self)
+  }
+
+  @now = @past.get(turn) else return
+  @past.truncate(turn)
+}
+
+// The row after each of the hops that are still to come, if nothing more is touched.
+pub fn Game.forecast(self) -> List<Row> {
+  decreases @puzzle.last_turn - @turn()
+
+  if @is_over() { return [] }
+  later = @hopped()
+  [later.row()] + later.forecast()
+}
+
+// The game after the player has pressed Hop this many times, and done nothing else.
+spec fn left_alone(game: Game, hops: Int) -> Game {
+  decreases hops
+
+  if hops <= 0 { game } else { left_alone(game.hopped(), hops - 1) }
+}
+
+// The forecast has a row for just those hops that will happen, and each comes true.
+pub proof fn forecast_comes_true(game: Game, hops: Size) {
+  claim (hops < game.forecast().size) == not left_alone(game, hops).is_over()
+  claim if hops < game.forecast().size { game.forecast()[hops] == left_alone(game, hops + 1).row() }
+  decreases hops
+
+  if hops > 0 { forecast_comes_true(game.hopped(), hops - 1) }
+}
+
+// The turn on which the trains arrive if nothing more is touched.
+pub fn Game.arrival(self) -> Int? {
+  ending = @played_out([])
+  if ending.outcome() == :arrived { ending.turn() } else { none }
+}
+
+// The finished game that these moves lead to.
+pub fn Game.played_out(self, moves: [Move]) -> Game {
+  var game = copy self
+  while not game.is_over() {
+    if moves.first_where(move => move.turn == game.turn()) is some(move) {
+      game.set_puff(move.space)
+    }
+
+    game = game.hopped()
+  }
+
+  game
+}
+
+// Every puff so far, including this turn's.
+pub fn Game.moves(self) -> List<Move> {
+  var moves = List<Move>()
+  for turn, played in @past + [@now] {
+    if played.puff is some(space) { moves.push(Move { turn, space }) }
+  }
+
+  moves
+}
