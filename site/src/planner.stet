@@ -1,0 +1,83 @@
+// Finds the fewest puffs that bring the trains in, for hints and for setting a puzzle's par.
+import ./game { Game, Move, Puzzle }
+import ./row { Row }
+
+// Each further puff makes the search about a hundred times longer.
+pub const most_puffs = 3
+
+// `approaches[i]` is the row that arrives by itself after i + 1 hops. A hop can be run backward,
+// so there's only one such row, and the last puff of a plan can be read off without a search.
+type Search { puzzle: Puzzle, approaches: List<Row> }
+
+// The shortest plan from the start of this turn, which may undo the puff that's been chosen in it.
+// Returns none if there's no plan within `most_puffs`.
+pub fn best_plan(game: Game) -> List<Move>? {
+  if game.is_over() or game.puzzle.chimneys.rings.is_empty() { return none }
+  search = Search { puzzle: game.puzzle, approaches: approaches(game.puzzle) }
+  if search.approaches_in_time(game.turn()).has(game.now.landed) { return [] }
+  for puffs in 1..=most_puffs {
+    if search.plan(game.now.landed, game.turn(), puffs) is some(moves) { return moves }
+  }
+
+  none
+}
+
+// The rows that lead to the chimneys, going back in time from the last hop.
+pub fn approaches(puzzle: Puzzle) -> List<Row> {
+  var rows = List<Row>()
+  for _ in 0..puzzle.last_turn { rows.push((rows.last() else puzzle.chimneys).unhopped()) }
+  rows
+}
+
+fn Search.approaches_in_time(self, turn: Int) -> [Row] { @approaches[..@puzzle.last_turn - turn] }
+
+// A plan of exactly this many puffs, for a row that has just landed on `first_turn`.
+fn Search.plan(self, landed: Row, first_turn: Int, puffs: Int) -> List<Move>? {
+  var row = landed
+  for turn in first_turn..@puzzle.last_turn {
+    if not @might_arrive(row, puffs) { return none }
+    if @plan_puffing_now(row, turn, puffs) is some(moves) { return moves }
+    row = row.hopped()
+  }
+
+  none
+}
+
+fn Search.plan_puffing_now(self, row: Row, turn: Int, puffs: Int) -> List<Move>? {
+  if puffs == 1 { return [Move { turn, space: try @last_puff(row, turn) }] }
+  for space in 1..=@puzzle.length {
+    if @plan(row.toggled(space).hopped(), turn + 1, puffs - 1) is some(later) {
+      return [Move { turn, space }] + later
+    }
+  }
+
+  none
+}
+
+// The space to change so that the row needs no more help.
+fn Search.last_puff(self, row: Row, turn: Int) -> Int? {
+  for approach in @approaches_in_time(turn) {
+    if only_difference(row.rings, approach.rings) is some(space) and 1 <= space <= @puzzle.length {
+      return space
+    }
+  }
+
+  none
+}
+
+// The puffs have to leave one ring for each chimney, and disperse any that are past them all.
+fn Search.might_arrive(self, row: Row, puffs: Int) -> Bool {
+  chimneys = @puzzle.chimneys.rings
+  surplus = row.rings.size - chimneys.size
+  if surplus.abs() > puffs or (puffs + surplus) % 2 != 0 { return false }
+  row.rings.count(ring => ring >= chimneys[chimneys.size - 1]) <= (puffs + surplus) / 2
+}
+
+// If one sorted list is the other with one more space in it, returns that space.
+fn only_difference(longer: [Int], shorter: [Int]) -> Int? {
+  if longer.size < shorter.size { return only_difference(shorter, longer) }
+  if longer.size != shorter.size + 1 { return none }
+  var same = 0
+  while same < shorter.size and longer[same] == shorter[same] { same += 1 }
+  if longer[same + 1..] == shorter[same..] { longer[same] } else { none }
+}
