@@ -40,4 +40,43 @@ main {
   canvas { display: block; width: 100% }
 }
 
-#scene { height: clamp(9.5rem, min(33vh, 24vw), 22rem) }
+#scene {
+  height: clamp(9.5rem, min(32vh, 24vw), 22rem);
+  border-radius: 0.75rem 0.75rem 0 0;
+  cursor: pointer;
+  outline-offset: -2px;
+  touch-action: pan-y pinch-zoom;
+  -webkit-tap-highlight-color: transparent;
+}
+
+button.primary { background: var(--gold); color: #241a05; font-weight: 650 }
+
+.controls {
+  position: sticky;
+  bottom: 0;
+  display: flex;
+  flex-wrap: wrap;
+  align-items: center;
+  gap: 0.5rem 1rem;
+  margin-top: -0.5rem;
+  padding-block: 0.5rem 0.75rem;
+  background: var(--night);
+
+  .run { min-width: 5.75rem }
+  .primary { min-width: clamp(5rem, 14vw, 8.5rem) }
+  .run, .primary { min-height: 2.75rem }
+}
+
+.buttons { display: flex; align-items: center; gap: 0.375rem; margin-inline-start: auto }
+
+.report {
+  display: grid;
+  flex: 1 1 18rem;
+  align-content: center;
+  min-height: 3rem;
+  margin: 0;
+
+  strong { font-size: 1.05rem }
+  span { color: var(--muted-foreground) }
+  &.good strong { color: var(--gold) }
+}

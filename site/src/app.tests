@@ -1,8 +1,103 @@
-import test_tabs { TestColor, css, open_tab, wait }
+import test_tabs { BrowserTab, TestColor, css, wait }
+import ./player { open_game, pink, puff, report, rings, teal, x_of }
 
-test "the page opens on the tunnel" with test_tabs {
-  tab = open_tab("/")
-  wait(100ms)
-  expect tab.title() == "Trains of Steam Rings"
-  expect tab.color_at(css("#scene"), 10.0, 150.0) == TestColor { r: 12, g: 11, b: 32, a: 255 }
+with test_tabs
+
+// The spaces where the scene has the bottom of a ring in this color. The rings have to be still.
+fn painted(tab: BrowserTab, color: TestColor, level: F64 = 0.5) -> List<Int> {
+  wait(400ms)
+  y = tab.bounding_box(css("#scene")).height * level
+  List
+    .filled_by(22, i => i + 1)
+    .filter(space => tab.color_at(css("#scene"), x_of(tab, space), y) == color)
+}
+
+test "the scene draws each ring in its train's color, and lights the chimneys under them" {
+  tab = open_game()
+  tab.set_reduced_motion(true)
+  expect painted(tab, teal) == [2, 3]
+  puff(tab, 4)
+  tab.click("Hop")
+  puff(tab, 17)
+  expect painted(tab, pink) == [5, 6, 7]
+  expect painted(tab, TestColor { r: 208, g: 154, b: 74, a: 255 }, level: 0.575) == [16, 18]
+}
+
+test "a click adds or disperses a ring, and only one a turn" {
+  tab = open_game()
+  puff(tab, 9)
+  expect rings(tab) == "2 to 3, 9"
+  expect report(tab) == ["Not on course: 3 rings for 3 chimneys.", "Added a ring at 9."]
+  puff(tab, 2)
+  expect rings(tab) == "3"
+  expect report(tab) == ["Not on course: 1 ring for 3 chimneys.", "Dispersed the ring at 2."]
+  puff(tab, 2)
+  puff(tab, 0)
+  expect rings(tab) == "2 to 3"
+}
+
+test "a slide moves the puff, and is one step to undo" {
+  tab = open_game()
+  tab.point_at(css("#scene"), x_of(tab, 9), 80.0)
+  tab.pointer_down()
+  for space in [7, 1, -1] { tab.point_at(css("#scene"), x_of(tab, space), 80.0) }
+  tab.pointer_up()
+  expect rings(tab) == "1 to 3"
+  tab.click("Undo")
+  expect rings(tab) == "2 to 3" and tab.is_disabled("Undo")
+  tab.click("Redo")
+  expect rings(tab) == "1 to 3"
+}
+
+test "a touch that's interrupted changes nothing" {
+  tab = open_game()
+  tab.finger_down(css("#scene"), x_of(tab, 9), 80.0)
+  expect rings(tab) == "2 to 3, 9"
+  tab.cancel_touch()
+  expect rings(tab) == "2 to 3" and tab.is_disabled("Undo")
+}
+
+test "a hop in the middle of a slide ends it" {
+  tab = open_game()
+  tab.point_at(css("#scene"), x_of(tab, 9), 80.0)
+  tab.pointer_down()
+  tab.press("space")
+  tab.point_at(css("#scene"), x_of(tab, 14), 80.0)
+  tab.pointer_up()
+  expect rings(tab) == "4 to 5, 10"
+}
+
+test "the keyboard can play, and hurried hops each count once" {
+  tab = open_game()
+  tab.focus(css("#scene"))
+  for key in ["left", "right", "right", "right", "enter", "space", "space"] { tab.press(key) }
+  expect rings(tab) == "8 to 10"
+}
+
+test "Run goes on until the trains arrive" {
+  tab = open_game()
+  puff(tab, 1)
+  expect report(tab)[0] == "On course! The trains arrive on turn 5."
+  tab.click("Run")
+  wait(5s)
+  expect rings(tab) == "16 to 18" and report(tab)[0] == "All trains arrived together!"
+}
+
+test "a run stops at Pause, at a puff, and at the last turn" {
+  tab = open_game()
+  tab.click("Run")
+  tab.click("Pause")
+  wait(2s)
+  expect rings(tab) == "4 to 5"
+  tab.click("Run")
+  puff(tab, 22)
+  wait(2s)
+  expect rings(tab) == "6 to 7, 22"
+  tab.click("Run")
+  wait(4s)
+
+  // The ring that left the picture is still in the row.
+  expect rings(tab) == "12 to 13, 25" and report(tab)[0] == "That was the last turn."
+  tab.click("Start over")
+  expect rings(tab) == "2 to 3"
 }

@@ -1,0 +1,53 @@
+// The bar under the board, which says how the game stands and has its buttons.
+import icons { Icon }
+import ./play
+import ./words
+
+pub view Controls() {
+  <div class="controls">
+    <Report/>
+    <div class="buttons">
+      <Tool
+        label="Undo"
+        icon={icons.undo_2}
+        disabled={not play.history.can_undo()}
+        on.click={play.undo_step()}
+      />
+      <Tool
+        label="Redo"
+        icon={icons.redo_2}
+        disabled={not play.history.can_redo()}
+        on.click={play.redo_step()}
+      />
+      <Tool label="Start over" icon={icons.rotate_ccw} on.click={play.start_over()}/>
+      <button class="run" disabled={play.game.is_over()} on.click={play.run_or_pause()}>
+        if play.run.running {
+          <Icon name={icons.pause}/> "Pause"
+        } else {
+          <Icon name={icons.play}/> "Run"
+        }
+      </button>
+      <button class="primary" disabled={play.game.is_over()} on.click={play.hop()}>"Hop"</button>
+    </div>
+  </div>
+}
+
+view Report() {
+  <p class="report" role="status" class.good={play.game.arrival() is not none}>
+    match play.game.outcome() {
+      :under_way => {
+        <strong>{words.outlook(play.game)}</strong>
+        <span>{words.puff(play.game.now)}</span>
+      }
+      :arrived => <strong>"All trains arrived together!"</strong>
+      :out_of_turns => {
+        <strong>"That was the last turn."</strong>
+        <span>"Go back to an earlier one, or start over."</span>
+      }
+    }
+  </p>
+}
+
+pub view Tool(label: Str, icon: icons.Drawing, ...button) {
+  <button class="ghost icon" aria-label={label} data-tip={label} ...><Icon name={icon}/></button>
+}

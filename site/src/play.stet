@@ -1,0 +1,127 @@
+// The game on the table, and everything that the player can do to it. A move takes effect at once,
+// and its animation only catches up with it, so interrupting one never loses or repeats a hop.
+import extra/undo
+import ./game { Game }
+import ./stations { stations }
+
+pub var game = Game(stations[0].puzzle)
+pub var history = undo.History<Game>.new()
+
+// How far through the latest hop the rings are drawn, from 0 to 1, or none once they've landed.
+pub var flight: F64? = none
+
+// The space that the pointer or the arrow keys are on.
+pub var cursor: Int? = none
+
+// The game as it was when the pointer went down. A whole slide is one step to undo.
+var before_slide: Game? = none
+
+pub live has_ended = @game.is_over() and @flight is none
+
+pub fn prefers_stillness() -> Bool { Window.matches_media("(prefers-reduced-motion: reduce)") }
+
+// Stops whatever is going on, so that the next move starts from a board at rest.
+fn settle() {
+  end_slide()
+  run.stop()
+  fly.stop()
+  @flight = none
+}
+
+fn record(before: Game) {
+  if before != @game { @history.record(before) }
+}
+
+pub fn point_at(space: Int?) {
+  @cursor = space
+  if @before_slide is not none and space is not none and @game.now.puff is not none {
+    @game.set_puff(space)
+  }
+}
+
+// Puts this turn's puff on a space, or takes it back if it's there already.
+pub fn begin_slide(space: Int) {
+  if not @game.can_touch(space) { return }
+  settle()
+  @before_slide = @game
+  @cursor = space
+  @game.set_puff(if @game.now.puff == space { none } else { space })
+}
+
+pub fn end_slide() {
+  if @before_slide.take() is some(before) { record(before) }
+}
+
+pub fn cancel_slide() {
+  if @before_slide.take() is some(before) { @game = before }
+}
+
+pub fn move_cursor(by: Int) {
+  @cursor = ((@cursor else @game.now.puff else 0) + by).clamp(1, @game.puzzle.length)
+}
+
+pub fn puff_at_cursor() {
+  begin_slide(@cursor else return)
+  end_slide()
+}
+
+pub fn hop() {
+  settle()
+  hop_once()
+}
+
+fn hop_once() {
+  if @game.is_over() { return }
+  @history.record(@game)
+  @game = @game.hopped()
+  if not prefers_stillness() { fly(flight_time()) }
+}
+
+fn flight_time() -> Duration { 360ms + 70ms * min(@game.now.landed.rings.size, 9) }
+
+action fly(time: Duration) {
+  restart if running
+
+  @flight = 0.0
+  takeoff = await Window.next_frame()
+  while @flight is not none {
+    now = await Window.next_frame()
+    progress = (now - takeoff) / F64(time.ms())
+    @flight = if progress < 1.0 { progress } else { none }
+  }
+}
+
+pub action run() {
+  skip if running
+
+  loop {
+    hop_once()
+    if @game.is_over() { return }
+    await sleep(flight_time() + 150ms)
+  }
+}
+
+pub fn run_or_pause() {
+  if run.running {
+    run.stop()
+  } else {
+    settle()
+    run()
+  }
+}
+
+pub fn undo_step() {
+  settle()
+  @history.undo(edit @game)
+}
+
+pub fn redo_step() {
+  settle()
+  @history.redo(edit @game)
+}
+
+pub fn start_over() {
+  settle()
+  fresh = Game(@game.puzzle)
+  record(replace(edit @game, fresh))
+}

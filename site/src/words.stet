@@ -1,0 +1,35 @@
+// Puts the state of a game into sentences.
+import ./game { Game, Turn }
+import ./row { Row }
+
+// Lists a row by its trains, as in "2 to 4, 9".
+pub fn spaces(row: Row) -> Text {
+  if row.rings.is_empty() { return "none" }
+  names = row.trains().map(train => {
+    if train.length == 1 {
+      "{train.rear}"
+    } else {
+      "{train.rear} to {train.rear + train.length - 1}"
+    }
+  })
+
+  names.join(", ")
+}
+
+expect spaces(Row([-1, 0, 1, 9])) == "-1 to 1, 9" and spaces(Row([])) == "none"
+
+pub fn scene(game: Game) -> Text {
+  "Rings: {spaces(game.row())}. Chimneys: {spaces(game.puzzle.chimneys)}."
+}
+
+pub fn puff(turn: Turn) -> Text {
+  space = turn.puff else return "Add or disperse one ring, or just hop."
+  if turn.landed.has(space) { "Dispersed the ring at {space}." } else { "Added a ring at {space}." }
+}
+
+pub fn outlook(game: Game) -> Text {
+  if game.arrival() is some(turn) { return "On course! The trains arrive on turn {turn}." }
+  if game.row() == game.puzzle.chimneys { return "They'll hop away. They have to land there." }
+  rings = game.row().rings.size.with_noun("ring", "rings")
+  "Not on course: {rings} for {game.puzzle.chimneys.rings.size.with_noun("chimney", "chimneys")}."
+}
