@@ -80,3 +80,27 @@ button.primary { background: var(--gold); color: #241a05; font-weight: 650 }
   span { color: var(--muted-foreground) }
   &.good strong { color: var(--gold) }
 }
+
+#diagram { height: clamp(12rem, min(68vh - 16rem, 45vw), 28rem); cursor: pointer }
+
+.key {
+  display: flex;
+  flex-wrap: wrap;
+  align-items: center;
+  gap: 0.375rem 1.25rem;
+  min-height: 2.25rem;
+  padding: 0.375rem 0.75rem;
+  border-top: 1px solid var(--rule);
+  color: var(--muted-foreground);
+  font-size: 0.8rem;
+
+  span { display: flex; align-items: center; gap: 0.375rem }
+  b { min-width: 1.1rem; padding-inline: 0.2rem; border-radius: 1rem; color: var(--night); font-size: 0.7rem; line-height: 1.1rem; text-align: center }
+  label { margin-inline-start: auto; color: var(--foreground) }
+  .dot { width: 0.8rem; height: 0.8rem; border: 2px solid; border-radius: 50% }
+  .solid { background: currentColor }
+
+  @media (width < 48rem) {
+    .wide-only { display: none }
+  }
+}

@@ -125,3 +125,12 @@ pub fn start_over() {
   fresh = Game(@game.puzzle)
   record(replace(edit @game, fresh))
 }
+
+// Goes back to an earlier turn, or lets the rings hop untouched until a later one.
+pub fn go_to_turn(turn: Int) {
+  settle()
+  before = copy @game
+  @game.rewind(turn)
+  for _ in @game.turn()..turn { @game = @game.hopped() }
+  record(before)
+}

@@ -33,3 +33,9 @@ pub fn outlook(game: Game) -> Text {
   rings = game.row().rings.size.with_noun("ring", "rings")
   "Not on course: {rings} for {game.puzzle.chimneys.rings.size.with_noun("chimney", "chimneys")}."
 }
+
+pub fn forecast(game: Game) -> Text {
+  var text = "Diagram of every turn."
+  for index, row in game.forecast() { text += " Turn {game.turn() + index + 1}: {spaces(row)}." }
+  text
+}

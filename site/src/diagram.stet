@@ -1,0 +1,62 @@
+// The canvas that shows the past turns and the forecast, with its key.
+import browser
+import ./paint { surface_of, train_colors }
+import ./play
+import ./sheet { Sheet, turn_at }
+import ./words
+
+var shows_tracks = false
+var hovered_turn: Int? = none
+
+fn keep_drawn(canvas: HTMLCanvasElement) {
+  pen = canvas.get_context("2d") else return
+  var drawn: Sheet? = none
+  loop {
+    _ = await Window.next_frame()
+    latest = Sheet {
+      game: play.game,
+      surface: surface_of(canvas),
+      flight: play.flight,
+      cursor: play.cursor,
+      hovered_turn: @hovered_turn,
+      shows_tracks: @shows_tracks,
+    }
+
+    if drawn != latest { latest.draw(pen) }
+    drawn = latest
+  }
+}
+
+fn turn_under(event: PointerEvent) -> Int? {
+  turn_at(event.y, event.height, play.game.puzzle.last_turn)
+}
+
+pub view Diagram() {
+  <canvas
+    id="diagram"
+    role="img"
+    aria-label={words.forecast(play.game)}
+    style.min-height="{14 * play.game.puzzle.last_turn + 34}px"
+    on.mount={await keep_drawn(element)}
+    on.pointermove={@hovered_turn = turn_under(event)}
+    on.pointerleave={@hovered_turn = none}
+    on.click={if turn_under(event) is some(turn) { play.go_to_turn(turn) }}
+  ></canvas>
+  <div class="key">
+    <span><i class="dot solid"></i>"So far"</span>
+    <span><i class="dot"></i>"Forecast"</span>
+    <span>
+      "Length = speed"
+      for index, color in train_colors key index {
+        <b style.background-color="rgb({color.red} {color.green} {color.blue})">
+          "{index + 1}"
+          if index == train_colors.size - 1 { "+" }
+        </b>
+      }
+    </span>
+    <span class="wide-only">"Click a row to go to that turn"</span>
+    if not play.game.puzzle.chimneys.rings.is_empty() {
+      <label><input type="checkbox" role="switch" checked={edit @shows_tracks}/>"Tracks"</label>
+    }
+  </div>
+}
