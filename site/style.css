@@ -19,6 +19,7 @@ main {
   max-width: 88rem;
   margin-inline: auto;
   padding: 0.75rem clamp(0.5rem, 2vw, 1.5rem) 0;
+  background: none;
 }
 
 .masthead {
@@ -103,4 +104,77 @@ button.primary { background: var(--gold); color: #241a05; font-weight: 650 }
   @media (width < 48rem) {
     .wide-only { display: none }
   }
+}
+
+.heading {
+  display: flex;
+  flex-wrap: wrap;
+  align-items: center;
+  gap: 0.5rem 2rem;
+  min-height: 4.5rem;
+
+  hgroup { flex: 1 1 22rem }
+  h2 { margin: 0; color: var(--gold); font-size: 1.25rem }
+  p { margin: 0; color: #c9c8e4; line-height: 1.35 }
+  dl { display: flex; gap: 1.25rem; margin: 0 }
+  dl div { display: block }
+  dt { color: var(--muted-foreground); font-size: 0.75rem }
+  dd { margin: 0; font-size: 1.1rem; font-weight: 600; font-variant-numeric: tabular-nums }
+}
+
+.line-map {
+  display: flex;
+  flex: 0 1 28rem;
+  flex-wrap: nowrap;
+  gap: 0;
+  background: linear-gradient(var(--rule) 0 0) 50% 0.75rem / 92% 3px no-repeat;
+
+  button { display: grid; flex: 1; gap: 0.2rem; justify-items: center; min-width: 0; padding: 0; background: none; font-size: 0.55rem }
+
+  b {
+    display: grid;
+    place-content: center;
+    width: 1.65rem;
+    height: 1.65rem;
+    border: 2px solid var(--rule);
+    border-radius: 50%;
+    background: var(--slate);
+    font-size: 0.72rem;
+  }
+
+  .won b, button:hover b { border-color: var(--gold) }
+  [aria-current="step"] b { border-color: var(--gold); background: var(--gold); color: var(--night) }
+}
+
+.stars {
+  color: #45456f;
+  white-space: nowrap;
+
+  i { font-style: normal }
+  .earned { color: var(--gold) }
+}
+
+.arrival {
+  position: absolute;
+  bottom: 3.5rem;
+  left: min(3rem, 8vw);
+  display: grid;
+  gap: 0.25rem;
+  justify-items: center;
+  padding: 0.75rem 1.75rem 1.25rem;
+  border: 1px solid var(--gold);
+  border-radius: 0.75rem;
+  background: #1d1c42;
+  box-shadow: 0 0.5rem 2.5rem #000a;
+
+  h3, p { margin: 0 }
+  h3 { font-size: 1.35rem }
+  button { margin-top: 0.5rem }
+  .stars { font-size: 2rem; line-height: 1.2 }
+
+  @media (prefers-reduced-motion: no-preference) { animation: rise 0.4s ease-out }
+}
+
+@keyframes rise {
+  from { opacity: 0; translate: 0 1rem }
 }

@@ -2,9 +2,11 @@
 // and its animation only catches up with it, so interrupting one never loses or repeats a hop.
 import extra/undo
 import ./game { Game }
-import ./stations { stations }
+import ./progress
+import ./stations { Level }
 
-pub var game = Game(stations[0].puzzle)
+pub var level = progress.next_station()
+pub var game = Game(@level.puzzle)
 pub var history = undo.History<Game>.new()
 
 // How far through the latest hop the rings are drawn, from 0 to 1, or none once they've landed.
@@ -16,7 +18,7 @@ pub var cursor: Int? = none
 // The game as it was when the pointer went down. A whole slide is one step to undo.
 var before_slide: Game? = none
 
-pub live has_ended = @game.is_over() and @flight is none
+pub live has_arrived = @game.outcome() == :arrived and @flight is none
 
 pub fn prefers_stillness() -> Bool { Window.matches_media("(prefers-reduced-motion: reduce)") }
 
@@ -28,8 +30,21 @@ fn settle() {
   @flight = none
 }
 
+// Makes a step to undo, if the game has changed, and saves the stars for a win.
 fn record(before: Game) {
-  if before != @game { @history.record(before) }
+  if before == @game { return }
+  @history.record(before)
+  if @game.outcome() == :arrived {
+    progress.award(@level.name, @level.stars(@game.moves().size))
+  }
+}
+
+pub fn open(chosen: Level) {
+  settle()
+  @level = chosen
+  @game = Game(chosen.puzzle)
+  @history.clear()
+  @cursor = none
 }
 
 pub fn point_at(space: Int?) {
@@ -72,8 +87,8 @@ pub fn hop() {
 
 fn hop_once() {
   if @game.is_over() { return }
-  @history.record(@game)
-  @game = @game.hopped()
+  later = @game.hopped()
+  record(replace(edit @game, later))
   if not prefers_stillness() { fly(flight_time()) }
 }
 
@@ -86,8 +101,8 @@ action fly(time: Duration) {
   takeoff = await Window.next_frame()
   while @flight is not none {
     now = await Window.next_frame()
-    progress = (now - takeoff) / F64(time.ms())
-    @flight = if progress < 1.0 { progress } else { none }
+    share = (now - takeoff) / F64(time.ms())
+    @flight = if share < 1.0 { share } else { none }
   }
 }
 

@@ -1,5 +1,5 @@
 // Steps and questions that the page tests share.
-import test_tabs { BrowserTab, TestColor, css, open_tab }
+import test_tabs { BrowserTab, TestColor, css, open_tab, wait }
 
 pub const teal = TestColor { r: 94, g: 226, b: 208, a: 255 }
 pub const pink = TestColor { r: 255, g: 138, b: 160, a: 255 }
@@ -28,3 +28,8 @@ pub fn rings(tab: BrowserTab) -> Text {
 }
 
 pub fn report(tab: BrowserTab) -> List<Text> { tab.texts(css(".report > *")) }
+
+pub fn run_to_end(tab: BrowserTab) {
+  tab.click("Run")
+  wait(10s)
+}

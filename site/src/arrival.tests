@@ -1,0 +1,55 @@
+import test_tabs { BrowserTab, css, open_blank_tab, wait }
+import ./player { open_game, puff, rings, run_to_end }
+
+with test_tabs
+
+fn figures(tab: BrowserTab) -> List<Text> { tab.texts(css(".heading dd")) }
+
+test "a win at par earns three stars, which last, and leads to the next station" {
+  tab = open_game()
+  expect figures(tab) == ["0 of 5", "0", "1"]
+  puff(tab, 1)
+  run_to_end(tab)
+  expect figures(tab) == ["5 of 5", "1", "1"] and tab.count(css(".arrival .earned")) == 3
+  tab.click("On to Little Uncoupling")
+  expect rings(tab) == "-1 to 2" and tab.is_disabled("Undo")
+  tab.reload()
+  expect tab.texts(css("h2")) == ["Little Uncoupling"] and tab.is_visible("Coupling Halt, 3 stars")
+}
+
+test "a wasteful win earns one star, and doesn't replace a better one" {
+  (saved, label) = each((0, "Coupling Halt, 1 star"), (2, "Coupling Halt, 2 stars"))
+  tab = open_game()
+  tab.store(:local, "progress", `{"stars":{"Coupling Halt":` + "{saved}}}")
+
+  // The pair is a train of three from turn 0, and a stray ring comes and goes.
+  for space in [1, 20, 21] {
+    puff(tab, space)
+    tab.click("Hop")
+  }
+
+  run_to_end(tab)
+  expect tab.is_visible("3 puffs, for a par of 1.") and tab.count(css(".arrival .earned")) == 1
+  expect tab.is_visible(label)
+}
+
+test "a loss earns nothing" {
+  tab = open_game()
+  run_to_end(tab)
+  expect tab.count(css(".arrival")) == 0 and tab.is_visible("Coupling Halt, 0 stars")
+}
+
+test "changing stations in the middle of a run leaves the new one untouched" {
+  tab = open_game()
+  tab.click("Run")
+  tab.click("Twopenny Bridge, 0 stars")
+  wait(2s)
+  expect rings(tab) == "-1 to 0, 5" and figures(tab) == ["0 of 7", "0", "2"]
+}
+
+test "progress that can't be read starts the line afresh" {
+  tab = open_blank_tab()
+  tab.store(:local, "progress", "not JSON")
+  tab.visit("/")
+  expect tab.texts(css("h2")) == ["Coupling Halt"]
+}

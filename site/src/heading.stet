@@ -1,0 +1,44 @@
+// What's above the board: the level's name and figures, and the way to other levels.
+import ./play
+import ./progress
+import ./stations { stations }
+
+pub view Heading(children: view()) {
+  <section class="heading">
+    <hgroup>
+      <h2>{play.level.name}</h2>
+      <p>{play.level.brief}</p>
+    </hgroup>
+    <dl>
+      <div><dt>"Turn"</dt><dd>"{play.game.turn()} of {play.game.puzzle.last_turn}"</dd></div>
+      <div><dt>"Puffs"</dt><dd>"{play.game.moves().size}"</dd></div>
+      if play.level.par > 0 { <div><dt>"Par"</dt><dd>"{play.level.par}"</dd></div> }
+    </dl>
+    children()
+  </section>
+}
+
+pub view LineMap() {
+  <nav class="line-map" aria-label="Stations">
+    for index, station in stations key index {
+      stars = progress.stars(station.name)
+      <button
+        class="plain"
+        class.won={stars > 0}
+        aria-current={if station == play.level { "step" } else { "false" }}
+        aria-label="{station.name}, {stars.with_noun("star", "stars")}"
+        data-tip={station.name}
+        on.click={if station != play.level { play.open(station) }}
+      >
+        <b>"{index + 1}"</b>
+        <Stars count={stars}/>
+      </button>
+    }
+  </nav>
+}
+
+pub view Stars(count: Int) {
+  <span class="stars" role="img" aria-label="{count} of 3 stars">
+    for star in 1..=3 { <i class.earned={star <= count}>"★"</i> }
+  </span>
+}

@@ -1,0 +1,21 @@
+// The stars that the player has won, which the browser keeps.
+import json { Json }
+import storage
+import ./stations { Level, stations }
+
+// The most stars won on each level, by the level's name.
+data Progress { stars: Map<Text, Int> = Map() }
+Progress is Json
+
+live saved = storage.slot("progress", Progress {})
+
+pub fn stars(name: Str) -> Int { @saved.value.stars.get(name) else 0 }
+
+pub fn award(name: Str, won: Int) {
+  @saved.change(it => it.stars[name] = max(it.stars.get(name) else 0, won))
+}
+
+// The first station that has yet to be won, or else the last.
+pub fn next_station() -> Level {
+  stations.first_where(station => stars(station.name) == 0) else stations[stations.size - 1]
+}
