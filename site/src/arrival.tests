@@ -1,4 +1,4 @@
-import test_tabs { BrowserTab, css, open_blank_tab, wait }
+import test_tabs { BrowserTab, TestColor, css, open_blank_tab, wait }
 import ./player { open_game, puff, rings, run_to_end }
 
 with test_tabs
@@ -52,4 +52,22 @@ test "progress that can't be read starts the line afresh" {
   tab.store(:local, "progress", "not JSON")
   tab.visit("/")
   expect tab.texts(css("h2")) == ["Coupling Halt"]
+}
+
+// Whether a carriage's side shows anywhere on the near half of the viaduct.
+fn is_train_out(tab: BrowserTab) -> Bool {
+  y = tab.bounding_box(css("#scene")).height * 0.62
+  side = TestColor { r: 124, g: 47, b: 69, a: 255 }
+  [200.0, 230.0, 400.0, 430.0].any(x => tab.color_at(css("#scene"), x, y) == side)
+}
+
+test "the night train sets off after a win, and is back in the tunnel after Undo" {
+  tab = open_game()
+  puff(tab, 1)
+  for _ in 0..5 { tab.click("Hop") }
+  wait(3s)
+  expect is_train_out(tab)
+  tab.click("Undo")
+  wait(400ms)
+  expect not is_train_out(tab)
 }

@@ -1,6 +1,7 @@
 // The canvas on which the rings drift over the town, and where the player puffs them.
 import browser
 import ./columns { Columns }
+import ./engine { draw_train }
 import ./landscape { draw_landscape }
 import ./paint { Pen, Surface, begin_frame, disc, line, oval, set_stroke, surface_of, white }
 import ./play
@@ -12,19 +13,23 @@ import ./words
 
 fn animate(canvas: HTMLCanvasElement) {
   pen = canvas.get_context("2d") else return
+  var won_at = 0.0
   loop {
     now = await Window.next_frame()
-    draw(pen, surface_of(canvas), if play.prefers_stillness() { 0.0 } else { now / 1000.0 })
+    seconds = if play.prefers_stillness() { 0.0 } else { now / 1000.0 }
+    if not play.has_arrived { won_at = seconds }
+    draw(pen, surface_of(canvas), seconds, since_win: max(seconds - won_at, 0.0))
   }
 }
 
-fn draw(pen: Pen, surface: Surface, seconds: F64) {
+fn draw(pen: Pen, surface: Surface, seconds: F64, since_win: F64) {
   game = play.game
   columns = Columns(game.puzzle, surface.width)
   stage = Stage { columns, width: surface.width, height: surface.height, seconds }
   begin_frame(pen, surface)
   draw_landscape(pen, stage)
-  draw_houses(pen, stage, lit: 0.3)
+  draw_train(pen, stage, since_win)
+  draw_houses(pen, stage, lit: 0.25 + 0.4 * since_win)
   for space in 1..=columns.last {
     disc(pen, columns.middle(space), stage.lane(), 1.6, white.css(0.4))
   }
