@@ -79,6 +79,7 @@ button.primary { background: var(--gold); color: #241a05; font-weight: 650 }
 
   strong { font-size: 1.05rem }
   span { color: var(--muted-foreground) }
+  .advice { color: #5ee2d0 }
   &.good strong { color: var(--gold) }
 }
 

@@ -1,7 +1,22 @@
 // The bar under the board, which says how the game stands and has its buttons.
 import icons { Icon }
+import ./game { Game }
 import ./play
 import ./words
+
+// A hint only shows while the game is the one that it was given for.
+type Hint { game: Game, text: Text }
+
+var hint: Hint? = none
+
+live advice: Text? = if @hint is some(hint) and hint.game == play.game { hint.text } else { none }
+
+pub live can_hint = not play.game.is_over() and not play.game.puzzle.chimneys.rings.is_empty()
+
+pub fn give_hint() {
+  if not @can_hint { return }
+  @hint = Hint { game: play.game, text: words.hint(play.game, is_full: @advice is not none) }
+}
 
 pub view Controls() {
   <div class="controls">
@@ -20,6 +35,7 @@ pub view Controls() {
         on.click={play.redo_step()}
       />
       <Tool label="Start over" icon={icons.rotate_ccw} on.click={play.start_over()}/>
+      <Tool label="Hint" icon={icons.lightbulb} disabled={not @can_hint} on.click={give_hint()}/>
       <button class="run" disabled={play.game.is_over()} on.click={play.run_or_pause()}>
         if play.run.running {
           <Icon name={icons.pause}/> "Pause"
@@ -37,7 +53,7 @@ view Report() {
     match play.game.outcome() {
       :under_way => {
         <strong>{words.outlook(play.game)}</strong>
-        <span>{words.puff(play.game.now)}</span>
+        <span class.advice={@advice is not none}>{@advice else words.puff(play.game.now)}</span>
       }
       :arrived => <strong>"All trains arrived together!"</strong>
       :out_of_turns => {

@@ -1,5 +1,6 @@
 // Puts the state of a game into sentences.
 import ./game { Game, Turn }
+import ./planner { best_plan, most_puffs }
 import ./row { Row }
 
 // Lists a row by its trains, as in "2 to 4, 9".
@@ -38,4 +39,22 @@ pub fn forecast(game: Game) -> Text {
   var text = "Diagram of every turn."
   for index, row in game.forecast() { text += " Turn {game.turn() + index + 1}: {spaces(row)}." }
   text
+}
+
+// A first hint only says when to puff. A full one says where, too.
+pub fn hint(game: Game, is_full: Bool) -> Text {
+  if game.arrival() is not none { return "Touch nothing more, and let them run." }
+  plan = best_plan(game) else return "No {most_puffs} puffs can save this. Go back a turn or two."
+  move = plan.first() else return "Take this puff back, and let them run."
+  before = if move.turn > game.turn() and game.now.puff is not none {
+    "Take this puff back. "
+  } else {
+    ""
+  }
+
+  if not is_full {
+    return "{before}Look closely at turn {move.turn}. Ask again to learn where."
+  }
+
+  "{before}On turn {move.turn}, click space {move.space}."
 }

@@ -1,0 +1,31 @@
+import test_tabs
+import ./player { open_game, puff, report }
+
+with test_tabs
+
+test "a hint says when, then where, and following it puts the trains on course" {
+  tab = open_game()
+  tab.click("Little Uncoupling, 0 stars")
+  puff(tab, 9)
+  tab.click("Hint")
+  expect report(tab)[1] == "Take this puff back. Look closely at turn 2. Ask again to learn where."
+  puff(tab, 9)
+  expect report(tab)[1] == "Add or disperse one ring, or just hop."
+  for button in ["Hop", "Hop", "Hint", "Hint"] { tab.click(button) }
+  expect report(tab)[1] == "On turn 2, click space 7."
+  puff(tab, 7)
+  tab.click("Hint")
+  expect report(tab)
+    == ["On course! The trains arrive on turn 5.", "Touch nothing more, and let them run."]
+  tab.click("Hop")
+  puff(tab, 1)
+  tab.click("Hint")
+  expect report(tab)[1] == "Take this puff back, and let them run."
+}
+
+test "a hint says so when it's too late" {
+  tab = open_game()
+  for _ in 0..4 { tab.click("Hop") }
+  tab.click("Hint")
+  expect report(tab)[1] == "No 3 puffs can save this. Go back a turn or two."
+}
