@@ -12,10 +12,15 @@
 
 html, body { background: var(--night) }
 
-main {
+main, [role="tabpanel"] {
   display: grid;
   grid-template-columns: minmax(0, 1fr);
-  gap: 0.75rem;
+  gap: 0.625rem;
+  margin: 0;
+  padding: 0;
+}
+
+main {
   max-width: 88rem;
   margin-inline: auto;
   padding: 0.75rem clamp(0.5rem, 2vw, 1.5rem) 0;

@@ -1,9 +1,20 @@
 // The ticket that's shown over the diagram when the trains have arrived.
 import ./heading { Stars }
 import ./play
-import ./stations { Level, stations }
+import ./progress
+import ./stations { stations }
 
-fn following(level: Level) -> Level? { stations.get((try stations.find(level)) + 1) }
+// The specials carry on from the end of the main line.
+fn go_on() {
+  next_station = if stations.find(play.level) is some(index) {
+    stations.get(index + 1)
+  } else {
+    none
+  }
+
+  play.open(next_station else progress.next_level(:specials))
+  Window.focus("scene")
+}
 
 pub view Arrival() {
   live puffs = play.game.moves().size
@@ -14,17 +25,6 @@ pub view Arrival() {
       if @puffs <= play.level.par { "Not a puff wasted" } else { "Safely in" }
     </h3>
     <p>"{@puffs.with_noun("puff", "puffs")}, for a par of {play.level.par}."</p>
-    if following(play.level) is some(next) {
-      <button
-        class="primary"
-        autofocus
-        on.click={
-          play.open(next)
-          Window.focus("scene")
-        }
-      >
-        "On to {next.name}"
-      </button>
-    }
+    <button class="primary" autofocus on.click={go_on()}>"Next puzzle"</button>
   </section>
 }

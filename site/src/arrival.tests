@@ -1,5 +1,9 @@
 import test_tabs { BrowserTab, TestColor, css, open_blank_tab, wait }
+import ./game { Game }
+import ./planner { best_plan }
 import ./player { open_game, puff, rings, run_to_end }
+import ./specials { special }
+import ./stations { Level }
 
 with test_tabs
 
@@ -11,7 +15,7 @@ test "a win at par earns three stars, which last, and leads to the next station"
   puff(tab, 1)
   run_to_end(tab)
   expect figures(tab) == ["5 of 5", "1", "1"] and tab.count(css(".arrival .earned")) == 3
-  tab.click("On to Little Uncoupling")
+  tab.click("Next puzzle")
   expect rings(tab) == "-1 to 2" and tab.is_disabled("Undo")
   tab.reload()
   expect tab.texts(css("h2")) == ["Little Uncoupling"] and tab.is_visible("Coupling Halt, 3 stars")
@@ -70,4 +74,31 @@ test "the night train sets off after a win, and is back in the tunnel after Undo
   tab.click("Undo")
   wait(400ms)
   expect not is_train_out(tab)
+}
+
+fn win(tab: BrowserTab, level: Level, first_space: Int) {
+  plan = best_plan(Game(level.puzzle)) else panic("{level.name} has no plan")
+  for turn in 0..Game(level.puzzle).played_out(plan).turn() {
+    for move in plan {
+      if move.turn == turn {
+        puff(tab, move.space, first: first_space, last: level.puzzle.length)
+      }
+    }
+
+    tab.click("Hop")
+  }
+
+  wait(2s)
+}
+
+test "the last station leads to the specials, and each special to the next" {
+  tab = open_game()
+  tab.click("The Night Mail, 0 stars")
+  win(tab, stations[11], first_space: -4)
+  tab.click("Next puzzle")
+  win(tab, special(1), first_space: -3)
+  tab.click("Next puzzle")
+  expect tab.texts(css("h2")) == ["Special No. 2"]
+  tab.click("Main line")
+  expect tab.texts(css("h2")) == ["Coupling Halt"] and tab.is_visible("The Night Mail, 3 stars")
 }

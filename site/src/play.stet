@@ -5,7 +5,7 @@ import ./game { Game }
 import ./progress
 import ./stations { Level }
 
-pub var level = progress.next_station()
+pub var level = progress.next_level(:main_line)
 pub var game = Game(@level.puzzle)
 pub var history = undo.History<Game>.new()
 

@@ -1,7 +1,8 @@
 // The stars that the player has won, which the browser keeps.
 import json { Json }
 import storage
-import ./stations { Level, stations }
+import ./specials { special, special_name }
+import ./stations { Level, Line, stations }
 
 // The most stars won on each level, by the level's name.
 data Progress { stars: Map<Text, Int> = Map() }
@@ -15,7 +16,21 @@ pub fn award(name: Str, won: Int) {
   @saved.change(it => it.stars[name] = max(it.stars.get(name) else 0, won))
 }
 
+// Where the player left off on a line.
+pub fn next_level(line: Line) -> Level {
+  match line {
+    :main_line => next_station()
+    :specials => next_special()
+  }
+}
+
 // The first station that has yet to be won, or else the last.
-pub fn next_station() -> Level {
+fn next_station() -> Level {
   stations.first_where(station => stars(station.name) == 0) else stations[stations.size - 1]
+}
+
+fn next_special() -> Level {
+  var number = 1
+  while stars(special_name(number)) > 0 { number += 1 }
+  special(number)
 }

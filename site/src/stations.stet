@@ -2,8 +2,13 @@
 import ./game { Puzzle }
 import ./row { Row }
 
+pub table Line | title: Str {
+  main_line    | "Main line"
+  specials     | "Specials"
+}
+
 // `par` is the number of puffs that earns three stars.
-pub data Level { name: Text, brief: Text, par: Int, puzzle: Puzzle }
+pub data Level { name: Text, brief: Text, par: Int, puzzle: Puzzle, line: Line = :main_line }
 
 pub fn Level.stars(self, puffs: Int) -> Int {
   if puffs <= @par { 3 } else if puffs == @par + 1 { 2 } else { 1 }

@@ -1,0 +1,27 @@
+// Sets a puzzle by putting chimneys under the rings of a game that has been played. The moves of
+// that game solve it, so every such puzzle can be won.
+import ./game { Game, Puzzle }
+import ./planner { best_plan }
+import ./stations { Level }
+
+pub table Unsuitable | reason: Str {
+  too_easy           | "Puff a ring and hop first. A puzzle shouldn't solve itself."
+  no_rings           | "There are no rings to put chimneys under."
+  out_of_sight       | "Pick a turn when every ring is out of the tunnel, and still in sight."
+}
+
+// The chimneys go where the rings last landed.
+pub fn set_level(played: Game, name: Str, brief: Str) -> Level {
+  chimneys = played.now.landed
+  if played.turn() == 0 { fail Unsuitable.too_easy }
+  if chimneys.rings.is_empty() { fail Unsuitable.no_rings }
+  if chimneys.rings.any(space => not 1 <= space <= played.puzzle.length) {
+    fail Unsuitable.out_of_sight
+  }
+
+  puzzle = Puzzle { ..played.puzzle, chimneys, last_turn: played.turn() }
+  puffs_played = played.past.count(turn => turn.puff is not none)
+  par = best_plan(Game(puzzle))?.size else puffs_played
+  if par == 0 { fail Unsuitable.too_easy }
+  Level { name, brief, par, puzzle, line: :specials }
+}

@@ -1,0 +1,11 @@
+import ./planner { best_plan }
+
+test "a special can be won at its par" (number: u16) {
+  level = special(number)
+  game = Game(level.puzzle)
+  plan = best_plan(game) else panic("{level.name} has no plan")
+  expect plan.size == level.par and level.par is 2..=3
+  expect game.played_out(plan).outcome() == :arrived
+}
+
+expect special(1) == special(1) and special(1).puzzle != special(2).puzzle
