@@ -184,3 +184,6 @@ button.primary { background: var(--gold); color: #241a05; font-weight: 650 }
 @keyframes rise {
   from { opacity: 0; translate: 0 1rem }
 }
+
+.workshop { display: flex; flex-wrap: wrap; gap: 0.125rem }
+.toasts { --toasts-inset: auto 1rem 5rem auto }

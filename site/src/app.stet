@@ -1,13 +1,26 @@
+import router
 import widgets/tabs
+import widgets/toasts
 import widgets/tooltips
 import ./arrival { Arrival }
 import ./controls { Controls }
 import ./diagram { Diagram }
 import ./heading { Heading, LineMap }
+import ./open_line { from_code }
 import ./play
 import ./progress
 import ./scene { Scene }
 import ./stations { Line }
+import ./workshop { Workshop }
+
+task open_linked_puzzle {
+  code = router.query("puzzle") else return
+  if from_code(code) is some(level) {
+    play.open(level)
+  } else {
+    toasts.show("That link doesn't hold a puzzle, so here's the main line.", kind: :warning)
+  }
+}
 
 view Page() {
   <main class="dark">
@@ -15,6 +28,7 @@ view Page() {
     <tabs.Panel id="lines">
       <Heading>
         if play.level.line == :main_line { <LineMap/> }
+        if play.level.line == :open_line { <Workshop/> }
       </Heading>
       <div class="board">
         <Scene/>
@@ -23,6 +37,7 @@ view Page() {
       </div>
       <Controls/>
     </tabs.Panel>
+    <toasts.ToastList/>
     <tooltips.Tooltips/>
   </main>
 }

@@ -1,8 +1,9 @@
 // The game on the table, and everything that the player can do to it. A move takes effect at once,
 // and its animation only catches up with it, so interrupting one never loses or repeats a hop.
 import extra/undo
-import ./game { Game }
+import ./game { Game, Puzzle }
 import ./progress
+import ./row { Row }
 import ./stations { Level }
 
 pub var level = progress.next_level(:main_line)
@@ -23,7 +24,7 @@ pub live has_arrived = @game.outcome() == :arrived and @flight is none
 pub fn prefers_stillness() -> Bool { Window.matches_media("(prefers-reduced-motion: reduce)") }
 
 // Stops whatever is going on, so that the next move starts from a board at rest.
-fn settle() {
+pub fn settle() {
   end_slide()
   run.stop()
   fly.stop()
@@ -135,9 +136,12 @@ pub fn redo_step() {
   @history.redo(edit @game)
 }
 
-pub fn start_over() {
+pub fn start_over() { lay_out(@game.puzzle.start) }
+
+// Begins again from these rings.
+pub fn lay_out(take start: Row) {
   settle()
-  fresh = Game(@game.puzzle)
+  fresh = Game(Puzzle { ..@game.puzzle, start })
   record(replace(edit @game, fresh))
 }
 

@@ -1,6 +1,8 @@
 // The stars that the player has won, which the browser keeps.
 import json { Json }
 import storage
+import ./open_line { Pattern, free_play }
+import ./row { Row }
 import ./specials { special, special_name }
 import ./stations { Level, Line, stations }
 
@@ -21,6 +23,7 @@ pub fn next_level(line: Line) -> Level {
   match line {
     :main_line => next_station()
     :specials => next_special()
+    :open_line => free_play(Row(Pattern.sorting.rings))
   }
 }
 

@@ -5,6 +5,7 @@ import ./row { Row }
 pub table Line | title: Str {
   main_line    | "Main line"
   specials     | "Specials"
+  open_line    | "Open line"
 }
 
 // `par` is the number of puffs that earns three stars.

@@ -29,10 +29,15 @@ pub fn puff(turn: Turn) -> Text {
 }
 
 pub fn outlook(game: Game) -> Text {
+  (row, chimneys) = (game.row(), game.puzzle.chimneys)
+  rings = row.rings.size.with_noun("ring", "rings")
+  if chimneys.rings.is_empty() {
+    return "{rings} in {row.trains().size.with_noun("train", "trains")}."
+  }
+
   if game.arrival() is some(turn) { return "On course! The trains arrive on turn {turn}." }
-  if game.row() == game.puzzle.chimneys { return "They'll hop away. They have to land there." }
-  rings = game.row().rings.size.with_noun("ring", "rings")
-  "Not on course: {rings} for {game.puzzle.chimneys.rings.size.with_noun("chimney", "chimneys")}."
+  if row == chimneys { return "They'll hop away. They have to land there." }
+  "Not on course: {rings} for {chimneys.rings.size.with_noun("chimney", "chimneys")}."
 }
 
 pub fn forecast(game: Game) -> Text {

@@ -1,0 +1,59 @@
+// The open line has no chimneys. It's for making patterns, and puzzles to send to a friend.
+import ./game { Game, Move, Puzzle }
+import ./row { Row }
+import ./setter { set_level }
+import ./stations { Level }
+
+const deepest_space = -6
+const length = 52
+const last_turn = 14
+
+pub table Pattern | title: Str | rings: List<Int> {
+  sorting         | "Sorting"  | [-6, -5, -4, -3, 1, 2, 3, 8, 9, 14]
+  express         | "Express"  | [-6, -5, -4, 4, 8, 12, 16, 20, 24, 28]
+  plaid           | "Plaid"    | [-6, -5, 0, 1, 6, 7, 12, 13, 17, 21, 25, 29]
+  empty           | "Empty"    | []
+}
+
+pub fn free_play(start: Row) -> Level {
+  Level {
+    name: "The open line",
+    brief: "Puff as you please. When you like where the rings have landed, make it a puzzle for a friend.",
+    par: 0,
+    puzzle: Puzzle { start, chimneys: Row([]), length, last_turn },
+    line: :open_line,
+  }
+}
+
+// A link holds the game that set a puzzle, and not its chimneys, so it can't describe one that
+// has no answer. "-1.0_2.7_5" starts with rings at -1 and 0, puffs on turn 2 at 7, and ends on 5.
+pub fn to_code(game: Game) -> Text {
+  rings = game.puzzle.start.rings.map(ring => "{ring}").join(".")
+  moves = game.moves().map(move => "{move.turn}.{move.space}").join(".")
+  "{rings}_{moves}_{game.turn()}"
+}
+
+pub fn challenge(game: Game) -> Level {
+  set_level(
+    game,
+    "A private charter",
+    "Someone set this one by hand. Can you land the rings where they did?",
+  )
+}
+
+pub fn from_code(code: Str) -> Level? {
+  [some(rings), some(puffs), some([turns])] = code.split('_').list().map(numbers) else return none
+  if rings.any(ring => not deepest_space <= ring <= length) { return none }
+  if puffs.size % 2 != 0 or not 1 <= turns <= last_turn { return none }
+
+  moves = List.filled_by(puffs.size / 2, i => Move { turn: puffs[2 * i], space: puffs[2 * i + 1] })
+  game = Game(Puzzle { ..free_play(Row(rings)).puzzle, last_turn: turns })
+  challenge(game.played_out(moves)) catch _ { return none }
+}
+
+fn numbers(text: Str) -> List<Int>? {
+  var found = List<Int>()
+  if text.is_empty() { return found }
+  for part in text.split('.') { found.push(try part.to_int()) }
+  found
+}

@@ -1,0 +1,48 @@
+import ./setter { Unsuitable }
+
+test "a code gives the puzzle that its game sets" {
+  level = from_code("-1.0_2.5_5") else panic("the code was refused")
+  expect level.puzzle
+    == Puzzle { start: Row([-1, 0]), chimneys: Row([12, 13, 14]), length: 52, last_turn: 5 }
+  expect level.par == 1
+}
+
+test "par leaves out the setter's wasted puffs, and is theirs if three won't do" {
+  expect from_code("1_0.30.1.31.2.4_4")?.par == 1
+  expect from_code("_0.1.1.10.2.20.3.30_4")?.par == 4
+}
+
+test "a damaged or pointless code is refused" {
+  code = each(
+    "",
+    "__",
+    "1_0.5",
+    "1_0_3",
+    "1_0.x_3",
+    "1_0.5_0",
+    "1_0.5_15",
+    "-99_0.5_3",
+    "1__3",
+    "1_0.1_3",
+    "1_0.52_3",
+    "9223372036854775807_0.5_3",
+  )
+  expect from_code(code) is none
+}
+
+test "any game that makes a puzzle survives its link, and wins it" (puffs: List<u8>) {
+  set_time_limit(120s)
+  var game = Game(free_play(Row([-1, 0, 4])).puzzle)
+  for puff in puffs[..min(puffs.size, 6)] {
+    game.set_puff(Int(puff) % 24)
+    game = game.hopped()
+  }
+
+  level = challenge(game) catch Unsuitable(_) {
+    expect from_code(to_code(game)) is none
+    return
+  }
+
+  expect from_code(to_code(game)) == level
+  expect Game(level.puzzle).played_out(game.moves()).outcome() == :arrived
+}

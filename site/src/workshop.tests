@@ -1,0 +1,42 @@
+import test_tabs { css, wait }
+import ./player { open_game, puff, report, rings, run_to_end }
+
+with test_tabs
+
+test "a puzzle made on the open line can be sent, and won" {
+  tab = open_game()
+  tab.click("Open line")
+  tab.click("Empty")
+  puff(tab, 10, last: 52)
+  tab.click("Hop")
+  puff(tab, 12, last: 52)
+  expect report(tab)[0] == "2 rings in 1 train."
+  for button in ["Hop", "Make a puzzle", "Copy link"] { tab.click(button) }
+  expect tab.copied() == tab.value("Link") and tab.value("Link").ends_with("/?puzzle=_0.10.1.12_2")
+
+  tab.visit("/?puzzle=_0.10.1.12_2")
+  expect tab.name_of(css("#scene")) == "Rings: none. Chimneys: 13 to 14."
+  puff(tab, 11, last: 52)
+  tab.click("Hop")
+  puff(tab, 11, last: 52)
+  run_to_end(tab)
+  expect tab.is_visible("2 puffs, for a par of 2.")
+}
+
+test "a game that makes no puzzle says why, and a new pattern can be undone" {
+  tab = open_game()
+  for button in ["Open line", "Run", "Make a puzzle"] { tab.click(button) }
+  wait(2s)
+  expect tab.is_visible("Pick a turn when every ring is out of the tunnel, and still in sight.")
+  expect rings(tab) == "-2 to 0, 4 to 7, 10 to 11, 15"
+  tab.click("Shuffle")
+  expect tab.texts(css(".heading dd")) == ["0 of 14", "0"]
+  tab.click("Undo")
+  expect rings(tab) == "-2 to 0, 4 to 7, 10 to 11, 15"
+}
+
+test "a broken link says so, and opens the main line" {
+  tab = open_game("/?puzzle=1_0")
+  expect tab.is_visible("That link doesn't hold a puzzle, so here's the main line.")
+  expect rings(tab) == "2 to 3"
+}
