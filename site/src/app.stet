@@ -1,15 +1,17 @@
+import icons
 import router
 import widgets/tabs
 import widgets/toasts
 import widgets/tooltips
 import ./arrival { Arrival }
-import ./controls { Controls }
+import ./controls { Controls, Tool }
 import ./diagram { Diagram }
 import ./heading { Heading, LineMap }
 import ./open_line { from_code }
 import ./play
 import ./progress
 import ./scene { Scene }
+import ./sound
 import ./stations { Line }
 import ./workshop { Workshop }
 
@@ -54,5 +56,12 @@ view Masthead() {
     >
       view label(line) { {line.title} }
     </tabs.Tabs>
+    <div class="buttons">
+      <Tool
+        label={if sound.is_on { "Mute" } else { "Unmute" }}
+        icon={if sound.is_on { icons.volume_2 } else { icons.volume_x }}
+        on.click={sound.toggle()}
+      />
+    </div>
   </header>
 }

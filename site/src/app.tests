@@ -101,3 +101,10 @@ test "a run stops at Pause, at a puff, and at the last turn" {
   tab.click("Start over")
   expect rings(tab) == "2 to 3"
 }
+
+test "the page stays muted after a reload" {
+  tab = open_game()
+  tab.click("Mute")
+  tab.reload()
+  expect tab.is_visible("Unmute")
+}

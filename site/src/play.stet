@@ -4,6 +4,7 @@ import extra/undo
 import ./game { Game, Puzzle }
 import ./progress
 import ./row { Row }
+import ./sound
 import ./stations { Level }
 
 pub var level = progress.next_level(:main_line)
@@ -88,12 +89,14 @@ pub fn hop() {
 
 fn hop_once() {
   if @game.is_over() { return }
+  sound.play_hop(@game.row(), flight_time())
   later = @game.hopped()
   record(replace(edit @game, later))
+  if @game.outcome() == :arrived { sound.play_whistle(delay: flight_time()) }
   if not prefers_stillness() { fly(flight_time()) }
 }
 
-fn flight_time() -> Duration { 360ms + 70ms * min(@game.now.landed.rings.size, 9) }
+fn flight_time() -> Duration { 360ms + 70ms * min(@game.row().rings.size, 9) }
 
 action fly(time: Duration) {
   restart if running
