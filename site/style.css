@@ -187,3 +187,13 @@ button.primary { background: var(--gold); color: #241a05; font-weight: 650 }
 
 .workshop { display: flex; flex-wrap: wrap; gap: 0.125rem }
 .toasts { --toasts-inset: auto 1rem 5rem auto }
+
+.help {
+  width: min(50rem, 100vw - 2rem);
+  max-width: none;
+
+  h2 { outline: none }
+  p { margin-block: 0 0.75rem }
+  b { color: var(--gold) }
+  dl { margin-block: 0 1rem }
+}

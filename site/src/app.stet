@@ -7,6 +7,7 @@ import ./arrival { Arrival }
 import ./controls { Controls, Tool }
 import ./diagram { Diagram }
 import ./heading { Heading, LineMap }
+import ./help { Help }
 import ./open_line { from_code }
 import ./play
 import ./progress
@@ -25,7 +26,7 @@ task open_linked_puzzle {
 }
 
 view Page() {
-  <main class="dark">
+  <main class="dark" on.keydown={help.press(event)}>
     <Masthead/>
     <tabs.Panel id="lines">
       <Heading>
@@ -39,6 +40,7 @@ view Page() {
       </div>
       <Controls/>
     </tabs.Panel>
+    <Help/>
     <toasts.ToastList/>
     <tooltips.Tooltips/>
   </main>
@@ -62,6 +64,7 @@ view Masthead() {
         icon={if sound.is_on { icons.volume_2 } else { icons.volume_x }}
         on.click={sound.toggle()}
       />
+      <Tool label="How to play" icon={icons.circle_question_mark} on.click={help.open()}/>
     </div>
   </header>
 }

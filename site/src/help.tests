@@ -1,0 +1,17 @@
+import test_tabs { role }
+import ./player { open_game, rings }
+
+with test_tabs
+
+test "the shortcuts work with nothing focused, but not behind the help" {
+  tab = open_game()
+  for key in ["b", "h", "h", "h", "b"] { tab.press(key) }
+  expect rings(tab) == "6 to 7"
+  tab.press("ctrl+z")
+  expect rings(tab) == "8 to 9"
+  tab.press("?")
+  expect tab.is_visible(role(:dialog))
+  tab.press("h")
+  tab.click("All aboard")
+  expect rings(tab) == "8 to 9" and not tab.is_visible(role(:dialog))
+}
