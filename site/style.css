@@ -77,7 +77,7 @@ button.primary { background: var(--gold); color: #241a05; font-weight: 650 }
 
 .report {
   display: grid;
-  flex: 1 1 18rem;
+  flex: 1 1 13rem;
   align-content: center;
   min-height: 3rem;
   margin: 0;
@@ -86,6 +86,14 @@ button.primary { background: var(--gold); color: #241a05; font-weight: 650 }
   span { color: var(--muted-foreground) }
   .advice { color: #5ee2d0 }
   &.good strong { color: var(--gold) }
+}
+
+.nudges { display: none }
+
+@media (width < 48rem) {
+  .nudges { display: flex }
+  .report { min-height: 4rem; font-size: 0.85rem; line-height: 1.25 }
+  .report strong { font-size: 0.92rem }
 }
 
 #diagram { height: clamp(12rem, min(68vh - 16rem, 45vw), 28rem); cursor: pointer }

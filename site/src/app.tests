@@ -108,3 +108,28 @@ test "the page stays muted after a reload" {
   tab.reload()
   expect tab.is_visible("Unmute")
 }
+
+test "a pinch leaves no puff behind" {
+  tab = open_game()
+  tab.finger_down(css("#scene"), x_of(tab, 9), 80.0)
+  tab.finger_down(css("#scene"), x_of(tab, 14), 80.0, finger: 2)
+  tab.cancel_touch()
+  expect rings(tab) == "2 to 3"
+}
+
+test "the page fits a phone, where a puff that missed can be nudged" {
+  tab = open_game()
+  tab.resize(360, 740)
+  puff(tab, 5)
+  tab.click("Move the puff left")
+  expect rings(tab) == "2 to 4"
+  for line in ["Open line", "Specials", "Main line"] {
+    tab.click(line)
+    expect not tab.overflows_horizontally(css("html"))
+  }
+}
+
+test "random clicks and keys never break the page" {
+  set_time_limit(120s)
+  open_game().run_random_steps(60)
+}

@@ -21,6 +21,7 @@ pub fn give_hint() {
 pub view Controls() {
   <div class="controls">
     <Report/>
+    <Nudges/>
     <div class="buttons">
       <Tool
         label="Undo"
@@ -45,6 +46,26 @@ pub view Controls() {
       </button>
       <button class="primary" disabled={play.game.is_over()} on.click={play.hop()}>"Hop"</button>
     </div>
+  </div>
+}
+
+// On a phone, a space is narrower than a finger.
+view Nudges() {
+  live has_no_puff = play.game.now.puff is none
+
+  <div class="nudges">
+    <Tool
+      label="Move the puff left"
+      icon={icons.chevron_left}
+      disabled={@has_no_puff}
+      on.click={play.nudge_puff(-1)}
+    />
+    <Tool
+      label="Move the puff right"
+      icon={icons.chevron_right}
+      disabled={@has_no_puff}
+      on.click={play.nudge_puff(1)}
+    />
   </div>
 }
 

@@ -1,5 +1,6 @@
 // The canvas that shows the past turns and the forecast, with its key.
 import browser
+import ./columns { Columns }
 import ./paint { surface_of, train_colors }
 import ./play
 import ./sheet { Sheet, turn_at }
@@ -31,16 +32,33 @@ fn turn_under(event: PointerEvent) -> Int? {
   turn_at(event.y, event.height, play.game.puzzle.last_turn)
 }
 
+// A click on the present row puffs, as it does in the sky. On any other, it goes to that turn.
+fn choose(event: PointerEvent) {
+  turn = turn_under(event) else return
+  if turn == play.game.turn() {
+    play.puff_at(Columns(play.game.puzzle, event.width).space_at(event.x))
+  } else {
+    play.go_to_turn(turn)
+  }
+}
+
 pub view Diagram() {
   <canvas
     id="diagram"
-    role="img"
+    role="slider"
+    tabindex="0"
+    aria-orientation="vertical"
+    aria-valuemin="0"
+    aria-valuemax={play.game.puzzle.last_turn}
+    aria-valuenow={play.game.turn()}
     aria-label={words.forecast(play.game)}
     style.min-height="{14 * play.game.puzzle.last_turn + 34}px"
     on.mount={await keep_drawn(element)}
     on.pointermove={@hovered_turn = turn_under(event)}
     on.pointerleave={@hovered_turn = none}
-    on.click={if turn_under(event) is some(turn) { play.go_to_turn(turn) }}
+    on.click={choose(event)}
+    on.keydown.up.prevent={play.go_to_turn(play.game.turn() - 1)}
+    on.keydown.down.prevent={play.hop()}
   ></canvas>
   <div class="key">
     <span><i class="dot solid"></i>"So far"</span>

@@ -75,3 +75,12 @@ test "the tracks lead back from the chimneys" {
   wait(400ms)
   expect [12, 13, 14, 15, 16].filter(space => has_track(tab, 4, space)) == [13, 14, 15]
 }
+
+test "a click on the present row puffs, and the arrow keys move between turns" {
+  tab = open_game()
+  for key in ["down", "down", "up"] { tab.press_in(css("#diagram"), key) }
+  tab.point_at(css("#diagram"), x_of(tab, 9), y_of(tab, 1))
+  tab.pointer_down()
+  tab.pointer_up()
+  expect rings(tab) == "4 to 5, 9"
+}

@@ -58,7 +58,8 @@ pub fn point_at(space: Int?) {
 
 // Puts this turn's puff on a space, or takes it back if it's there already.
 pub fn begin_slide(space: Int) {
-  if not @game.can_touch(space) { return }
+  // A second finger is the start of a pinch, and mustn't make the first one's puff final.
+  if @before_slide is not none or not @game.can_touch(space) { return }
   settle()
   @before_slide = @game
   @cursor = space
@@ -77,9 +78,13 @@ pub fn move_cursor(by: Int) {
   @cursor = ((@cursor else @game.now.puff else 0) + by).clamp(1, @game.puzzle.length)
 }
 
-pub fn puff_at_cursor() {
-  begin_slide(@cursor else return)
+pub fn puff_at(space: Int) {
+  begin_slide(space)
   end_slide()
+}
+
+pub fn nudge_puff(by: Int) {
+  if @game.now.puff is some(space) { puff_at(space + by) }
 }
 
 pub fn hop() {

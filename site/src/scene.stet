@@ -87,7 +87,7 @@ pub view Scene() {
     on.blur={play.point_at(none)}
     on.keydown.left.prevent={play.move_cursor(-1)}
     on.keydown.right.prevent={play.move_cursor(1)}
-    on.keydown.enter.prevent={play.puff_at_cursor()}
+    on.keydown.enter.prevent={play.puff_at(play.cursor else return)}
     on.keydown.space.prevent={play.hop()}
   ></canvas>
 }
