@@ -25,6 +25,13 @@ main {
   margin-inline: auto;
   padding: 0.75rem clamp(0.5rem, 2vw, 1.5rem) 0;
   background: none;
+  --popover: #1d1c42;
+  --card: #1d1c42;
+  --secondary: #2a2a55;
+  --muted: #2a2a55;
+  --accent: #34346a;
+  --border: var(--rule);
+  --muted-foreground: #aeadd0;
 }
 
 .masthead {
@@ -128,7 +135,7 @@ button.primary { background: var(--gold); color: #241a05; font-weight: 650 }
   min-height: 4.5rem;
 
   hgroup { flex: 1 1 22rem }
-  h2 { margin: 0; color: var(--gold); font-size: 1.25rem }
+  h2 { margin: 0; font-family: var(--font-heading); color: var(--gold); font-size: 1.25rem }
   p { margin: 0; color: #c9c8e4; line-height: 1.35 }
   dl { display: flex; gap: 1.25rem; margin: 0 }
   dl div { display: block }

@@ -29,3 +29,17 @@ test "a hint says so when it's too late" {
   tab.click("Hint")
   expect report(tab)[1] == "No 3 puffs can save this. Go back a turn or two."
 }
+
+test "a hint admits when a puzzle is too long for it" {
+  tab = open_game("/?puzzle=_0.1.1.10.2.20.3.30_4")
+  tab.click("Hint")
+  expect report(tab)[1] == "This takes over 3 puffs, which is further than a hint can see."
+}
+
+test "a ring that drifts out of the picture is still counted" {
+  tab = open_game()
+  puff(tab, 22)
+  tab.click("Hop")
+  puff(tab, 22)
+  expect report(tab)[0] == "Not on course: 4 rings (1 out of sight) for 3 chimneys."
+}

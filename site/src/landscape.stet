@@ -10,7 +10,7 @@ const lit_stone = "#5d4f7c"
 pub fn draw_landscape(pen: Pen, stage: Stage) {
   draw_sky(pen, stage)
   draw_stars(pen, stage)
-  draw_hills(pen, stage, level: 70.0, phase: 1.0, color: "#74466f")
+  draw_hills(pen, stage, level: 66.0, phase: 1.0, color: "#74466f")
   draw_hills(pen, stage, level: 80.0, phase: 4.0, color: "#52386a")
   draw_viaduct(pen, stage)
   draw_mountain(pen, stage)

@@ -31,7 +31,7 @@ fn draw(pen: Pen, surface: Surface, seconds: F64, since_win: F64) {
   draw_train(pen, stage, since_win)
   draw_houses(pen, stage, lit: 0.25 + 0.4 * since_win)
   for space in 1..=columns.last {
-    disc(pen, columns.middle(space), stage.lane(), 1.6, white.css(0.4))
+    disc(pen, columns.middle(space), stage.lane(), min(columns.cell * 0.09, 1.6), white.css(0.4))
   }
 
   if play.flight is some(progress) and game.past.last() is some(last_turn) {

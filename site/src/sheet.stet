@@ -77,7 +77,7 @@ fn Sheet.draw_grid(self, pen: Pen) {
   pen.text_baseline = :middle
   for space in 1..=@game.puzzle.length {
     pen.fill_style = if @game.puzzle.chimneys.has(space) { gold.css() } else { white.css(0.5) }
-    if @columns().cell >= 20.0 or space % 5 == 0 { pen.fill_text("{space}", @x(space), 9) }
+    if @columns().cell >= 24.0 or space % 5 == 0 { pen.fill_text("{space}", @x(space), 9) }
   }
 
   for turn in 0..=@game.puzzle.last_turn {

@@ -22,13 +22,13 @@ fn puzzle(start: [Int], chimneys: [Int], length: Int, last_turn: Size) -> Puzzle
 pub const stations: List<Level> = [
   Level {
     name: "Coupling Halt",
-    brief: "Two rings, three chimneys. Click an empty space to add a ring, and watch the forecast change.",
+    brief: "Land a ring over every chimney at once. Click a dot in the sky to add one, and watch the forecast below.",
     par: 1,
     puzzle: puzzle([2, 3], [16, 17, 18], length: 22, last_turn: 5),
   },
   Level {
     name: "Little Uncoupling",
-    brief: "Click a ring to disperse it. A train moves as many spaces as it has rings, so it matters when you do.",
+    brief: "Click a ring to disperse it. A shorter train is slower, so it may pay to hop a few times first.",
     par: 1,
     puzzle: puzzle([-1, 0, 1, 2], [17, 18, 19], length: 22, last_turn: 5),
   },

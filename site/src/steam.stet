@@ -5,7 +5,7 @@ import ./paint { Color, Pen, between, disc, eased, glow, oval, set_stroke, train
 import ./row { Row }
 import ./stage { Stage }
 
-const billows = 14
+const billows = 12
 
 pub fn draw_resting(pen: Pen, stage: Stage, row: Row) {
   for index, length in row.train_lengths() {
@@ -51,15 +51,14 @@ fn draw_ring(pen: Pen, stage: Stage, x: F64, level: F64, color: Color) {
   (wide, tall) = stage.ring_radii()
   phase = x / stage.columns.cell
   y = level + (stage.seconds * 1.6 - phase * 0.7).sin() * tall * 0.08
-  glow(pen, x, y, tall * 2.0, color, 0.2)
+  mist = color.mixed(white, 0.45)
+  glow(pen, x, y, tall * 2.0, color, 0.12)
   for billow in 0..billows {
     angle = tau * F64(billow) / F64(billows) + stage.seconds * 0.5 + phase
-    swell = 0.38 + 0.1 * (F64(billow) * 2.4 + stage.seconds * 2.0 + phase).sin()
-    disc(pen, x + wide * angle.cos(), y + tall * angle.sin(), wide * swell, color.css(0.42))
+    swell = 0.8 + 0.2 * (F64(billow) * 2.4 + stage.seconds * 2.0 + phase).sin()
+    glow(pen, x + wide * angle.cos(), y + tall * angle.sin(), wide * swell, mist, 0.7)
   }
 
   set_stroke(pen, color.css(), wide * 0.34)
   oval(pen, x, y, wide, tall)
-  set_stroke(pen, white.css(0.35), wide * 0.1)
-  oval(pen, x, y - wide * 0.22, wide, tall)
 }

@@ -65,8 +65,8 @@ fn draw_chimney(pen: Pen, stage: Stage, space: Int, is_lit: Bool) {
   if is_lit {
     glow(pen, x, top, tall * 1.7, gold, 0.55)
   } else {
-    pen.set_line_dash([3, 4])
-    set_stroke(pen, gold.css(0.85), 1.5)
+    pen.set_line_dash([wide * 0.25, wide * 0.3])
+    set_stroke(pen, gold.css(0.85), min(wide * 0.3, 1.5))
     oval(pen, x, stage.lane(), wide, tall)
     pen.set_line_dash([])
   }

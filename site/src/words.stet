@@ -28,15 +28,23 @@ pub fn puff(turn: Turn) -> Text {
   if turn.landed.has(space) { "Dispersed the ring at {space}." } else { "Added a ring at {space}." }
 }
 
+fn ring_count(game: Game) -> Text {
+  rings = game.row().rings
+  total = rings.size.with_noun("ring", "rings")
+  gone = rings.count(space => space > game.puzzle.length)
+  if gone == 0 { total } else { "{total} ({gone} out of sight)" }
+}
+
 pub fn outlook(game: Game) -> Text {
   (row, chimneys) = (game.row(), game.puzzle.chimneys)
-  rings = row.rings.size.with_noun("ring", "rings")
+  rings = ring_count(game)
   if chimneys.rings.is_empty() {
     return "{rings} in {row.trains().size.with_noun("train", "trains")}."
   }
 
   if game.arrival() is some(turn) { return "On course! The trains arrive on turn {turn}." }
   if row == chimneys { return "They'll hop away. They have to land there." }
+  if row.rings.size == chimneys.rings.size { return "{rings} will do, but not on this course." }
   "Not on course: {rings} for {chimneys.rings.size.with_noun("chimney", "chimneys")}."
 }
 
@@ -49,7 +57,7 @@ pub fn forecast(game: Game) -> Text {
 // A first hint only says when to puff. A full one says where, too.
 pub fn hint(game: Game, is_full: Bool) -> Text {
   if game.arrival() is not none { return "Touch nothing more, and let them run." }
-  plan = best_plan(game) else return "No {most_puffs} puffs can save this. Go back a turn or two."
+  plan = best_plan(game) else return dead_end(game)
   move = plan.first() else return "Take this puff back, and let them run."
   before = if move.turn > game.turn() and game.now.puff is not none {
     "Take this puff back. "
@@ -62,4 +70,13 @@ pub fn hint(game: Game, is_full: Bool) -> Text {
   }
 
   "{before}On turn {move.turn}, click space {move.space}."
+}
+
+// A friend's puzzle may need more puffs than the planner looks for.
+fn dead_end(game: Game) -> Text {
+  if game.turn() == 0 {
+    return "This takes over {most_puffs} puffs, which is further than a hint can see."
+  }
+
+  "No {most_puffs} puffs can save this. Go back a turn or two."
 }
