@@ -51,4 +51,4 @@ Tests check which notes a hop plays, but nobody has listened to them.
 | Drawing | paint, columns, stage, landscape, town, engine, steam, sheet |
 | Views | app, scene, diagram, heading, controls, arrival, workshop, help |
 
-It uses Stet's look, icons, tabs, dialog, toasts, tooltips, shortcuts and extra/undo. The map of stations is plain buttons and not tabs, since an arrow key on a tab would leave the game in progress.
+It uses Stet's look, icons, tabs, dialog, toasts, tooltips, shortcuts and extra/undo. The map of stations is plain buttons and not tabs, since an arrow key on a tab would leave the game in progress. extra/zoomable is left out, since it pans on a drag, and here a drag moves the puff.

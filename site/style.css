@@ -135,8 +135,8 @@ button.primary { background: var(--gold); color: #241a05; font-weight: 650 }
   min-height: 4.5rem;
 
   hgroup { flex: 1 1 22rem }
-  h2 { margin: 0; font-family: var(--font-heading); color: var(--gold); font-size: 1.25rem }
-  p { margin: 0; color: #c9c8e4; line-height: 1.35 }
+  hgroup h2 { margin: 0; font-family: var(--font-heading); color: var(--gold); font-size: 1.25rem }
+  hgroup p { margin: 0; color: #c9c8e4; line-height: 1.35 }
   dl { display: flex; gap: 1.25rem; margin: 0 }
   dl div { display: block }
   dt { color: var(--muted-foreground); font-size: 0.75rem }

@@ -27,7 +27,7 @@ test "a click adds or disperses a ring, and only one a turn" {
   tab = open_game()
   puff(tab, 9)
   expect rings(tab) == "2 to 3, 9"
-  expect report(tab) == ["3 rings will do, but not on this course.", "Added a ring at 9."]
+  expect report(tab) == ["The right number of rings, but not on course.", "Added a ring at 9."]
   puff(tab, 2)
   expect rings(tab) == "3"
   expect report(tab) == ["Not on course: 1 ring for 3 chimneys.", "Dispersed the ring at 2."]

@@ -44,7 +44,10 @@ pub fn outlook(game: Game) -> Text {
 
   if game.arrival() is some(turn) { return "On course! The trains arrive on turn {turn}." }
   if row == chimneys { return "They'll hop away. They have to land there." }
-  if row.rings.size == chimneys.rings.size { return "{rings} will do, but not on this course." }
+  if row.rings.size == chimneys.rings.size {
+    return "The right number of rings, but not on course."
+  }
+
   "Not on course: {rings} for {chimneys.rings.size.with_noun("chimney", "chimneys")}."
 }
 
