@@ -133,3 +133,30 @@ test "random clicks and keys never break the page" {
   set_time_limit(120s)
   open_game().run_random_steps(60)
 }
+
+test "the scene shows a puff before it has hopped" {
+  tab = open_game()
+  tab.set_reduced_motion(true)
+  puff(tab, 4)
+  expect painted(tab, pink) == [2, 3, 4]
+}
+
+// The spaces where the sky, just beside the middle, is bright with steam.
+fn steamy(tab: BrowserTab) -> List<Int> {
+  y = tab.bounding_box(css("#scene")).height * 0.42
+  [2, 3, 4, 5, 9, 10].filter(
+    space => tab.color_at(css("#scene"), x_of(tab, space) + 13.0, y).g > 180
+  )
+}
+
+test "the rearmost ring is seen to leave first" {
+  tab = open_game()
+  tab.set_frame_rate(60)
+  puff(tab, 9)
+  tab.click("Hop")
+  wait(200ms)
+  early = steamy(tab)
+  expect not early.has(2) and early.has(9) and not early.has(10)
+  wait(1s)
+  expect steamy(tab) == [4, 5, 10]
+}

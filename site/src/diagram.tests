@@ -61,8 +61,8 @@ test "a click on a row goes to that turn, and Undo brings back the puffs that it
   expect rings(tab) == "8 to 9, 20"
 }
 
-// Whether the top edge of a track's dashed outline passes over a space.
-fn has_track(tab: BrowserTab, turn: Int, space: Int) -> Bool {
+// Whether the top edge of a train's outline, dashed or solid, passes over a space.
+fn is_outlined(tab: BrowserTab, turn: Int, space: Int) -> Bool {
   (x, y) = (x_of(tab, space), y_of(tab, turn) - 14.5)
   [-2.0, 0.0, 2.0].any(shift => tab.color_at(css("#diagram"), x + shift, y).a > 100)
 }
@@ -70,10 +70,10 @@ fn has_track(tab: BrowserTab, turn: Int, space: Int) -> Bool {
 test "the tracks lead back from the chimneys" {
   tab = open_game()
   wait(400ms)
-  expect not has_track(tab, 4, 14)
+  expect not is_outlined(tab, 4, 14)
   tab.click("Tracks")
   wait(400ms)
-  expect [12, 13, 14, 15, 16].filter(space => has_track(tab, 4, space)) == [13, 14, 15]
+  expect [12, 13, 14, 15, 16].filter(space => is_outlined(tab, 4, space)) == [13, 14, 15]
 }
 
 test "a click on the present row puffs, and the arrow keys move between turns" {
@@ -83,4 +83,13 @@ test "a click on the present row puffs, and the arrow keys move between turns" {
   tab.pointer_down()
   tab.pointer_up()
   expect rings(tab) == "4 to 5, 9"
+}
+
+test "a winning puff shows in its own row, and the row where the trains arrive is outlined" {
+  tab = open_game()
+  tab.click("Hop")
+  puff(tab, 6)
+  wait(400ms)
+  expect painted(tab, 1, pink) == [4, 5, 6]
+  expect [2, 3, 4, 5].filter(turn => is_outlined(tab, turn, 17)) == [5]
 }
