@@ -1,0 +1,26 @@
+// The rules as SPEC.md words them, on bare lists. The page tests compare the canvases with this, so
+// it shares no code with the game.
+
+// Each ring in turn, from the rear, moves to the nearest empty space ahead.
+pub fn hop(rings: [Int]) -> List<Int> {
+  var row = rings.sorted()
+  for index in 0..row.size {
+    var space = row[index] + 1
+    while row.has(space) { space += 1 }
+    row[index] = space
+  }
+
+  row
+}
+
+// The length of the train that covers a space, or 0 if it's empty.
+pub fn length_at(rings: [Int], space: Int) -> Int {
+  if not rings.has(space) { return 0 }
+  var rear = space, front = space
+  while rings.has(rear - 1) { rear -= 1 }
+  while rings.has(front + 1) { front += 1 }
+  front - rear + 1
+}
+
+expect hop([1, 2, 4]) == [3, 5, 6]
+expect [0, 1, 2, 3, 4].map(space => length_at([1, 2, 4], space)) == [0, 2, 2, 0, 1]

@@ -1,0 +1,111 @@
+// Reads a station's whole diagram back from its pixels, as a line of text for each turn and a
+// character for each space. A solid ring is the digit of its color in the key, and a hollow one is
+// a letter, with "a" for 1.
+import test_tabs { BrowserTab, TestColor, css, wait }
+import ./player { open_game, pink, teal }
+
+// The colors of trains of 1, 2 and so on, up to those of 6 or more.
+const key_colors: List<TestColor> = [
+  TestColor { r: 226, g: 232, b: 250, a: 255 },
+  teal,
+  pink,
+  TestColor { r: 120, g: 178, b: 255, a: 255 },
+  TestColor { r: 190, g: 234, b: 110, a: 255 },
+  TestColor { r: 208, g: 150, b: 255, a: 255 },
+]
+
+pub fn symbol(length: Int, is_solid: Bool) -> Text {
+  symbols = if is_solid { ".123456" } else { ".abcdef" }
+  "{Char(symbols[min(length, 6)])}"
+}
+
+// `first` and `last` are the spaces that show.
+pub data Board { tab: BrowserTab, first: Int, last: Int, last_turn: Int, width: F64, height: F64 }
+
+// The window is large enough for each ring of the diagram to have its full radius of 10 pixels.
+pub fn open_board(station: Str, first: Int, last: Int, last_turn: Int) -> Board {
+  tab = open_game()
+  tab.resize(1280, 1100)
+  tab.set_reduced_motion(true)
+  tab.click("{station}, 0 stars")
+  box = tab.bounding_box(css("#diagram"))
+  Board { tab, first, last, last_turn, width: box.width, height: box.height }
+}
+
+fn Board.x(self, space: F64) -> F64 {
+  26.0 + (@width - 32.0) * (space - F64(@first) + 0.5) / F64(@last - @first + 1)
+}
+
+fn Board.y(self, turn: F64) -> F64 { 20.0 + (@height - 20.0) * (turn + 0.5) / F64(@last_turn + 1) }
+
+pub fn Board.puff(self, space: Int) { player.puff(@tab, space, @first, @last) }
+
+// The pixel that's this far to the right of a space's middle, and this far below it.
+fn Board.pixel(self, turn: Int, space: Int, right: F64, down: F64) -> TestColor {
+  @tab.color_at(css("#diagram"), @x(F64(space)) + right, @y(F64(turn)) + down)
+}
+
+fn Board.lines(self, describe: fn(Int, Int) -> Text) -> List<Text> {
+  wait(400ms)
+  var lines = List<Text>()
+  for turn in 0..=@last_turn {
+    var line = ""
+    for space in @first..=@last { line += describe(turn, space) }
+    lines.push(line)
+  }
+
+  lines
+}
+
+pub fn Board.rings(self) -> List<Text> {
+  @lines((turn, space) => {
+    rim = @pixel(turn, space, 8.0, 0.0)
+    index = key_colors.find(rim) else return "."
+    symbol(index + 1, is_solid: @pixel(turn, space, 3.5, 3.5) == rim)
+  })
+}
+
+// An added ring has a dark "+" on it, and a dispersed one leaves a white "-". Any other mark is
+// "?".
+pub fn Board.marks(self) -> List<Text> {
+  (dark, white) =
+    (TestColor { r: 20, g: 21, b: 46, a: 255 }, TestColor { r: 255, g: 255, b: 255, a: 255 })
+  @lines((turn, space) => {
+    across = @pixel(turn, space, 4.0, 0.0)
+    if across != dark and across != white { return "." }
+    is_cross = @pixel(turn, space, 0.0, 4.0) == across
+    if across == dark and is_cross { return "+" }
+    if across == white and not is_cross { "-" } else { "?" }
+  })
+}
+
+// The ribbons that cross a level between two rows, with a character for each third of a space. A
+// past hop's is a digit, and the forecast's fainter one is a letter.
+pub fn Board.ribbons_at(self, level: F64) -> Text {
+  var line = ""
+  for third in 3 * @first..=3 * @last {
+    x = @x(F64(third) / 3.0)
+    seen = light(@tab.color_at(css("#diagram"), x, @y(level)))
+
+    // The columns' tints go up into the margin, where no ribbon does.
+    backdrop = light(@tab.color_at(css("#diagram"), x, 19.0))
+    var guesses: List<(Text, F64)> = [(".", distance(seen, backdrop))]
+    for index, color in key_colors {
+      for (is_solid, opacity) in [(true, 0.3), (false, 0.11)] {
+        blend = List.filled_by(4, i => light(color)[i] * opacity + backdrop[i] * (1.0 - opacity))
+        guesses.push((symbol(index + 1, is_solid), distance(seen, blend)))
+      }
+    }
+
+    line += guesses.min_by(guess => guess.1)?.0 else "?"
+  }
+
+  line
+}
+
+// What a pixel adds to the picture behind it, and its opacity.
+fn light(color: TestColor) -> List<F64> {
+  [color.r, color.g, color.b, 255].map(channel => F64(channel * color.a) / 255.0)
+}
+
+fn distance(a: [F64], b: [F64]) -> F64 { List.filled_by(4, i => (a[i] - b[i]).abs()).sum() }
