@@ -2,6 +2,7 @@
 // character for each space. A solid ring is the digit of its color in the key, and a hollow one is
 // a letter, with "a" for 1.
 import test_tabs { BrowserTab, TestColor, css, wait }
+import ./plain
 import ./player { open_game, pink, teal }
 
 // The colors of trains of 1, 2 and so on, up to those of 6 or more.
@@ -57,6 +58,13 @@ fn Board.lines(self, describe: fn(Int, Int) -> Text) -> List<Text> {
   lines
 }
 
+// The line that these rings should be read as.
+pub fn Board.line_of(self, rings: [Int], is_solid: Bool) -> Text {
+  var line = ""
+  for space in @first..=@last { line += symbol(plain.length_at(rings, space), is_solid) }
+  line
+}
+
 pub fn Board.rings(self) -> List<Text> {
   @lines((turn, space) => {
     rim = @pixel(turn, space, 8.0, 0.0)
@@ -77,6 +85,57 @@ pub fn Board.marks(self) -> List<Text> {
     if across == dark and is_cross { return "+" }
     if across == white and not is_cross { "-" } else { "?" }
   })
+}
+
+// The trains that the gold outline of an arrival goes around, on each turn, as in "4-6 9-9".
+pub fn Board.arrivals(self) -> List<Text> {
+  @outlines(
+    (x, y) => @tab.color_at(css("#diagram"), x, y) == TestColor { r: 255, g: 200, b: 92, a: 255 }
+  )
+}
+
+// The same for the tracks, which are thin and dashed, and blend with what's behind them. Gold has
+// far more green than blue, which the ribbons of trains up to 4 long don't.
+pub fn Board.tracks(self) -> List<Text> {
+  @outlines((x, y) => [-2.0, -1.0, 0.0, 1.0, 2.0].any(shift => {
+    seen = light(@tab.color_at(css("#diagram"), x + shift, y))
+    seen[1] - seen[2] > 28.0
+  }))
+}
+
+// Follows the top edge of each row, where one outline carries on between a train's rings.
+fn Board.outlines(self, is_edge: fn(F64, F64) -> Bool) -> List<Text> {
+  wait(400ms)
+  var lines = List<Text>()
+  for turn in 0..=@last_turn {
+    y = @y(F64(turn)) - 14.5
+    var trains = List<(Int, Int)>()
+    for space in @first..=@last {
+      if not is_edge(@x(F64(space)), y) { continue }
+      if is_edge(@x(F64(space) - 0.5), y) {
+        trains[trains.size - 1].1 = space
+      } else {
+        trains.push((space, space))
+      }
+    }
+
+    lines.push(trains.map(((rear, front)) => "{rear}-{front}").join(" "))
+  }
+
+  lines
+}
+
+// The rings in the scene, written as a solid row of the diagram is. Each is read at its left side.
+pub fn Board.sky(self) -> Text {
+  wait(400ms)
+  y = @tab.bounding_box(css("#scene")).height * 0.42
+  var line = ""
+  for space in @first..=@last {
+    index = key_colors.find(@tab.color_at(css("#scene"), @x(F64(space) - 0.33), y))
+    line += symbol((index else -1) + 1, is_solid: true)
+  }
+
+  line
 }
 
 // The ribbons that cross a level between two rows, with a character for each third of a space. A

@@ -1,5 +1,6 @@
-import test_tabs { wait }
+import test_tabs { css, wait }
 import ./plain
+import ./player { report }
 import ./reader { Board, open_board, symbol }
 
 with test_tabs
@@ -93,5 +94,63 @@ test "each ribbon leads from a ring to its own landing, in its train's color" {
     thirds = if turn == 3 { 2 } else { 1 }
     expect board.ribbons_at(F64(turn) + F64(thirds) / 3.0)
       == ribbons_of(board, rings, thirds, is_past: turn < 3)
+  }
+}
+
+test "the tracks lead back through a collision and into the tunnel, whatever has been played" {
+  board = muddle()
+  expect board.tracks() == List.filled(8, "")
+  board.tab.click("Tracks")
+
+  // On turn 0, two rings of the longest train would be deeper in the tunnel than is drawn.
+  expect board.tracks() == [
+    "-2--2 4-5 8-9",
+    "-1-1 6-7 10-11",
+    "2-4 8-9 12-13",
+    "5-7 10-11 14-15",
+    "8-9 12-13 16-18",
+    "10-11 14-15 19-21",
+    "12-13 16-17 22-24",
+    "14-15 18-19 25-27",
+  ]
+}
+
+test "an early arrival is announced and outlined on its own turn, and then happens on it" {
+  board = open_board("Shunter's End", first: -2, last: 28, last_turn: 7)
+  board.puff(1)
+  board.tab.click("Hop")
+  board.tab.click("Hop")
+  expect board.arrivals() == List.filled(8, "") and board.tab.count(css(".report.good")) == 0
+
+  board.puff(10)
+  expect board.rings()[2..] == [
+    "........22...333...............",
+    "..........bb....ccc............",
+    "............bb.....ccc.........",
+    "..............bb......ccc......",
+    "................bb.......ccc...",
+    "...............................",
+  ]
+
+  for _ in 2..6 {
+    expect report(board.tab)[0] == "On course! The trains arrive on turn 6."
+    expect board.tab.count(css(".report.good")) == 1
+    expect board.arrivals() == ["", "", "", "", "", "", "14-15 23-25", ""]
+    board.tab.click("Hop")
+  }
+
+  expect report(board.tab) == ["All trains arrived together!"] and board.tab.is_disabled("Hop")
+}
+
+test "the scene shows each row of a collision as the forecast drew it" {
+  board = open_board("Muddle Junction", first: -2, last: 28, last_turn: 7)
+  board.puff(21)
+  forecast = board.rings()
+  var rings: List<Int> = [-2, -1, 0, 4, 5, 11, 21]
+  for turn in 0..=7 {
+    expect forecast[turn] == board.line_of(rings, is_solid: turn == 0)
+    expect board.sky() == board.line_of(rings, is_solid: true)
+    board.tab.press("h")
+    rings = plain.hop(rings)
   }
 }
