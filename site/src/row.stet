@@ -1,5 +1,6 @@
 // The row of spaces, and how its rings hop. The row has no ends, so a ring that's still in the
 // tunnel, or has drifted out of sight, is as much a part of it as any other.
+part proofs/row
 
 // Spaces are numbered in the direction of travel. `rings` has each ring's space, rearmost first.
 pub type Row { pub readonly rings: List<Int> }
@@ -13,6 +14,8 @@ pub data Train { rear: Int, length: Int }
 
 // Makes a row with a ring in each of these spaces, which may come in any order.
 pub fn Row.new(spaces: [Int]) -> Row {
+  claim every space: Int { result.has(space) == spaces.has(space) }
+
   var row = Row { rings: [] }
   for space in spaces {
     if not row.has(space) { row = row.toggled(space) }
@@ -42,6 +45,17 @@ spec fn is_taken(before: [Int], after: [Int], index: Int, space: Int) -> Bool {
     or (any ahead in index + 1..before.size { before[ahead] == space })
 }
 
+// A hop, described in a way that reads the same backward: no ring lands where one started, and
+// each passes only spaces that a ring leaves or lands in.
+pub spec fn is_hop(before: [Int], after: [Int]) -> Bool {
+  before.size == after.size
+    and (every i, ring in before { ring < after[i] })
+    and (every ring in before { not after.has(ring) })
+    and (every i, ring in before {
+      every space in ring + 1..after[i] { before.has(space) or after.has(space) }
+    })
+}
+
 // Plays one turn. The ring in `rings[i]` lands in `result.rings[i]`.
 pub fn Row.hopped(self) -> Row {
   claim result.rings.size == @rings.size
@@ -52,6 +66,8 @@ pub fn Row.hopped(self) -> Row {
   claim every i, ring in @rings {
     every space in ring + 1..result.rings[i] { is_taken(@rings, result.rings, i, space) }
   }
+
+  claim is_hop(@rings, result.rings)
 
   var landings = List<Int>()
   for ring in @rings {
@@ -65,9 +81,33 @@ pub fn Row.hopped(self) -> Row {
 }
 
 // The row that hops to this one. Running the rule in a mirror runs it backward in time.
-pub fn Row.unhopped(self) -> Row { @mirrored().hopped().mirrored() }
+pub fn Row.unhopped(self) -> Row {
+  claim is_hop(result.rings, @rings)
 
-fn Row.mirrored(self) -> Row { Row(@rings.map(ring => -ring)) }
+  reflection = @mirrored()
+  landings = reflection.hopped()
+  earlier = landings.mirrored()
+  proof hop_in_a_mirror(reflection.rings, landings.rings, earlier.rings, @rings)
+  earlier
+}
+
+spec fn is_mirror(image: [Int], rings: [Int]) -> Bool {
+  image.size == rings.size and every i, ring in image { ring == -rings[rings.size - 1 - i] }
+}
+
+fn Row.mirrored(self) -> Row {
+  claim is_mirror(result.rings, @rings)
+
+  Row { rings: @rings.reversed().map(ring => -ring) }
+}
+
+// Just one row hops to any given row, and `unhopped` finds it.
+pub proof fn hop_runs_backward(earlier: Row, later: Row) {
+  claim (earlier.hopped() == later) == (later.unhopped() == earlier)
+
+  one_future(earlier, earlier.hopped(), later)
+  one_past(earlier, later.unhopped(), later)
+}
 
 // The row's trains, rearmost first.
 pub fn Row.trains(self) -> List<Train> {
