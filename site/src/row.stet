@@ -109,10 +109,33 @@ pub proof fn hop_runs_backward(earlier: Row, later: Row) {
   one_past(earlier, later.unhopped(), later)
 }
 
+// Whether the spaces from `rear` on hold a whole train of this length.
+pub spec fn Row.has_train(self, rear: Int, length: Int) -> Bool {
+  length > 0
+    and (every space in rear..rear + length { @rings.has(space) })
+    and not @rings.has(rear - 1)
+    and not @rings.has(rear + length)
+}
+
+pub spec fn spaces_of(train: Train) -> [Int] { range_list(train.rear, train.rear + train.length) }
+
 // The row's trains, rearmost first.
 pub fn Row.trains(self) -> List<Train> {
+  claim every train in result { @has_train(train.rear, train.length) }
+  claim result.flat_map(spaces_of) == @rings
+
   var trains = List<Train>()
-  for ring in @rings {
+  for index, ring in @rings {
+    invariant trains.flat_map(spaces_of) == @rings[..index]
+    invariant (trains.size == 0) == (index == 0)
+    invariant if trains.last() is some(last) { last.rear + last.length - 1 == @rings[index - 1] }
+    invariant every train in trains { train.length > 0 and not @rings.has(train.rear - 1) }
+    invariant every train in trains {
+      every space in train.rear..train.rear + train.length { @rings.has(space) }
+    }
+
+    invariant every i in 0..trains.size - 1 { not @rings.has(trains[i].rear + trains[i].length) }
+
     if @has(ring - 1) {
       trains[trains.size - 1].length += 1
     } else {
@@ -125,5 +148,35 @@ pub fn Row.trains(self) -> List<Train> {
 
 // For each ring, the length of the train that it's in.
 pub fn Row.train_lengths(self) -> List<Int> {
-  @trains().flat_map(train => List.filled(train.length, train.length))
+  claim result.size == @rings.size
+  claim every i, ring in @rings {
+    any train in @trains() {
+      train.rear <= ring < train.rear + train.length and result[i] == train.length
+    }
+  }
+
+  trains = @trains()
+  var lengths = List<Int>()
+  for index, train in trains {
+    invariant lengths.size == trains[..index].flat_map(spaces_of).size
+    invariant lengths.size <= @rings.size
+    invariant every i, length in lengths {
+      any done in trains {
+        done.rear <= @rings[i] < done.rear + done.length and length == done.length
+      }
+    }
+
+    prove trains == trains[..index] + [train] + trains[index + 1..]
+    prove @rings
+      == trains[..index].flat_map(spaces_of)
+        + spaces_of(train)
+        + trains[index + 1..].flat_map(spaces_of)
+    prove every i in lengths.size..lengths.size + train.length {
+      @rings[i] == train.rear + i - lengths.size
+    }
+
+    lengths.grow_by(train.length, train.length)
+  }
+
+  lengths
 }
