@@ -1,5 +1,5 @@
 // A game in progress: what the player may do in a turn, when it ends, and its forecast.
-import ./row { Row }
+import ./row { Row, same_spaces }
 
 // The player can reach spaces 1 to `length`. Those before them are in the tunnel. With no
 // chimneys there's nothing to win, and the rings just run until the last turn.
@@ -26,6 +26,19 @@ fn Puzzle.outcome(self, turn: Int, landed: Row) -> Outcome {
 pub type Game { pub readonly puzzle: Puzzle, pub readonly past: List<Turn>, pub readonly now: Turn }
   claim @past.size <= @puzzle.last_turn
 
+  // Play began from the puzzle's start, and each turn since began with the hop of the one before.
+  claim turn_of(@past, @now, 0).landed == @puzzle.start
+  claim every i, turn in @past { turn.row().hopped() == turn_of(@past, @now, i + 1).landed }
+
+  // Nothing is played once a game is over, and no puff is ever out of reach.
+  claim every i, turn in @past { @puzzle.outcome(i, turn.landed) == :under_way }
+  claim @now.puff is none or @puzzle.outcome(@past.size, @now.landed) == :under_way
+  claim every turn in @past + [@now] {
+    if turn.puff is some(space) { 1 <= space <= @puzzle.length }
+  }
+
+spec fn turn_of(past: [Turn], now: Turn, number: Int) -> Turn { past.get(number) else now }
+
 pub fn Game.new(puzzle: Puzzle) -> Game {
   Game { puzzle, past: [], now: Turn { landed: puzzle.start } }
 }
@@ -35,7 +48,18 @@ pub fn Game.turn(self) -> Size { @past.size }
 
 pub fn Game.row(self) -> Row { @now.row() }
 
-pub fn Game.outcome(self) -> Outcome { @puzzle.outcome(@turn(), @now.landed) }
+pub fn Game.outcome(self) -> Outcome {
+  spec chimneys = @puzzle.chimneys
+  spec is_matched = every space: Int { @now.landed.has(space) == chimneys.has(space) }
+  claim (result == :arrived) == (@turn() > 0 and chimneys.rings.size > 0 and is_matched)
+  claim (result == :out_of_turns) == (result != :arrived and @turn() == @puzzle.last_turn)
+
+  // A win is never shown with a chimney bare or a ring astray, even by a puff.
+  claim if result == :arrived { @row() == chimneys }
+
+  proof same_spaces(@now.landed, @puzzle.chimneys)
+  @puzzle.outcome(@turn(), @now.landed)
+}
 
 pub fn Game.is_over(self) -> Bool { @outcome() != :under_way }
 
@@ -131,6 +155,12 @@ pub fn Game.played_out(self, moves: [Move]) -> Game {
 
 // Every puff so far, including this turn's.
 pub fn Game.moves(self) -> List<Move> {
+  spec turns = @past + [@now]
+  claim result.size == turns.count(turn => turn.puff is not none)
+  claim every move: Move {
+    result.has(move) == (0 <= move.turn <= @turn() and turns[move.turn].puff == move.space)
+  }
+
   var moves = List<Move>()
   for turn, played in @past + [@now] {
     if played.puff is some(space) { moves.push(Move { turn, space }) }

@@ -26,6 +26,15 @@ pub fn Row.new(spaces: [Int]) -> Row {
 
 pub fn Row.has(self, space: Int) -> Bool { @rings.has(space) }
 
+// Rows are equal just when they have rings in the same spaces.
+pub proof fn same_spaces(a: Row, b: Row) {
+  claim (a == b) == every space: Int { a.has(space) == b.has(space) }
+
+  if every space: Int { a.has(space) == b.has(space) } {
+    same_members_sorted(a.rings, b.rings, (x, y) => x < y)
+  }
+}
+
 // Disperses the ring in this space, or adds one if it's empty.
 pub fn Row.toggled(self, space: Int) -> Row {
   claim result.has(space) != @has(space)
