@@ -1,6 +1,8 @@
 // A game in progress: what the player may do in a turn, when it ends, and its forecast.
 import ./row { Row, same_spaces }
 
+part proofs/game
+
 // The player can reach spaces 1 to `length`. Those before them are in the tunnel. With no
 // chimneys there's nothing to win, and the rings just run until the last turn.
 pub data Puzzle { start: Row, chimneys: Row, length: Int, last_turn: Size }
@@ -139,10 +141,46 @@ pub fn Game.arrival(self) -> Int? {
   if ending.outcome() == :arrived { ending.turn() } else { none }
 }
 
+// The trains are on course just when the hops will bring them in, and on the very turn that's
+// given.
+pub proof fn arrival_comes_true(game: Game, hops: Size) {
+  claim if game.forecast() returns _ {
+    (left_alone(game, hops).outcome() == :arrived)
+      == (game.arrival() is some(turn) and turn <= game.turn() + hops)
+  }
+
+  ends_with_the_forecast(game)
+  forecast_comes_true(game, hops)
+  stops_with_the_forecast(game, hops)
+}
+
+// The arrival's outline goes on the diagram's last row, whose rings are the chimneys. If there's no
+// arrival, the forecast never shows them there.
+pub proof fn arrival_ends_the_forecast(game: Game) {
+  spec (forecast, chimneys) = (game.forecast(), game.puzzle.chimneys)
+  claim if game.arrival() is some(turn) {
+    turn == game.turn() + forecast.size and (forecast.last() else game.row()) == chimneys
+  } else {
+    chimneys.rings.is_empty() or every row in forecast { row != chimneys }
+  }
+
+  ends_with_the_forecast(game)
+  stops_with_the_forecast(game, forecast.size)
+  if forecast.size > 0 { forecast_comes_true(game, forecast.size - 1) }
+  only_the_end_arrives(game)
+}
+
 // The finished game that these moves lead to.
 pub fn Game.played_out(self, moves: [Move]) -> Game {
+  claim result.is_over() and result.turn() >= @turn() and identical(result.puzzle, @puzzle)
+  claim if moves.is_empty() { identical(result, left_alone(self, result.turn() - @turn())) }
+
   var game = copy self
   while not game.is_over() {
+    invariant game.turn() >= @turn() and identical(game.puzzle, @puzzle)
+    invariant if moves.is_empty() { identical(game, left_alone(self, game.turn() - @turn())) }
+
+    proof one_more_hop(self, game.turn() - @turn())
     if moves.first_where(move => move.turn == game.turn()) is some(move) {
       game.set_puff(move.space)
     }

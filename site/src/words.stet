@@ -36,6 +36,12 @@ fn ring_count(game: Game) -> Text {
 }
 
 pub fn outlook(game: Game) -> Text {
+  claim if game.arrival() is some(turn) {
+    result == "On course! The trains arrive on turn {turn}."
+  } else {
+    not result.starts_with("On course")
+  }
+
   (row, chimneys) = (game.row(), game.puzzle.chimneys)
   rings = ring_count(game)
   if chimneys.rings.is_empty() {

@@ -1,0 +1,39 @@
+// The lemmas behind the claims in game.stet.
+part of game
+
+proof fn one_more_hop(game: Game, hops: Int) {
+  require hops >= 0
+  claim identical(left_alone(game, hops + 1), left_alone(game, hops).hopped())
+  decreases hops
+
+  if hops > 0 { one_more_hop(game.hopped(), hops - 1) }
+}
+
+proof fn stops_with_the_forecast(game: Game, hops: Size) {
+  spec length = game.forecast().size
+  claim left_alone(game, hops).turn() == game.turn() + min(hops, length)
+    and identical(left_alone(game, hops).puzzle, game.puzzle)
+    and if hops >= length { identical(left_alone(game, hops), left_alone(game, length)) }
+
+  decreases hops
+
+  if hops > 0 { stops_with_the_forecast(game.hopped(), hops - 1) }
+}
+
+proof fn ends_with_the_forecast(game: Game) {
+  claim identical(game.played_out([]), left_alone(game, game.forecast().size))
+
+  hops = game.played_out([]).turn() - game.turn()
+  forecast_comes_true(game, hops)
+  stops_with_the_forecast(game, hops)
+}
+
+proof fn only_the_end_arrives(game: Game) {
+  claim if not game.puzzle.chimneys.rings.is_empty() and game.forecast().has(game.puzzle.chimneys) {
+    left_alone(game, game.forecast().size).outcome() == :arrived
+  }
+
+  decreases game.puzzle.last_turn - game.turn()
+
+  if not game.is_over() { only_the_end_arrives(game.hopped()) }
+}
