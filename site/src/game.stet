@@ -1,5 +1,5 @@
 // A game in progress: what the player may do in a turn, when it ends, and its forecast.
-import ./row { Row, same_spaces }
+import ./row { Row, is_hop, same_spaces }
 
 part proofs/game
 
@@ -30,7 +30,10 @@ pub type Game { pub readonly puzzle: Puzzle, pub readonly past: List<Turn>, pub 
 
   // Play began from the puzzle's start, and each turn since began with the hop of the one before.
   claim turn_of(@past, @now, 0).landed == @puzzle.start
-  claim every i, turn in @past { turn.row().hopped() == turn_of(@past, @now, i + 1).landed }
+  claim every i, turn in @past {
+    next = turn_of(@past, @now, i + 1).landed
+    turn.row().hopped() == next and is_hop(turn.row().rings, next.rings)
+  }
 
   // Nothing is played once a game is over, and no puff is ever out of reach.
   claim every i, turn in @past { @puzzle.outcome(i, turn.landed) == :under_way }
@@ -47,6 +50,8 @@ pub fn Game.new(puzzle: Puzzle) -> Game {
 
 // Turns are numbered from 0, so this is also the number of hops so far.
 pub fn Game.turn(self) -> Size { @past.size }
+
+pub spec fn Game.on_turn(self, number: Int) -> Turn { turn_of(@past, @now, number) }
 
 pub fn Game.row(self) -> Row { @now.row() }
 
@@ -170,16 +175,30 @@ pub proof fn arrival_ends_the_forecast(game: Game) {
   only_the_end_arrives(game)
 }
 
+// The puff that these moves make on a turn. One that's out of reach is passed over.
+pub spec fn Game.puff_on(self, turn: Int, moves: [Move]) -> Int? {
+  if moves.first_where(move => move.turn == turn) is some(move) and 1 <= move.space <= @puzzle.length {
+    return move.space
+  }
+
+  if turn == @turn() { @now.puff } else { none }
+}
+
 // The finished game that these moves lead to.
 pub fn Game.played_out(self, moves: [Move]) -> Game {
   claim result.is_over() and result.turn() >= @turn() and identical(result.puzzle, @puzzle)
   claim if moves.is_empty() { identical(result, left_alone(self, result.turn() - @turn())) }
+  claim result.on_turn(@turn()).landed == @now.landed
+  claim every turn in @turn()..result.turn() { result.past[turn].puff == @puff_on(turn, moves) }
 
   var game = copy self
   while not game.is_over() {
     invariant game.turn() >= @turn() and identical(game.puzzle, @puzzle)
     invariant if moves.is_empty() { identical(game, left_alone(self, game.turn() - @turn())) }
 
+    invariant game.on_turn(@turn()).landed == @now.landed
+    invariant game.now.puff == (if game.turn() == @turn() { @now.puff } else { none })
+    invariant every turn in @turn()..game.turn() { game.past[turn].puff == @puff_on(turn, moves) }
     proof one_more_hop(self, game.turn() - @turn())
     if moves.first_where(move => move.turn == game.turn()) is some(move) {
       game.set_puff(move.space)

@@ -1,6 +1,8 @@
 // Finds the fewest puffs that bring the trains in, for hints and for setting a puzzle's par.
 import ./game { Game, Move, Puzzle }
-import ./row { Row }
+import ./row { Row, is_hop, one_future, one_past }
+
+part proofs/planner
 
 // Each further puff makes the search about a hundred times longer.
 pub const most_puffs = 3
@@ -24,9 +26,30 @@ pub fn best_plan(game: Game) -> List<Move>? {
 
 // The rows that lead to the chimneys, going back in time from the last hop.
 pub fn approaches(puzzle: Puzzle) -> List<Row> {
+  claim result.size == puzzle.last_turn and leads_to(result, puzzle.chimneys)
+
   var rows = List<Row>()
   for _ in 0..puzzle.last_turn { rows.push((rows.last() else puzzle.chimneys).unhopped()) }
   rows
+}
+
+// Each row hops to the one before it in the list, and the first hops to `goal`.
+pub spec fn leads_to(rows: [Row], goal: Row) -> Bool {
+  every i, row in rows {
+    is_hop(row.rings, (if i == 0 { goal } else { rows[i - 1] }).rings)
+  }
+}
+
+// Rings that are left alone arrive after so many hops just when they're on that row of the tracks.
+pub proof fn tracks_are_the_only_way(game: Game, hops: Size) {
+  require not game.is_over(), not game.puzzle.chimneys.rings.is_empty()
+  require 1 <= hops <= game.puzzle.last_turn - game.turn()
+  claim (game.arrival() == game.turn() + hops) == (game.row() == approaches(game.puzzle)[hops - 1])
+
+  ending = game.played_out([])
+  tracks = approaches(game.puzzle)
+  if game.arrival() == game.turn() + hops { came_by_the_tracks(ending, tracks, game.turn()) }
+  if game.row() == tracks[hops - 1] { goes_by_the_tracks(ending, tracks, game.turn(), hops) }
 }
 
 fn Search.approaches_in_time(self, turn: Int) -> [Row] { @approaches[..@puzzle.last_turn - turn] }

@@ -40,7 +40,7 @@ proof fn hop_in_a_mirror(
   }
 }
 
-proof fn one_future(before: Row, a: Row, b: Row) {
+pub proof fn one_future(before: Row, a: Row, b: Row) {
   claim if is_hop(before.rings, a.rings) and is_hop(before.rings, b.rings) { a == b }
 
   if is_hop(before.rings, a.rings) and is_hop(before.rings, b.rings) {
@@ -64,7 +64,7 @@ proof fn same_landings(before: Row, a: Row, b: Row, count: Int) {
   }
 }
 
-proof fn one_past(a: Row, b: Row, after: Row) {
+pub proof fn one_past(a: Row, b: Row, after: Row) {
   claim if is_hop(a.rings, after.rings) and is_hop(b.rings, after.rings) { a == b }
 
   if is_hop(a.rings, after.rings) and is_hop(b.rings, after.rings) { same_starts(a, b, after, 0) }
