@@ -1,5 +1,5 @@
 // A game in progress: what the player may do in a turn, when it ends, and its forecast.
-import ./row { Row, is_hop, same_spaces }
+import ./row { Row, same_spaces }
 
 part proofs/game
 
@@ -31,9 +31,11 @@ pub type Game { pub readonly puzzle: Puzzle, pub readonly past: List<Turn>, pub 
   // Play began from the puzzle's start, and each turn since began with the hop of the one before.
   claim turn_of(@past, @now, 0).landed == @puzzle.start
   claim every i, turn in @past {
-    next = turn_of(@past, @now, i + 1).landed
-    turn.row().hopped() == next and is_hop(turn.row().rings, next.rings)
+    turn.row().hopped() == turn_of(@past, @now, i + 1).landed
   }
+
+  // Those hops were really worked out, so a proof may use what's known of them.
+  claim every turn in @past { turn.row() returns _ and turn.row().hopped() returns _ }
 
   // Nothing is played once a game is over, and no puff is ever out of reach.
   claim every i, turn in @past { @puzzle.outcome(i, turn.landed) == :under_way }
@@ -86,6 +88,9 @@ pub fn Game.set_puff(edit self, puff: Int?) {
   if puff is some(space) and not @can_touch(space) { return }
   @now.puff = puff
 }
+
+// The game as this turn began.
+pub spec fn Game.without_puff(self) -> Game { Game { ..self, now: Turn { landed: @now.landed } } }
 
 // The game after this turn has ended.
 pub fn Game.hopped(self) -> Game {

@@ -1,6 +1,6 @@
 // Finds the fewest puffs that bring the trains in, for hints and for setting a puzzle's par.
 import ./game { Game, Move, Puzzle }
-import ./row { Row, is_hop, one_future, one_past }
+import ./row { Row, is_hop, one_future, one_past, same_spaces }
 
 part proofs/planner
 
@@ -10,18 +10,41 @@ pub const most_puffs = 3
 // `approaches[i]` is the row that arrives by itself after i + 1 hops. A hop can be run backward,
 // so there's only one such row, and the last puff of a plan can be read off without a search.
 type Search { puzzle: Puzzle, approaches: List<Row> }
+  claim not @puzzle.chimneys.rings.is_empty()
+  claim @approaches.size == @puzzle.last_turn and leads_to(@approaches, @puzzle.chimneys)
 
 // The shortest plan from the start of this turn, which may undo the puff that's been chosen in it.
 // Returns none if there's no plan within `most_puffs`.
 pub fn best_plan(game: Game) -> List<Move>? {
+  claim if result is some(moves) {
+    moves.size <= most_puffs
+      and is_playable(game.puzzle, game.turn(), moves)
+      and game.without_puff().played_out(moves).outcome() == :arrived
+  }
+
   if game.is_over() or game.puzzle.chimneys.rings.is_empty() { return none }
   search = Search { puzzle: game.puzzle, approaches: approaches(game.puzzle) }
-  if search.approaches_in_time(game.turn()).has(game.now.landed) { return [] }
+  if search.approaches_in_time(game.turn()).has(game.now.landed) {
+    proof wins_untouched(search, game.now.landed, game.turn())
+    proof plays_out(game, [])
+    return []
+  }
+
   for puffs in 1..=most_puffs {
-    if search.plan(game.now.landed, game.turn(), puffs) is some(moves) { return moves }
+    if search.plan(game.now.landed, game.turn(), puffs) is some(moves) {
+      proof plays_out(game, moves)
+      return moves
+    }
   }
 
   none
+}
+
+// The moves are in order, on different turns that are still to play, and within the player's reach.
+pub spec fn is_playable(puzzle: Puzzle, turn: Int, moves: [Move]) -> Bool {
+  (every move in moves {
+    turn <= move.turn < puzzle.last_turn and 1 <= move.space <= puzzle.length
+  }) and every i in 1..moves.size { moves[i - 1].turn < moves[i].turn }
 }
 
 // The rows that lead to the chimneys, going back in time from the last hop.
@@ -54,22 +77,28 @@ pub proof fn tracks_are_the_only_way(game: Game, hops: Size) {
 
 fn Search.approaches_in_time(self, turn: Int) -> [Row] { @approaches[..@puzzle.last_turn - turn] }
 
-// A plan of exactly this many puffs, for a row that has just landed on `first_turn`.
-fn Search.plan(self, landed: Row, first_turn: Int, puffs: Int) -> List<Move>? {
-  var row = landed
-  for turn in first_turn..@puzzle.last_turn {
-    if not @might_arrive(row, puffs) { return none }
-    if @plan_puffing_now(row, turn, puffs) is some(moves) { return moves }
-    row = row.hopped()
-  }
+// A plan of exactly this many puffs, for a row that has just landed on this turn.
+fn Search.plan(self, row: Row, turn: Int, puffs: Int) -> List<Move>? {
+  proved require turn >= 0 and puffs >= 1
+  claim if result is some(moves) { moves.size == puffs and wins(@puzzle, row, turn, moves) }
 
-  none
+  if turn >= @puzzle.last_turn or not @might_arrive(row, puffs) { return none }
+  if @plan_puffing_now(row, turn, puffs) is some(moves) { return moves }
+  next = row.hopped()
+  later = try @plan(next, turn + 1, puffs)
+  proof wins_after_waiting(@puzzle, row, next, turn, later)
+  later
 }
 
 fn Search.plan_puffing_now(self, row: Row, turn: Int, puffs: Int) -> List<Move>? {
+  proved require 0 <= turn < @puzzle.last_turn and puffs >= 1
+  claim if result is some(moves) { moves.size == puffs and wins(@puzzle, row, turn, moves) }
+
   if puffs == 1 { return [Move { turn, space: try @last_puff(row, turn) }] }
   for space in 1..=@puzzle.length {
-    if @plan(row.toggled(space).hopped(), turn + 1, puffs - 1) is some(later) {
+    next = row.toggled(space).hopped()
+    if @plan(next, turn + 1, puffs - 1) is some(later) {
+      proof wins_after_puffing(@puzzle, row, next, Move { turn, space }, later)
       return [Move { turn, space }] + later
     }
   }
@@ -79,8 +108,12 @@ fn Search.plan_puffing_now(self, row: Row, turn: Int, puffs: Int) -> List<Move>?
 
 // The space to change so that the row needs no more help.
 fn Search.last_puff(self, row: Row, turn: Int) -> Int? {
-  for approach in @approaches_in_time(turn) {
-    if only_difference(row.rings, approach.rings) is some(space) and 1 <= space <= @puzzle.length {
+  proved require 0 <= turn < @puzzle.last_turn
+  claim if result is some(space) { wins(@puzzle, row, turn, [Move { turn, space }]) }
+
+  for index, approach in @approaches_in_time(turn) {
+    if only_difference(row, approach) is some(space) and 1 <= space <= @puzzle.length {
+      proof wins_by_joining(self, row, Move { turn, space }, index)
       return space
     }
   }
@@ -96,9 +129,12 @@ fn Search.might_arrive(self, row: Row, puffs: Int) -> Bool {
   row.rings.count(ring => ring >= chimneys[chimneys.size - 1]) <= (puffs + surplus) / 2
 }
 
-// If one sorted list is the other with one more space in it, returns that space.
-fn only_difference(longer: [Int], shorter: [Int]) -> Int? {
-  if longer.size < shorter.size { return only_difference(shorter, longer) }
+// If one row is the other with one more ring in it, returns that ring's space.
+fn only_difference(a: Row, b: Row) -> Int? {
+  claim if result is some(space) { differ_at(a, b, space) }
+
+  if a.rings.size < b.rings.size { return only_difference(b, a) }
+  (longer, shorter) = (a.rings, b.rings)
   if longer.size != shorter.size + 1 { return none }
   var same = 0
   while same < shorter.size and longer[same] == shorter[same] { same += 1 }
