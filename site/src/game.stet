@@ -30,9 +30,7 @@ pub type Game { pub readonly puzzle: Puzzle, pub readonly past: List<Turn>, pub 
 
   // Play began from the puzzle's start, and each turn since began with the hop of the one before.
   claim turn_of(@past, @now, 0).landed == @puzzle.start
-  claim every i, turn in @past {
-    turn.row().hopped() == turn_of(@past, @now, i + 1).landed
-  }
+  claim every i, turn in @past { turn.row().hopped() == turn_of(@past, @now, i + 1).landed }
 
   // Those hops were really worked out, so a proof may use what's known of them.
   claim every turn in @past { turn.row() returns _ and turn.row().hopped() returns _ }
@@ -182,7 +180,8 @@ pub proof fn arrival_ends_the_forecast(game: Game) {
 
 // The puff that these moves make on a turn. One that's out of reach is passed over.
 pub spec fn Game.puff_on(self, turn: Int, moves: [Move]) -> Int? {
-  if moves.first_where(move => move.turn == turn) is some(move) and 1 <= move.space <= @puzzle.length {
+  if moves.first_where(move => move.turn == turn) is some(move)
+      and 1 <= move.space <= @puzzle.length {
     return move.space
   }
 
@@ -204,6 +203,7 @@ pub fn Game.played_out(self, moves: [Move]) -> Game {
     invariant game.on_turn(@turn()).landed == @now.landed
     invariant game.now.puff == (if game.turn() == @turn() { @now.puff } else { none })
     invariant every turn in @turn()..game.turn() { game.past[turn].puff == @puff_on(turn, moves) }
+
     proof one_more_hop(self, game.turn() - @turn())
     if moves.first_where(move => move.turn == game.turn()) is some(move) {
       game.set_puff(move.space)

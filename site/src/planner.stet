@@ -22,6 +22,15 @@ pub fn best_plan(game: Game) -> List<Move>? {
       and game.without_puff().played_out(moves).outcome() == :arrived
   }
 
+  // No way to win from here takes fewer puffs. With no plan, they all take too many.
+  claim every won: Game {
+    if won.outcome() == :arrived
+        and not game.is_over()
+        and passes(won, game.puzzle, game.now.landed, game.turn()) {
+      puffs_from(won, game.turn()) >= (result?.size else most_puffs + 1)
+    }
+  }
+
   if game.is_over() or game.puzzle.chimneys.rings.is_empty() { return none }
   search = Search { puzzle: game.puzzle, approaches: approaches(game.puzzle) }
   if search.approaches_in_time(game.turn()).has(game.now.landed) {
@@ -30,14 +39,28 @@ pub fn best_plan(game: Game) -> List<Move>? {
     return []
   }
 
-  for puffs in 1..=most_puffs {
+  proof needs_a_puff(search, game.now.landed, game.turn())
+  for puffs in 1..most_puffs + 1 {
+    invariant needs_at_least(game.puzzle, game.now.landed, game.turn(), puffs)
+
     if search.plan(game.now.landed, game.turn(), puffs) is some(moves) {
       proof plays_out(game, moves)
       return moves
     }
+
+    proof needs_more(game.puzzle, game.now.landed, game.turn(), puffs)
   }
 
   none
+}
+
+// Whether `game` is a game of this puzzle, in which `row` landed on this turn.
+pub spec fn passes(game: Game, puzzle: Puzzle, row: Row, turn: Int) -> Bool {
+  game.puzzle == puzzle and 0 <= turn <= game.turn() and game.on_turn(turn).landed == row
+}
+
+pub spec fn puffs_from(game: Game, turn: Int) -> Int {
+  game.past[turn.clamp(0, game.turn())..].count(played => played.puff is not none)
 }
 
 // The moves are in order, on different turns that are still to play, and within the player's reach.
@@ -81,10 +104,13 @@ fn Search.approaches_in_time(self, turn: Int) -> [Row] { @approaches[..@puzzle.l
 fn Search.plan(self, row: Row, turn: Int, puffs: Int) -> List<Move>? {
   proved require turn >= 0 and puffs >= 1
   claim if result is some(moves) { moves.size == puffs and wins(@puzzle, row, turn, moves) }
+  claim if result is none { cannot_win(@puzzle, row, turn, puffs) }
 
+  proof only_if_it_might_arrive(self, row, turn, puffs)
   if turn >= @puzzle.last_turn or not @might_arrive(row, puffs) { return none }
   if @plan_puffing_now(row, turn, puffs) is some(moves) { return moves }
   next = row.hopped()
+  proof cannot_win_either_way(@puzzle, row, next, turn, puffs)
   later = try @plan(next, turn + 1, puffs)
   proof wins_after_waiting(@puzzle, row, next, turn, later)
   later
@@ -93,14 +119,23 @@ fn Search.plan(self, row: Row, turn: Int, puffs: Int) -> List<Move>? {
 fn Search.plan_puffing_now(self, row: Row, turn: Int, puffs: Int) -> List<Move>? {
   proved require 0 <= turn < @puzzle.last_turn and puffs >= 1
   claim if result is some(moves) { moves.size == puffs and wins(@puzzle, row, turn, moves) }
+  claim if result is none {
+    every space in 1..=@puzzle.length { cannot_win_by(@puzzle, row, Move { turn, space }, puffs) }
+  }
 
   if puffs == 1 { return [Move { turn, space: try @last_puff(row, turn) }] }
   for space in 1..=@puzzle.length {
+    invariant every tried in 1..space {
+      cannot_win_by(@puzzle, row, Move { turn, space: tried }, puffs)
+    }
+
     next = row.toggled(space).hopped()
     if @plan(next, turn + 1, puffs - 1) is some(later) {
       proof wins_after_puffing(@puzzle, row, next, Move { turn, space }, later)
       return [Move { turn, space }] + later
     }
+
+    proof cannot_win_after_puffing(@puzzle, row, next, Move { turn, space }, puffs)
   }
 
   none
@@ -110,12 +145,25 @@ fn Search.plan_puffing_now(self, row: Row, turn: Int, puffs: Int) -> List<Move>?
 fn Search.last_puff(self, row: Row, turn: Int) -> Int? {
   proved require 0 <= turn < @puzzle.last_turn
   claim if result is some(space) { wins(@puzzle, row, turn, [Move { turn, space }]) }
+  claim if result is none {
+    every space in 1..=@puzzle.length { cannot_win_by(@puzzle, row, Move { turn, space }, 1) }
+  }
 
   for index, approach in @approaches_in_time(turn) {
+    invariant every tried in 0..index {
+      every space in 1..=@puzzle.length { not differ_at(row, @approaches[tried], space) }
+    }
+
     if only_difference(row, approach) is some(space) and 1 <= space <= @puzzle.length {
       proof wins_by_joining(self, row, Move { turn, space }, index)
       return space
     }
+  }
+
+  prove every space in 1..=@puzzle.length {
+    cannot_win_by(@puzzle, row, Move { turn, space }, 1)
+  } by {
+    cannot_win_off_the_tracks(self, row, Move { turn, space })
   }
 
   none
@@ -132,9 +180,18 @@ fn Search.might_arrive(self, row: Row, puffs: Int) -> Bool {
 // If one row is the other with one more ring in it, returns that ring's space.
 fn only_difference(a: Row, b: Row) -> Int? {
   claim if result is some(space) { differ_at(a, b, space) }
+  claim every space: Int {
+    if differ_at(a, b, space) { result == space }
+  }
 
   if a.rings.size < b.rings.size { return only_difference(b, a) }
   (longer, shorter) = (a.rings, b.rings)
+  prove every space: Int {
+    if differ_at(a, b, space) { is_cut_from(shorter, longer, space) }
+  } by {
+    one_ring_apart(a, b, space)
+  }
+
   if longer.size != shorter.size + 1 { return none }
   var same = 0
   while same < shorter.size and longer[same] == shorter[same] { same += 1 }

@@ -44,11 +44,6 @@ spec fn differ_at(a: Row, b: Row, space: Int) -> Bool {
   every other: Int { (a.has(other) != b.has(other)) == (other == space) }
 }
 
-// Whether `game` is a game of this puzzle, in which `row` landed on this turn.
-spec fn passes(game: Game, puzzle: Puzzle, row: Row, turn: Int) -> Bool {
-  game.puzzle == puzzle and 0 <= turn <= game.turn() and game.on_turn(turn).landed == row
-}
-
 spec fn follows(game: Game, turn: Int, moves: [Move]) -> Bool {
   every later in turn..game.turn() {
     game.past[later].puff == moves.first_where(move => move.turn == later)?.space
@@ -152,5 +147,233 @@ proof fn wins_after_puffing(puzzle: Puzzle, row: Row, next: Row, move: Move, lat
       prove follows(ending, move.turn + 1, later)
       prove ends_well(ending, puzzle, next, move.turn + 1, later)
     }
+  }
+}
+
+// `shorter` is `longer` with this space left out.
+spec fn is_cut_from(shorter: [Int], longer: [Int], space: Int) -> Bool {
+  index = longer.find(space) else return false
+  shorter == longer[..index] + longer[index + 1..]
+}
+
+proof fn one_ring_apart(a: Row, b: Row, space: Int) {
+  require differ_at(a, b, space)
+  claim is_cut_from(b.rings, a.rings, space) or is_cut_from(a.rings, b.rings, space)
+
+  if a.has(space) { one_ring_more(a, b, space) } else { one_ring_more(b, a, space) }
+}
+
+proof fn one_ring_more(a: Row, b: Row, space: Int) {
+  require differ_at(a, b, space), a.has(space)
+  claim is_cut_from(b.rings, a.rings, space)
+
+  index = a.rings.find(space) else 0
+  rest = a.rings[..index] + a.rings[index + 1..]
+  prove every ring in b.rings { a.has(ring) and ring != space }
+  prove every ring in rest { a.has(ring) and ring != space }
+  prove every ring in b.rings { rest.has(ring) }
+  prove every ring in rest { b.rings.has(ring) }
+  same_members_sorted(rest, b.rings, (x, y) => x < y)
+}
+
+// Whether `won` is won with exactly this many puffs, after `row` landed on this turn.
+spec fn is_win(won: Game, puzzle: Puzzle, row: Row, turn: Int, puffs: Int) -> Bool {
+  won.outcome() == :arrived
+    and passes(won, puzzle, row, turn)
+    and turn < won.turn()
+    and puffs_from(won, turn) == puffs
+}
+
+spec fn cannot_win(puzzle: Puzzle, row: Row, turn: Int, puffs: Int) -> Bool {
+  opaque
+
+  every won: Game { not is_win(won, puzzle, row, turn, puffs) }
+}
+
+// The same, for the games that make this move on its turn.
+spec fn cannot_win_by(puzzle: Puzzle, row: Row, move: Move, puffs: Int) -> Bool {
+  opaque
+
+  every won: Game {
+    not (is_win(won, puzzle, row, move.turn, puffs) and won.past[move.turn].puff == move.space)
+  }
+}
+
+spec fn needs_at_least(puzzle: Puzzle, row: Row, turn: Int, puffs: Int) -> Bool {
+  every won: Game {
+    if won.outcome() == :arrived and passes(won, puzzle, row, turn) and turn < won.turn() {
+      puffs_from(won, turn) >= puffs
+    }
+  }
+}
+
+proof fn needs_more(puzzle: Puzzle, row: Row, turn: Int, puffs: Int) {
+  require needs_at_least(puzzle, row, turn, puffs), cannot_win(puzzle, row, turn, puffs)
+  claim needs_at_least(puzzle, row, turn, puffs + 1)
+
+  prove every won: Game { not is_win(won, puzzle, row, turn, puffs) }
+}
+
+proof fn counts_one_turn(game: Game, turn: Int) {
+  require 0 <= turn < game.turn()
+  claim puffs_from(game, turn)
+    == puffs_from(game, turn + 1) + (if game.past[turn].puff is none { 0 } else { 1 })
+  claim if puffs_from(game, turn + 1) == 0 {
+    is_untouched_after(game, turn)
+  } else {
+    turn + 1 < game.turn()
+  }
+
+  prove game.past[turn..] == [game.past[turn]] + game.past[turn + 1..]
+}
+
+proof fn needs_a_puff(search: Search, row: Row, turn: Int) {
+  require 0 <= turn < search.puzzle.last_turn
+  require not search.approaches[..search.puzzle.last_turn - turn].has(row)
+  claim needs_at_least(search.puzzle, row, turn, 1)
+
+  prove every won: Game { not is_win(won, search.puzzle, row, turn, 0) } by {
+    if is_win(won, search.puzzle, row, turn, 0) {
+      counts_one_turn(won, turn)
+      came_by_the_tracks(won, search.approaches, turn)
+    }
+  }
+}
+
+proof fn cannot_win_off_the_tracks(search: Search, row: Row, move: Move) {
+  require move.turn >= 0
+  require every index in 0..search.puzzle.last_turn - move.turn {
+    not differ_at(row, search.approaches[index], move.space)
+  }
+
+  claim cannot_win_by(search.puzzle, row, move, 1)
+
+  prove every won: Game {
+    not (is_win(won, search.puzzle, row, move.turn, 1) and won.past[move.turn].puff == move.space)
+  } by {
+    if is_win(won, search.puzzle, row, move.turn, 1) and won.past[move.turn].puff == move.space {
+      counts_one_turn(won, move.turn)
+      came_by_the_tracks(won, search.approaches, move.turn)
+      prove differ_at(row, search.approaches[won.turn() - move.turn - 1], move.space)
+    }
+  }
+}
+
+proof fn cannot_win_after_puffing(puzzle: Puzzle, row: Row, next: Row, move: Move, puffs: Int) {
+  require puffs >= 2, is_hop(row.toggled(move.space).rings, next.rings)
+  require cannot_win(puzzle, next, move.turn + 1, puffs - 1)
+  claim cannot_win_by(puzzle, row, move, puffs)
+
+  prove every won: Game {
+    not (is_win(won, puzzle, row, move.turn, puffs) and won.past[move.turn].puff == move.space)
+  } by {
+    if is_win(won, puzzle, row, move.turn, puffs) and won.past[move.turn].puff == move.space {
+      counts_one_turn(won, move.turn)
+      one_future(row.toggled(move.space), next, won.on_turn(move.turn + 1).landed)
+      prove is_win(won, puzzle, next, move.turn + 1, puffs - 1)
+    }
+  }
+}
+
+proof fn cannot_win_either_way(puzzle: Puzzle, row: Row, next: Row, turn: Int, puffs: Int) {
+  require puffs >= 1, is_hop(row.rings, next.rings)
+  require every space in 1..=puzzle.length {
+    cannot_win_by(puzzle, row, Move { turn, space }, puffs)
+  }
+
+  claim if cannot_win(puzzle, next, turn + 1, puffs) { cannot_win(puzzle, row, turn, puffs) }
+
+  if not cannot_win(puzzle, next, turn + 1, puffs) { return }
+  prove every won: Game { not is_win(won, puzzle, row, turn, puffs) } by {
+    if is_win(won, puzzle, row, turn, puffs) {
+      if won.past[turn].puff is some(space) {
+        prove 1 <= space <= puzzle.length
+        prove cannot_win_by(puzzle, row, Move { turn, space }, puffs)
+      } else {
+        counts_one_turn(won, turn)
+        one_future(row, next, won.on_turn(turn + 1).landed)
+        prove is_win(won, puzzle, next, turn + 1, puffs)
+      }
+    }
+  }
+}
+
+spec fn count_from(rings: [Int], space: Int) -> Int { rings.count(ring => ring >= space) }
+
+proof fn a_hop_carries_them_past(before: [Int], after: [Int], space: Int) {
+  require before.size == after.size, every i, ring in before { ring < after[i] }
+  claim count_from(before, space) <= count_from(after, space + 1)
+  decreases before.size
+
+  if before.size > 0 { a_hop_carries_them_past(before[1..], after[1..], space) }
+}
+
+// Of the puffs that are left, enough disperse a ring to be rid of those from `limit` on.
+spec fn adds_up(rings: [Int], chimneys: [Int], puffs: Int, limit: Int) -> Bool {
+  surplus = rings.size - chimneys.size
+  surplus <= puffs
+    and (puffs + surplus) % 2 == 0
+    and 2 * count_from(rings, limit) <= puffs + surplus
+}
+
+proof fn a_puff_adds_up(
+  landed: Row,
+  row: Row,
+  space: Int,
+  chimneys: [Int],
+  puffs: Int,
+  limit: Int,
+) {
+  require differ_at(landed, row, space), adds_up(row.rings, chimneys, puffs, limit)
+  claim adds_up(landed.rings, chimneys, puffs + 1, limit)
+
+  one_ring_apart(landed, row, space)
+  if landed.rings.find(space) is some(index) {
+    prove landed.rings == landed.rings[..index] + [space] + landed.rings[index + 1..]
+  } else if row.rings.find(space) is some(index) {
+    prove row.rings == row.rings[..index] + [space] + row.rings[index + 1..]
+  }
+}
+
+proof fn a_win_adds_up(won: Game, turn: Int, front: Int) {
+  require won.outcome() == :arrived,
+    0 <= turn < won.turn(),
+    won.puzzle.chimneys.rings.last() == front
+  claim adds_up(
+    won.past[turn].landed.rings,
+    won.puzzle.chimneys.rings,
+    puffs_from(won, turn),
+    front,
+  )
+  decreases won.turn() - turn
+
+  (chimneys, played, next) =
+    (won.puzzle.chimneys.rings, won.past[turn], won.on_turn(turn + 1).landed)
+  puffs = puffs_from(won, turn + 1)
+  counts_one_turn(won, turn)
+  if turn + 1 < won.turn() {
+    a_win_adds_up(won, turn + 1, front)
+    prove count_from(next.rings, front + 1) <= count_from(next.rings, front)
+  } else {
+    prove count_from(next.rings, front + 1) == 0
+  }
+
+  prove is_hop(played.row().rings, next.rings)
+  a_hop_carries_them_past(played.row().rings, next.rings, front)
+  prove adds_up(played.row().rings, chimneys, puffs, front)
+  if played.puff is some(space) {
+    a_puff_adds_up(played.landed, played.row(), space, chimneys, puffs, front)
+  }
+}
+
+proof fn only_if_it_might_arrive(search: Search, row: Row, turn: Int, puffs: Int) {
+  spec chimneys = search.puzzle.chimneys.rings
+  spec front = chimneys[chimneys.size - 1]
+  claim cannot_win(search.puzzle, row, turn, puffs)
+    or (turn < search.puzzle.last_turn and adds_up(row.rings, chimneys, puffs, front))
+
+  if turn < search.puzzle.last_turn and adds_up(row.rings, chimneys, puffs, front) { return }
+  prove every won: Game { not is_win(won, search.puzzle, row, turn, puffs) } by {
+    if is_win(won, search.puzzle, row, turn, puffs) { a_win_adds_up(won, turn, front) }
   }
 }
