@@ -43,3 +43,14 @@ test "a ring that drifts out of the picture is still counted" {
   puff(tab, 22)
   expect report(tab)[0] == "Not on course: 4 rings (1 out of sight) for 3 chimneys."
 }
+
+test "once a hint has been followed, the next goes on to the next puff" {
+  tab = open_game()
+  for button in ["Twopenny Bridge, 0 stars", "Hint", "Hint"] { tab.click(button) }
+  expect report(tab)[1] == "On turn 0, click space 1."
+  puff(tab, 1, last: 26)
+  tab.click("Hint")
+  expect report(tab)[1] == "Look closely at turn 3. Ask again to learn where."
+  tab.click("Hint")
+  expect report(tab)[1] == "On turn 3, click space 5."
+}

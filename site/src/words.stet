@@ -1,5 +1,5 @@
 // Puts the state of a game into sentences.
-import ./game { Game, Turn }
+import ./game { Game, Move, Turn }
 import ./planner { best_plan, most_puffs }
 import ./row { Row }
 
@@ -63,12 +63,31 @@ pub fn forecast(game: Game) -> Text {
   text
 }
 
+// `moves` are those that the player has yet to make.
+data Plan { moves: List<Move>, keeps_puff: Bool }
+
+fn plan_ahead(game: Game) -> Plan? {
+  // A second click on this turn's puff would take it back, so a hint never asks for one.
+  claim if result?.moves.first() is some(move) {
+    move.turn > game.turn() or game.now.puff != move.space
+  }
+
+  // A hint never gives up while the puff that's been chosen, and three more, would win.
+  claim if result is none and game.now.puff is not none { best_plan(game.hopped()) is none }
+
+  fresh = best_plan(game)
+  space = game.now.puff else return Plan { moves: try fresh, keeps_puff: false }
+  moves = fresh else return Plan { moves: try best_plan(game.hopped()), keeps_puff: true }
+  keeps_puff = moves.first() == Move { turn: game.turn(), space }
+  Plan { moves: if keeps_puff { moves[1..] } else { moves }, keeps_puff }
+}
+
 // A first hint only says when to puff. A full one says where, too.
 pub fn hint(game: Game, is_full: Bool) -> Text {
   if game.arrival() is not none { return "Touch nothing more, and let them run." }
-  plan = best_plan(game) else return dead_end(game)
-  move = plan.first() else return "Take this puff back, and let them run."
-  before = if move.turn > game.turn() and game.now.puff is not none {
+  plan = plan_ahead(game) else return dead_end(game)
+  move = plan.moves.first() else return "Take this puff back, and let them run."
+  before = if move.turn > game.turn() and game.now.puff is not none and not plan.keeps_puff {
     "Take this puff back. "
   } else {
     ""

@@ -1,0 +1,38 @@
+import ./game { Puzzle }
+import ./stations { stations }
+
+// Does the first thing that a full hint says. A click on this turn's puff takes it back.
+fn obey(edit game: Game) {
+  advice = hint(game, is_full: true)
+  if advice.starts_with("Take this puff back") {
+    game.set_puff(none)
+  } else if advice.strip_prefix("On turn {game.turn()}, click space ") is some(rest) {
+    space = rest.cut('.').0.to_int() else panic("no space in: {advice}")
+    game.set_puff(if game.now.puff == space { none } else { space })
+  } else {
+    game = game.hopped()
+  }
+}
+
+test "a player who does just what the hints say wins at par, even after a stray puff" {
+  set_time_limit(120s)
+  level = stations[each(0..stations.size)]
+  var game = Game(level.puzzle)
+  game.set_puff(each(none, 20))
+  for _ in 0..20 {
+    if not game.is_over() { obey(edit game) }
+  }
+
+  expect game.outcome() == :arrived and game.moves().size == level.par
+}
+
+test "a game isn't called lost if three puffs after the chosen one would win it" {
+  var game =
+    Game(Puzzle { start: Row([]), chimneys: Row([5, 13, 22, 31]), length: 32, last_turn: 5 })
+  game = game.hopped()
+  expect hint(game, is_full: true) == "No 3 puffs can save this. Go back a turn or two."
+  game.set_puff(1)
+  expect hint(game, is_full: true) == "On turn 2, click space 10."
+  game.set_puff(32)
+  expect hint(game, is_full: true) == "No 3 puffs can save this. Go back a turn or two."
+}
