@@ -22,5 +22,15 @@ pub fn length_at(rings: [Int], space: Int) -> Int {
   front - rear + 1
 }
 
+// Sorted rings as the page names them, such as "2 to 4, 9".
+pub fn in_words(rings: [Int]) -> Text {
+  names = rings.filter(ring => not rings.has(ring - 1)).map(rear => {
+    front = rear + length_at(rings, rear) - 1
+    if front == rear { "{rear}" } else { "{rear} to {front}" }
+  })
+
+  if names.is_empty() { "none" } else { names.join(", ") }
+}
+
 expect hop([1, 2, 4]) == [3, 5, 6]
 expect [0, 1, 2, 3, 4].map(space => length_at([1, 2, 4], space)) == [0, 2, 2, 0, 1]

@@ -41,6 +41,12 @@ fn Board.y(self, turn: F64) -> F64 { 20.0 + (@height - 20.0) * (turn + 0.5) / F6
 
 pub fn Board.puff(self, space: Int) { player.puff(@tab, space, @first, @last) }
 
+pub fn Board.click_diagram(self, turn: Int, space: Int) {
+  @tab.point_at(css("#diagram"), @x(F64(space)), @y(F64(turn)))
+  @tab.pointer_down()
+  @tab.pointer_up()
+}
+
 // The pixel that's this far to the right of a space's middle, and this far below it.
 fn Board.pixel(self, turn: Int, space: Int, right: F64, down: F64) -> TestColor {
   @tab.color_at(css("#diagram"), @x(F64(space)) + right, @y(F64(turn)) + down)

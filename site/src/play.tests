@@ -1,0 +1,176 @@
+// Plays Overtaking Cross through the page, beside a plain model of the rules in README.md.
+import random { Rng }
+import test_tabs { css, role }
+import ./plain
+import ./player { report }
+import ./reader { open_board }
+
+with test_tabs
+
+const start: List<Int> = [-2, -1, 0]
+const chimneys: List<Int> = [14, 21, 22, 23]
+const last_space = 24
+const last_turn = 7
+
+// A game is just the puff of each turn so far, with this turn's last.
+data Model { puffs: List<Int?> = [none] }
+
+fn Model.turn(self) -> Int { @puffs.size - 1 }
+
+fn Model.puff_count(self) -> Int { @puffs.count(puff => puff is not none) }
+
+// The rings on each turn so far, and then on each turn that's to come if nothing is touched.
+fn Model.rows(self) -> List<List<Int>> {
+  var rows = List<List<Int>>(), rings = copy start
+  for turn in 0..=last_turn {
+    if turn > 0 and rings == chimneys { return rows + [rings] }
+    if turn <= @turn() and @puffs[turn] is some(space) {
+      rings = if rings.has(space) {
+        rings.filter(ring => ring != space)
+      } else {
+        (rings + [space]).sorted()
+      }
+    }
+
+    rows.push(rings)
+    rings = plain.hop(rings)
+  }
+
+  rows
+}
+
+fn Model.is_over(self) -> Bool { @turn() == @rows().size - 1 }
+
+fn Model.is_on_course(self) -> Bool { @rows().last() == chimneys }
+
+fn Model.touch(edit self, space: Int) {
+  if @is_over() or space < 1 { return }
+  turn = @turn()
+  @puffs[turn] = if @puffs[turn] == space { none } else { space }
+}
+
+fn Model.go_to(edit self, turn: Int) {
+  @puffs.truncate(turn + 1)
+  while @turn() < turn and not @is_over() { @puffs.push(none) }
+}
+
+// A puff at 9 on turn 0 wins.
+table Spot | space: Int {
+  tunnel   | 0
+  mouth    | 1
+  near     | 5
+  winning  | 9
+  far      | 14
+  edge     | 24
+}
+
+type Step = touch(Spot) | hop | click_diagram(Int, Spot) | undo | redo | start_over
+
+fn random_step(edit rng: Rng) -> Step {
+  spot = Spot.all[rng.below(Spot.all.size)]
+  match rng.below(14) {
+    0..=3 => :touch(spot)
+    4..=6 => :hop
+    7..=9 => :click_diagram(rng.below(last_turn + 1), spot)
+    10 | 11 => :undo
+    12 => :redo
+    else => :start_over
+  }
+}
+
+fn check_play(steps: [Step]) {
+  board = open_board("Overtaking Cross", first: -2, last: last_space, last_turn)
+  tab = board.tab
+  var model = Model {}, undone = List<Model>(), done = List<Model>(), stars = 0
+  for step in steps {
+    before = copy model
+    match step {
+      :touch(spot) => {
+        board.puff(spot.space)
+        model.touch(spot.space)
+      }
+      :hop => {
+        tab.press("h")
+        model.go_to(model.turn() + 1)
+      }
+      :click_diagram(turn, spot) => {
+        // The ticket for a win covers part of the diagram.
+        if model.is_over() and model.is_on_course() { continue }
+        board.click_diagram(turn, spot.space)
+        if turn == model.turn() { model.touch(spot.space) } else { model.go_to(turn) }
+      }
+      :undo => {
+        tab.press("ctrl+z")
+        if done.pop() is some(earlier) { undone.push(replace(edit model, earlier)) }
+      }
+      :redo => {
+        tab.press("ctrl+shift+z")
+        if undone.pop() is some(later) { done.push(replace(edit model, later)) }
+      }
+      :start_over => {
+        tab.click(role(:button, "Start over"))
+        model = Model {}
+      }
+    }
+
+    if step != :undo and step != :redo and model != before {
+      done.push(before)
+      undone.clear()
+    }
+
+    rows = model.rows()
+    has_won = model.is_over() and model.is_on_course()
+    if has_won { stars = max(stars, max(4 - model.puff_count(), 1)) }
+    expect player.rings(tab) == plain.in_words(rows[model.turn()])
+    var forecast = "Diagram of every turn."
+    for turn in model.turn() + 1..rows.size {
+      forecast += " Turn {turn}: {plain.in_words(rows[turn])}."
+    }
+
+    expect tab.name_of(css("#diagram")) == forecast
+    expect tab.texts(css(".heading dd")) == ["{model.turn()} of 7", "{model.puff_count()}", "1"]
+    expect (report(tab)[0] == "On course! The trains arrive on turn {rows.size - 1}.")
+      == (model.is_on_course() and not has_won)
+    expect tab.is_disabled("Hop") == model.is_over()
+    expect (tab.count(css(".arrival")) == 1) == has_won
+    expect tab.is_visible("Overtaking Cross, {stars.with_noun("star", "stars")}")
+  }
+
+  // Pixels are slow to read, so the canvases are only read at the end.
+  rows = model.rows()
+  expect board.sky() == board.line_of(rows[model.turn()], is_solid: true)
+  for turn, line in board.rings() {
+    expect line == board.line_of(rows.get(turn) else [], is_solid: turn <= model.turn())
+  }
+}
+
+// A session takes seconds, so there are a few long ones, and not the hundreds that a parameter
+// gives.
+test "the page agrees with the model through random play" {
+  set_time_limit(5m)
+  var rng = random.new(each(0..4))
+  check_play(List.filled_by(30, _ => random_step(edit rng)))
+}
+
+test "the page agrees with the model through a win, its Undo, and a change to the past" {
+  set_time_limit(120s)
+  check_play([
+    :touch(:winning),
+    :hop,
+    :touch(:edge),
+    :touch(:edge),
+    :click_diagram(7, :far),
+    :touch(:near),
+    :undo,
+    :redo,
+    :undo,
+    :click_diagram(3, :far),
+    :click_diagram(3, :far),
+    :click_diagram(7, :far),
+    :click_diagram(2, :far),
+    :touch(:near),
+    :hop,
+    :start_over,
+    :undo,
+  ])
+}
