@@ -160,3 +160,33 @@ test "the rearmost ring is seen to leave first" {
   wait(1s)
   expect steamy(tab) == [4, 5, 10]
 }
+
+test "a run stops at each way of going back, so no ring hops unasked afterward" {
+  set_time_limit(120s)
+  (key, expected) =
+    each(("ctrl+z", "4 to 5"), ("ctrl+shift+z", "6 to 7"), ("b", "4 to 5"), ("", "2 to 3"))
+  tab = open_game()
+  tab.click("Hop")
+  tab.click("Run")
+  if key.is_empty() { tab.click("Start over") } else { tab.press(key) }
+  wait(2s)
+  expect rings(tab) == expected and tab.is_visible("Run")
+}
+
+// The sign over a space in the sky: "+", "-" or nothing.
+fn sign_over(tab: BrowserTab, space: Int) -> Text {
+  wait(400ms)
+  (x, y) = (x_of(tab, space), tab.bounding_box(css("#scene")).height * 0.312 - 14.0)
+  if tab.color_at(css("#scene"), x + 4.0, y + 4.0).r < 255 { return "" }
+  if tab.color_at(css("#scene"), x, y + 3.0).r < 128 { "+" } else { "-" }
+}
+
+test "the sign over a puff says whether it adds a ring or disperses one" {
+  tab = open_game()
+  puff(tab, 9)
+  tab.hover("Hop")
+  expect [2, 9].map(space => sign_over(tab, space)) == ["", "+"]
+  puff(tab, 2)
+  tab.hover("Hop")
+  expect [2, 9].map(space => sign_over(tab, space)) == ["-", ""]
+}

@@ -46,3 +46,16 @@ test "any game that makes a puzzle survives its link, and wins it" (puffs: List<
   expect from_code(to_code(game)) == level
   expect Game(level.puzzle).played_out(game.moves()).outcome() == :arrived
 }
+
+test "a puff that hasn't hopped yet is no part of the puzzle, or of its par" {
+  var game = Game(free_play(Row([])).puzzle)
+  for space in [1, 10, 20, 30] {
+    game.set_puff(space)
+    game = game.hopped()
+  }
+
+  game.set_puff(40)
+  level = challenge(game)
+  expect level.puzzle.chimneys == Row([5, 13, 22, 31]) and level.par == 4
+  expect from_code(to_code(game)) == level
+}

@@ -131,6 +131,24 @@ fn Board.outlines(self, is_edge: fn(F64, F64) -> Bool) -> List<Text> {
   lines
 }
 
+// The columns that are tinted gold, for their chimneys.
+pub fn Board.gold_columns(self) -> List<Int> {
+  wait(400ms)
+  List.filled_by(@last - @first + 1, i => @first + i).filter(space => {
+    tint = @tab.color_at(css("#diagram"), @x(F64(space)), 19.0)
+    tint.r > tint.b + 100
+  })
+}
+
+// Whether the scene has a ring at rest in this space right now, even in the glow of one in flight.
+pub fn Board.has_ring_at(self, space: Int) -> Bool {
+  y = @tab.bounding_box(css("#scene")).height * 0.42
+  [-0.33, 0.33].all(side => {
+    seen = light(@tab.color_at(css("#scene"), @x(F64(space) + side), y))
+    key_colors.any(color => distance(seen, light(color)) < 80.0)
+  })
+}
+
 // The rings in the scene, written as a solid row of the diagram is. Each is read at its left side.
 pub fn Board.sky(self) -> Text {
   wait(400ms)

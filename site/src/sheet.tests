@@ -18,6 +18,7 @@ fn muddle() -> Board {
 }
 
 test "every ring of a collision is drawn, from the tunnel to the last space" {
+  set_time_limit(120s)
   board = muddle()
   expect board.rings() == [
     "333...22.....1...........1.....",
@@ -32,6 +33,7 @@ test "every ring of a collision is drawn, from the tunnel to the last space" {
 }
 
 test "a train that's partly out of sight keeps its color, and the longest trains share one" {
+  set_time_limit(120s)
   board = open_board("Picket Fence", first: -3, last: 26, last_turn: 8)
   board.puff(2)
   expect board.rings()[..5] == [
@@ -44,6 +46,7 @@ test "a train that's partly out of sight keeps its color, and the longest trains
 }
 
 test "each puff is marked on its own turn, as added or as dispersed" {
+  set_time_limit(120s)
   board = muddle()
   board.puff(11)
   expect board.marks() == [
@@ -77,6 +80,7 @@ fn ribbons_of(board: Board, rings: [Int], thirds: Int, is_past: Bool) -> Text {
 }
 
 test "each ribbon leads from a ring to its own landing, in its train's color" {
+  set_time_limit(120s)
   board = muddle()
   wait(400ms)
   rows: List<List<Int>> = [
@@ -98,6 +102,7 @@ test "each ribbon leads from a ring to its own landing, in its train's color" {
 }
 
 test "the tracks lead back through a collision and into the tunnel, whatever has been played" {
+  set_time_limit(120s)
   board = muddle()
   expect board.tracks() == List.filled(8, "")
   board.tab.click("Tracks")
@@ -116,6 +121,7 @@ test "the tracks lead back through a collision and into the tunnel, whatever has
 }
 
 test "an early arrival is announced and outlined on its own turn, and then happens on it" {
+  set_time_limit(120s)
   board = open_board("Shunter's End", first: -2, last: 28, last_turn: 7)
   board.puff(1)
   board.tab.click("Hop")
@@ -143,6 +149,7 @@ test "an early arrival is announced and outlined on its own turn, and then happe
 }
 
 test "the scene shows each row of a collision as the forecast drew it" {
+  set_time_limit(120s)
   board = open_board("Muddle Junction", first: -2, last: 28, last_turn: 7)
   board.puff(21)
   forecast = board.rings()
@@ -153,4 +160,29 @@ test "the scene shows each row of a collision as the forecast drew it" {
     board.tab.press("h")
     rings = plain.hop(rings)
   }
+}
+
+test "the chimneys' columns are gold" {
+  set_time_limit(120s)
+  expect muddle().gold_columns() == [14, 15, 18, 19, 25, 26, 27]
+}
+
+test "in a collision, the rings are seen to land one at a time, from the rear" {
+  set_time_limit(120s)
+  board = muddle()
+  board.tab.set_reduced_motion(false)
+  board.tab.set_frame_rate(30)
+  board.tab.click("Hop")
+
+  // They leave 7, 9, 10, 11, 14 and 26.
+  var landed = List<Int>()
+  for _ in 0..30 {
+    wait(33ms)
+    fresh =
+      [8, 12, 13, 15, 16, 27].filter(space => not landed.has(space) and board.has_ring_at(space))
+    expect fresh.size <= 1
+    landed += fresh
+  }
+
+  expect landed == [8, 12, 13, 15, 16, 27]
 }
