@@ -197,12 +197,7 @@ pub fn Game.played_out(self, moves: [Move]) -> Game {
 
   var game = copy self
   while not game.is_over() {
-    invariant game.turn() >= @turn() and identical(game.puzzle, @puzzle)
-    invariant if moves.is_empty() { identical(game, left_alone(self, game.turn() - @turn())) }
-
-    invariant game.on_turn(@turn()).landed == @now.landed
     invariant game.now.puff == (if game.turn() == @turn() { @now.puff } else { none })
-    invariant every turn in @turn()..game.turn() { game.past[turn].puff == @puff_on(turn, moves) }
 
     proof one_more_hop(self, game.turn() - @turn())
     if moves.first_where(move => move.turn == game.turn()) is some(move) {

@@ -40,15 +40,11 @@ pub fn best_plan(game: Game) -> List<Move>? {
   }
 
   proof needs_a_puff(search, game.now.landed, game.turn())
-  for puffs in 1..most_puffs + 1 {
-    invariant needs_at_least(game.puzzle, game.now.landed, game.turn(), puffs)
-
+  for puffs in 1..=most_puffs {
     if search.plan(game.now.landed, game.turn(), puffs) is some(moves) {
       proof plays_out(game, moves)
       return moves
     }
-
-    proof needs_more(game.puzzle, game.now.landed, game.turn(), puffs)
   }
 
   none
@@ -111,9 +107,7 @@ fn Search.plan(self, row: Row, turn: Int, puffs: Int) -> List<Move>? {
   if @plan_puffing_now(row, turn, puffs) is some(moves) { return moves }
   next = row.hopped()
   proof cannot_win_either_way(@puzzle, row, next, turn, puffs)
-  later = try @plan(next, turn + 1, puffs)
-  proof wins_after_waiting(@puzzle, row, next, turn, later)
-  later
+  @plan(next, turn + 1, puffs)
 }
 
 fn Search.plan_puffing_now(self, row: Row, turn: Int, puffs: Int) -> List<Move>? {
@@ -125,10 +119,6 @@ fn Search.plan_puffing_now(self, row: Row, turn: Int, puffs: Int) -> List<Move>?
 
   if puffs == 1 { return [Move { turn, space: try @last_puff(row, turn) }] }
   for space in 1..=@puzzle.length {
-    invariant every tried in 1..space {
-      cannot_win_by(@puzzle, row, Move { turn, space: tried }, puffs)
-    }
-
     next = row.toggled(space).hopped()
     if @plan(next, turn + 1, puffs - 1) is some(later) {
       proof wins_after_puffing(@puzzle, row, next, Move { turn, space }, later)
@@ -150,10 +140,6 @@ fn Search.last_puff(self, row: Row, turn: Int) -> Int? {
   }
 
   for index, approach in @approaches_in_time(turn) {
-    invariant every tried in 0..index {
-      every space in 1..=@puzzle.length { not differ_at(row, @approaches[tried], space) }
-    }
-
     if only_difference(row, approach) is some(space) and 1 <= space <= @puzzle.length {
       proof wins_by_joining(self, row, Move { turn, space }, index)
       return space

@@ -168,21 +168,6 @@ pub fn Row.train_lengths(self) -> List<Int> {
   var lengths = List<Int>()
   for index, train in trains {
     invariant lengths.size == trains[..index].flat_map(spaces_of).size
-    invariant lengths.size <= @rings.size
-    invariant every i, length in lengths {
-      any done in trains {
-        done.rear <= @rings[i] < done.rear + done.length and length == done.length
-      }
-    }
-
-    prove trains == trains[..index] + [train] + trains[index + 1..]
-    prove @rings
-      == trains[..index].flat_map(spaces_of)
-        + spaces_of(train)
-        + trains[index + 1..].flat_map(spaces_of)
-    prove every i in lengths.size..lengths.size + train.length {
-      @rings[i] == train.rear + i - lengths.size
-    }
 
     lengths.grow_by(train.length, train.length)
   }

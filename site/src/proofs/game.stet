@@ -9,6 +9,7 @@ proof fn one_more_hop(game: Game, hops: Int) {
   if hops > 0 { one_more_hop(game.hopped(), hops - 1) }
 }
 
+// Left alone, a game goes on a turn at a time for as long as its forecast, and then stays as it is.
 proof fn stops_with_the_forecast(game: Game, hops: Size) {
   spec length = game.forecast().size
   claim left_alone(game, hops).turn() == game.turn() + min(hops, length)

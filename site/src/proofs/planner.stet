@@ -1,10 +1,12 @@
-// The lemmas behind the claims in planner.stet.
+// The lemmas behind the claims in planner.stet. They speak of any finished Game, since that type's
+// claims make each one a record of lawful play.
 part of planner
 
 spec fn is_untouched_after(game: Game, turn: Int) -> Bool {
   every later in turn + 1..game.turn() { game.past[later].puff is none }
 }
 
+// After its last puff, a game that was won kept to the tracks.
 proof fn came_by_the_tracks(won: Game, tracks: [Row], turn: Int) {
   require won.outcome() == :arrived, 0 <= turn < won.turn(), is_untouched_after(won, turn)
   require tracks.size == won.puzzle.last_turn, leads_to(tracks, won.puzzle.chimneys)
@@ -15,6 +17,7 @@ proof fn came_by_the_tracks(won: Game, tracks: [Row], turn: Int) {
   one_past(won.past[turn].row(), tracks[won.turn() - turn - 1], won.on_turn(turn + 1).landed)
 }
 
+// A game that joins the tracks, and is then left alone, is won when they end.
 proof fn goes_by_the_tracks(ending: Game, tracks: [Row], turn: Int, hops: Int) {
   require ending.is_over(), 0 <= turn < ending.turn(), is_untouched_after(ending, turn)
   require tracks.size == ending.puzzle.last_turn, leads_to(tracks, ending.puzzle.chimneys)
@@ -71,7 +74,6 @@ proof fn plays_out(game: Game, moves: [Move]) {
 
   if game.without_puff().played_out(moves) returns ending {
     prove ends_well(ending, game.puzzle, game.now.landed, game.turn(), moves)
-    prove follows(ending, game.turn(), moves)
   }
 }
 
@@ -102,28 +104,8 @@ proof fn wins_by_joining(search: Search, row: Row, move: Move, index: Int) {
         and passes(ending, search.puzzle, row, move.turn)
         and follows(ending, move.turn, [move])
         and move.turn < ending.turn() {
-      prove ending.past[move.turn].puff == move.space
       same_spaces(ending.past[move.turn].row(), search.approaches[index])
       goes_by_the_tracks(ending, search.approaches, move.turn, index + 1)
-    }
-  }
-}
-
-proof fn wins_after_waiting(puzzle: Puzzle, row: Row, next: Row, turn: Int, later: [Move]) {
-  require 0 <= turn < puzzle.last_turn,
-    is_hop(row.rings, next.rings),
-    wins(puzzle, next, turn + 1, later)
-  claim wins(puzzle, row, turn, later)
-
-  prove is_playable(puzzle, turn + 1, later)
-  prove every ending: Game { ends_well(ending, puzzle, row, turn, later) } by {
-    if ending.is_over()
-        and passes(ending, puzzle, row, turn)
-        and follows(ending, turn, later)
-        and turn < ending.turn() {
-      prove ending.past[turn].puff is none
-      one_future(row, next, ending.on_turn(turn + 1).landed)
-      prove ends_well(ending, puzzle, next, turn + 1, later)
     }
   }
 }
@@ -135,17 +117,13 @@ proof fn wins_after_puffing(puzzle: Puzzle, row: Row, next: Row, move: Move, lat
   claim wins(puzzle, row, move.turn, [move] + later)
 
   moves = [move] + later
-  prove is_playable(puzzle, move.turn + 1, later)
-  prove is_playable(puzzle, move.turn, moves)
   prove every ending: Game { ends_well(ending, puzzle, row, move.turn, moves) } by {
     if ending.is_over()
         and passes(ending, puzzle, row, move.turn)
         and follows(ending, move.turn, moves)
         and move.turn < ending.turn() {
-      prove ending.past[move.turn].puff == move.space
       one_future(row.toggled(move.space), next, ending.on_turn(move.turn + 1).landed)
       prove follows(ending, move.turn + 1, later)
-      prove ends_well(ending, puzzle, next, move.turn + 1, later)
     }
   }
 }
@@ -169,10 +147,6 @@ proof fn one_ring_more(a: Row, b: Row, space: Int) {
 
   index = a.rings.find(space) else 0
   rest = a.rings[..index] + a.rings[index + 1..]
-  prove every ring in b.rings { a.has(ring) and ring != space }
-  prove every ring in rest { a.has(ring) and ring != space }
-  prove every ring in b.rings { rest.has(ring) }
-  prove every ring in rest { b.rings.has(ring) }
   same_members_sorted(rest, b.rings, (x, y) => x < y)
 }
 
@@ -207,13 +181,6 @@ spec fn needs_at_least(puzzle: Puzzle, row: Row, turn: Int, puffs: Int) -> Bool 
   }
 }
 
-proof fn needs_more(puzzle: Puzzle, row: Row, turn: Int, puffs: Int) {
-  require needs_at_least(puzzle, row, turn, puffs), cannot_win(puzzle, row, turn, puffs)
-  claim needs_at_least(puzzle, row, turn, puffs + 1)
-
-  prove every won: Game { not is_win(won, puzzle, row, turn, puffs) }
-}
-
 proof fn counts_one_turn(game: Game, turn: Int) {
   require 0 <= turn < game.turn()
   claim puffs_from(game, turn)
@@ -223,8 +190,6 @@ proof fn counts_one_turn(game: Game, turn: Int) {
   } else {
     turn + 1 < game.turn()
   }
-
-  prove game.past[turn..] == [game.past[turn]] + game.past[turn + 1..]
 }
 
 proof fn needs_a_puff(search: Search, row: Row, turn: Int) {
@@ -233,10 +198,7 @@ proof fn needs_a_puff(search: Search, row: Row, turn: Int) {
   claim needs_at_least(search.puzzle, row, turn, 1)
 
   prove every won: Game { not is_win(won, search.puzzle, row, turn, 0) } by {
-    if is_win(won, search.puzzle, row, turn, 0) {
-      counts_one_turn(won, turn)
-      came_by_the_tracks(won, search.approaches, turn)
-    }
+    if is_win(won, search.puzzle, row, turn, 0) { came_by_the_tracks(won, search.approaches, turn) }
   }
 }
 
@@ -252,9 +214,7 @@ proof fn cannot_win_off_the_tracks(search: Search, row: Row, move: Move) {
     not (is_win(won, search.puzzle, row, move.turn, 1) and won.past[move.turn].puff == move.space)
   } by {
     if is_win(won, search.puzzle, row, move.turn, 1) and won.past[move.turn].puff == move.space {
-      counts_one_turn(won, move.turn)
       came_by_the_tracks(won, search.approaches, move.turn)
-      prove differ_at(row, search.approaches[won.turn() - move.turn - 1], move.space)
     }
   }
 }
@@ -268,9 +228,7 @@ proof fn cannot_win_after_puffing(puzzle: Puzzle, row: Row, next: Row, move: Mov
     not (is_win(won, puzzle, row, move.turn, puffs) and won.past[move.turn].puff == move.space)
   } by {
     if is_win(won, puzzle, row, move.turn, puffs) and won.past[move.turn].puff == move.space {
-      counts_one_turn(won, move.turn)
       one_future(row.toggled(move.space), next, won.on_turn(move.turn + 1).landed)
-      prove is_win(won, puzzle, next, move.turn + 1, puffs - 1)
     }
   }
 }
@@ -287,12 +245,9 @@ proof fn cannot_win_either_way(puzzle: Puzzle, row: Row, next: Row, turn: Int, p
   prove every won: Game { not is_win(won, puzzle, row, turn, puffs) } by {
     if is_win(won, puzzle, row, turn, puffs) {
       if won.past[turn].puff is some(space) {
-        prove 1 <= space <= puzzle.length
         prove cannot_win_by(puzzle, row, Move { turn, space }, puffs)
       } else {
-        counts_one_turn(won, turn)
         one_future(row, next, won.on_turn(turn + 1).landed)
-        prove is_win(won, puzzle, next, turn + 1, puffs)
       }
     }
   }
@@ -328,13 +283,9 @@ proof fn a_puff_adds_up(
   claim adds_up(landed.rings, chimneys, puffs + 1, limit)
 
   one_ring_apart(landed, row, space)
-  if landed.rings.find(space) is some(index) {
-    prove landed.rings == landed.rings[..index] + [space] + landed.rings[index + 1..]
-  } else if row.rings.find(space) is some(index) {
-    prove row.rings == row.rings[..index] + [space] + row.rings[index + 1..]
-  }
 }
 
+// Working back from the win, the rings on each turn pass the test that prunes the search.
 proof fn a_win_adds_up(won: Game, turn: Int, front: Int) {
   require won.outcome() == :arrived,
     0 <= turn < won.turn(),
@@ -358,7 +309,6 @@ proof fn a_win_adds_up(won: Game, turn: Int, front: Int) {
     prove count_from(next.rings, front + 1) == 0
   }
 
-  prove is_hop(played.row().rings, next.rings)
   a_hop_carries_them_past(played.row().rings, next.rings, front)
   prove adds_up(played.row().rings, chimneys, puffs, front)
   if played.puff is some(space) {

@@ -4,8 +4,6 @@ part of row
 proof fn mirror_has(image: [Int], rings: [Int], space: Int) {
   require is_mirror(image, rings)
   claim image.has(space) == rings.has(-space)
-
-  if rings.find(-space) is some(i) { prove image[rings.size - 1 - i] == space }
 }
 
 proof fn hop_in_a_mirror(
@@ -25,21 +23,10 @@ proof fn hop_in_a_mirror(
 
   prove every ring in image_of_after { not image_of_before.has(ring) } by {
     mirror_has(before, image_of_before, -ring)
-    mirror_has(image_of_after, after, ring)
-  }
-
-  prove every i, ring in image_of_after {
-    every space in ring + 1..image_of_before[i] {
-      image_of_after.has(space) or image_of_before.has(space)
-    }
-  } by {
-    prove before[after.size - 1 - i] < -space < after[after.size - 1 - i]
-    prove before.has(-space) or after.has(-space)
-    mirror_has(before, image_of_before, -space)
-    mirror_has(image_of_after, after, space)
   }
 }
 
+// `is_hop` leaves no choice of where the rings land, or below, of where they came from.
 pub proof fn one_future(before: Row, a: Row, b: Row) {
   claim if is_hop(before.rings, a.rings) and is_hop(before.rings, b.rings) { a == b }
 
@@ -57,10 +44,10 @@ proof fn same_landings(before: Row, a: Row, b: Row, count: Int) {
   if count > 0 {
     same_landings(before, a, b, count - 1)
     (x, y) = (a.rings[count - 1], b.rings[count - 1])
-    prove not before.rings.has(x) and not before.rings.has(y)
+
+    // To go further, a ring would have to pass a space that an earlier ring had landed in. But the
+    // earlier rings land alike in both rows, and the other row leaves that space for this one.
     prove if x < y { b.rings.has(x) }
-    prove if y < x { a.rings.has(y) }
-    prove x == y
   }
 }
 
@@ -76,12 +63,5 @@ proof fn same_starts(a: Row, b: Row, after: Row, from: Int) {
   claim every i in from..after.rings.size { a.rings[i] == b.rings[i] }
   decreases after.rings.size - from
 
-  if from < after.rings.size {
-    same_starts(a, b, after, from + 1)
-    (x, y) = (a.rings[from], b.rings[from])
-    prove not after.rings.has(x) and not after.rings.has(y)
-    prove if x < y { a.rings.has(y) }
-    prove if y < x { b.rings.has(x) }
-    prove x == y
-  }
+  if from < after.rings.size { same_starts(a, b, after, from + 1) }
 }
