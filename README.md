@@ -13,7 +13,7 @@ The page is written in Stet, whose pages are experimental. It has only been trie
 - Click a space in the sky to add a ring, or a ring to disperse it. That's your *puff*. Until you press **Hop**, you can slide it, move it or take it back. **Run** keeps hopping.
 - The diagram has a row for each turn: solid for those so far, and hollow for the forecast. Click a row to go to that turn. **Tracks** outlines where the rings have to be, to arrive on the last turn.
 - The **Main line** has twelve puzzles, and **Specials** makes more without end. The **Open line** is for free play, and turns a game into a puzzle with a link to send.
-- A hint says when to puff, and a second says where. It looks three puffs ahead. `?` lists the keys.
+- A hint says when to puff, and a second says where. It looks three puffs ahead. Once you've made the puff that it gave, it goes on to the next. `?` lists the keys.
 
 The browser keeps your stars and whether sound is on, but not a game in progress.
 
@@ -25,20 +25,41 @@ Where the brief is silent, these were chosen:
 
 ## The rules, and how they're checked
 
-These are **proved**, in site/src/row.stet and game.stet, for every call that returns. (A space's number would overflow near 2^63, which no puzzle or link can approach.)
+These are **proved**, in site/src/row.stet, game.stet, planner.stet and words.stet, for every call that returns. (A space's number would overflow near 2^63, which no puzzle or link can approach.)
+
+*The rings*
 
 - No space holds two rings.
 - In a hop, every ring moves exactly once, to the nearest space ahead that's empty after the rings behind it have landed, and before those ahead have left.
 - A hop keeps the number of rings. A puff adds or removes exactly one, and however often you choose again, at most one space differs from how the turn began.
-- The forecast has a row for each hop that will happen if nothing more is touched, and no others, and each is the row that that hop gives.
+- A hop can be run backward, and only one row hops to any given row.
+- A row's trains are whole, and each ring is in just one. The length that colors a ring is its own train's.
 
-The rest is **only tested**:
+*A game*
 
-- That the canvases draw those rows, and that clicks, slides, keys, Run and Undo make the right moves. Page tests read back the pixels and the words.
-- When a game is won, and its stars.
-- That trains come out of collisions whole but displaced, and that a hop can be run backward, which Tracks and hints rely on.
-- That each station can be won at par and in no fewer puffs. That goes by the planner, which is compared on small boards with trying every way to play.
-- That specials and shared puzzles can be won, on generated samples.
+- It began from its puzzle's start, and each later turn began with the hop of the one before. No puff is out of reach, and nothing is played after the end. This holds of every game that the page can have, including those that Undo brings back.
+- It's won just when a hop has left a ring over every chimney and none anywhere else, if there are any chimneys. It's lost just when it reaches the last turn without that.
+- The puffs that are counted and marked are just those that were made.
+
+*The forecast*
+
+- It has a row for each hop that will happen if nothing more is touched, and no others, and each is the row that that hop gives.
+- The sentence for a game under way is "On course! The trains arrive on turn N" just when those hops will win it, and N is the turn on which they do. That's the forecast's last row, and the turn that's given for the gold outline.
+
+*Tracks and hints*
+
+- Rings that are left alone arrive after a given number of hops just when they match the row of the tracks that's that many hops from the end.
+- The planner's plan can be played from the start of the turn, and wins, and no way to play from there wins in fewer puffs. If it finds none, every way to win takes more than three.
+- The move that's picked for a hint is never a second click on this turn's puff. A hint doesn't give up if that puff and three more would win.
+
+The proofs stop at those values and that sentence. The rest is **only tested**:
+
+- That the canvases draw them. Page tests read the whole diagram back from its pixels while trains collide: each ring from the tunnel to the last space, its color, the ribbons, the puffs' marks, the tracks and the arrival's outline. They read the scene's rings too, and the order in which those land. Nothing reads the numbers in the diagram's margins, and only the main line's drawing is read back, in a desktop's window.
+- That clicks, slides, keys, Run, Undo and Redo make the right moves. Random play is compared with a plain model that shares no code with the game.
+- The stars, and all the other words, including a hint's. A player who just obeys the hints wins every station at par.
+- That each station's par is the length of the planner's plan, which is checked for all twelve.
+- That specials and shared puzzles can be won, and are given the right par, on samples.
+- That trains come out of collisions whole but displaced, on examples.
 
 Tests check which notes a hop plays, but nobody has listened to them.
 
@@ -47,8 +68,10 @@ Tests check which notes a hop plays, but nobody has listened to them.
 | In site/src | |
 |-|-|
 | The rules, with no vars or views | row, game, planner, stations, setter, specials, open_line, words |
+| Their lemmas | proofs/ |
 | The state | play, progress, sound |
 | Drawing | paint, columns, stage, landscape, town, engine, steam, sheet |
 | Views | app, scene, diagram, heading, controls, arrival, workshop, help |
+| The page tests' helpers | player (steps), reader (pixels), plain (the model's rules) |
 
 It uses Stet's look, icons, tabs, dialog, toasts, tooltips, shortcuts and extra/undo. The map of stations is plain buttons and not tabs, since an arrow key on a tab would leave the game in progress. extra/zoomable is left out, since it pans on a drag, and here a drag moves the puff.
