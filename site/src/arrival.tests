@@ -21,6 +21,20 @@ test "a win at par earns three stars, which last, and leads to the next station"
   expect tab.texts(css("h2")) == ["Little Uncoupling"] and tab.is_visible("Coupling Halt, 3 stars")
 }
 
+test "a stray ring that comes and goes costs one star" {
+  tab = open_game()
+
+  // The pair is a train of three from turn 0, and the stray ring hops from 20 to 21.
+  for space in [1, 20, 21] {
+    puff(tab, space)
+    tab.click("Hop")
+  }
+
+  run_to_end(tab)
+  expect tab.is_visible("3 puffs, for a par of 1.") and tab.count(css(".arrival .earned")) == 2
+  expect tab.is_visible("Coupling Halt, 2 stars")
+}
+
 test "a wasteful win earns one star, and doesn't replace a better one" {
   (saved, label) = each((0, "Coupling Halt, 1 star"), (2, "Coupling Halt, 2 stars"))
   tab = open_game()
