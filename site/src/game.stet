@@ -225,3 +225,13 @@ pub fn Game.moves(self) -> List<Move> {
 
   moves
 }
+
+// Each puff changes the number of rings by one, and nothing else changes it. So a puff that's
+// wasted takes another to mend, and no win misses par by just one.
+pub proof fn puffs_are_wasted_in_pairs(a: Game, b: Game) {
+  require a.puzzle == b.puzzle, a.outcome() == :arrived, b.outcome() == :arrived
+  claim (a.moves().size - b.moves().size) % 2 == 0
+
+  puffs_account_for_the_rings(a, a.turn())
+  puffs_account_for_the_rings(b, b.turn())
+}

@@ -9,6 +9,31 @@ test "every station can be won at par, and in no fewer puffs" {
   expect game.played_out(plan).outcome() == :arrived
 }
 
+// Wins that follow the planner up to some turn, make any puff there, and then follow it again.
+fn wins_after_one_whim(puzzle: Puzzle) -> List<Game> {
+  plan = best_plan(Game(puzzle)) else panic("there's no plan")
+  best = Game(puzzle).played_out(plan)
+  var wins = List<Game>()
+  for turn in 0..best.turn() {
+    for space in 1..=puzzle.length {
+      var game = copy best
+      game.rewind(turn)
+      game.set_puff(space)
+      if best_plan(game.hopped()) is some(rest) { wins.push(game.played_out(rest)) }
+    }
+  }
+
+  wins
+}
+
+test "at every station, the best win that misses par earns two stars" {
+  set_time_limit(120s)
+  level = stations[each(0..stations.size)]
+  counts = wins_after_one_whim(level.puzzle).map(won => won.moves().size)
+  nearest = counts.filter(puffs => puffs > level.par).min() else panic("no win missed par")
+  expect level.stars(nearest) == 2
+}
+
 test "each puff over par costs a star, but a win always earns one" {
   level = Level { ..stations[0], par: 2 }
   expect [1, 2, 3, 4, 9].map(puffs => level.stars(puffs)) == [3, 3, 2, 1, 1]

@@ -38,3 +38,14 @@ proof fn only_the_end_arrives(game: Game) {
 
   if not game.is_over() { only_the_end_arrives(game.hopped()) }
 }
+
+proof fn puffs_account_for_the_rings(game: Game, turn: Int) {
+  require 0 <= turn <= game.turn()
+
+  spec gained = game.on_turn(turn).landed.rings.size - game.puzzle.start.rings.size
+  claim (game.past[..turn].count(played => played.puff is not none) + gained) % 2 == 0
+
+  decreases turn
+
+  if turn > 0 { puffs_account_for_the_rings(game, turn - 1) }
+}
