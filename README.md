@@ -21,7 +21,7 @@ Where the brief is silent, these were chosen:
 
 - You win when a *hop* leaves a ring over every chimney and none anywhere else, on or before the puzzle's last turn.
 - The row has no ends. Rings in the tunnel, or past the right edge, still count and hop, but can't be touched.
-- Par earns three stars, one puff more earns two, and any other win earns one. Par is the fewest puffs that win, except that a friend's puzzle which needs over three has the number that they used.
+- Par earns three stars, two puffs more earn two, and any other win earns one. (A wasted puff takes another to mend, so no win is just one over.) Par is the fewest puffs that win, except that a friend's puzzle which needs over three has the number that they used.
 
 ## The rules, and how they're checked
 
@@ -40,6 +40,7 @@ These are **proved**, in site/src/row.stet, game.stet, planner.stet and words.st
 - It began from its puzzle's start, and each later turn began with the hop of the one before. No puff is out of reach, and nothing is played after the end. This holds of every game that the page can have, including those that Undo brings back.
 - It's won just when a hop has left a ring over every chimney and none anywhere else, if there are any chimneys. It's lost just when it reaches the last turn without that.
 - The puffs that are counted and marked are just those that were made.
+- Any two wins of a puzzle differ by an even number of puffs.
 
 *The forecast*
 

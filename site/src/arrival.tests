@@ -40,14 +40,14 @@ test "a wasteful win earns one star, and doesn't replace a better one" {
   tab = open_game()
   tab.store(:local, "progress", `{"stars":{"Coupling Halt":` + "{saved}}}")
 
-  // The pair is a train of three from turn 0, and a stray ring comes and goes.
-  for space in [1, 20, 21] {
+  // This time the stray ring comes and goes twice.
+  for space in [1, 20, 21, 20, 21] {
     puff(tab, space)
     tab.click("Hop")
   }
 
-  run_to_end(tab)
-  expect tab.is_visible("3 puffs, for a par of 1.") and tab.count(css(".arrival .earned")) == 1
+  wait(2s)
+  expect tab.is_visible("5 puffs, for a par of 1.") and tab.count(css(".arrival .earned")) == 1
   expect tab.is_visible(label)
 }
 

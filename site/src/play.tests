@@ -120,7 +120,7 @@ fn check_play(steps: [Step]) {
 
     rows = model.rows()
     has_won = model.is_over() and model.is_on_course()
-    if has_won { stars = max(stars, max(4 - model.puff_count(), 1)) }
+    if has_won { stars = max(stars, max(3 - model.puff_count() / 2, 1)) }
     expect player.rings(tab) == plain.in_words(rows[model.turn()])
     var forecast = "Diagram of every turn."
     for turn in model.turn() + 1..rows.size {

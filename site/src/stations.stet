@@ -11,8 +11,9 @@ pub table Line | title: Str {
 // `par` is the number of puffs that earns three stars.
 pub data Level { name: Text, brief: Text, par: Int, puzzle: Puzzle, line: Line = :main_line }
 
+// A wasted puff takes another to mend, so the nearest miss is two over par.
 pub fn Level.stars(self, puffs: Int) -> Int {
-  if puffs <= @par { 3 } else if puffs == @par + 1 { 2 } else { 1 }
+  if puffs <= @par { 3 } else if puffs <= @par + 2 { 2 } else { 1 }
 }
 
 fn puzzle(start: [Int], chimneys: [Int], length: Int, last_turn: Size) -> Puzzle {

@@ -34,7 +34,7 @@ test "at every station, the best win that misses par earns two stars" {
   expect level.stars(nearest) == 2
 }
 
-test "each puff over par costs a star, but a win always earns one" {
+test "each pair of puffs over par costs a star, but a win always earns one" {
   level = Level { ..stations[0], par: 2 }
-  expect [1, 2, 3, 4, 9].map(puffs => level.stars(puffs)) == [3, 3, 2, 1, 1]
+  expect [1, 2, 3, 4, 5, 6, 9].map(puffs => level.stars(puffs)) == [3, 3, 2, 2, 1, 1, 1]
 }
