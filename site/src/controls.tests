@@ -54,3 +54,13 @@ test "once a hint has been followed, the next goes on to the next puff" {
   tab.click("Hint")
   expect report(tab)[1] == "On turn 3, click space 5."
 }
+
+test "a hint goes on from a puff that's as good as its own" {
+  tab = open_game()
+  tab.click("Twopenny Bridge, 0 stars")
+
+  // The planner would begin at 1, but this wins in two puffs as well.
+  puff(tab, 4, last: 26)
+  for _ in 0..2 { tab.click("Hint") }
+  expect report(tab)[1] == "On turn 2, click space 7."
+}
