@@ -1,6 +1,6 @@
 // Puts the state of a game into sentences.
 import ./game { Game, Move, Turn }
-import ./planner { best_plan, most_puffs }
+import ./planner { best_plan, most_puffs, passes, puffs_from }
 import ./row { Row }
 
 // Lists a row by its trains, as in "2 to 4, 9".
@@ -72,8 +72,22 @@ fn plan_ahead(game: Game) -> Plan? {
     move.turn > game.turn() or game.now.puff != move.space
   }
 
-  // A hint never gives up while the puff that's been chosen, and three more, would win.
+  // A hint never gives up while three puffs would win, or the one that's been chosen and three
+  // more.
+  claim if result is none { best_plan(game) is none }
   claim if result is none and game.now.puff is not none { best_plan(game.hopped()) is none }
+
+  // The player is only asked to give up a puff if every win that keeps it takes more puffs.
+  claim every won: Game {
+    if result is some(plan)
+        and not plan.keeps_puff
+        and game.now.puff is not none
+        and not game.hopped().is_over()
+        and won.outcome() == :arrived
+        and passes(won, game.puzzle, game.hopped().now.landed, game.turn() + 1) {
+      1 + puffs_from(won, game.turn() + 1) > plan.moves.size
+    }
+  }
 
   fresh = best_plan(game)
   space = game.now.puff else return Plan { moves: try fresh, keeps_puff: false }
