@@ -13,7 +13,7 @@ The page is written in Stet, whose pages are experimental. It has only been trie
 - Click a space in the sky to add a ring, or a ring to disperse it. That's your *puff*. Until you press **Hop**, you can slide it, move it or take it back. **Run** keeps hopping.
 - The diagram has a row for each turn: solid for those so far, and hollow for the forecast. Click a row to go to that turn. **Tracks** outlines where the rings have to be, to arrive on the last turn.
 - The **Main line** has twelve puzzles, and **Specials** makes more without end. The **Open line** is for free play, and turns a game into a puzzle with a link to send.
-- A hint says when to puff, and a second says where. It looks three puffs ahead. Once you've made the puff that it gave, it goes on to the next. `?` lists the keys.
+- A hint says when to puff, and a second says where. It looks three puffs ahead. Once you've made the puff that it gave, or one as good, it goes on to the next. `?` lists the keys.
 
 The browser keeps your stars and whether sound is on, but not a game in progress.
 
@@ -51,7 +51,7 @@ These are **proved**, in site/src/row.stet, game.stet, planner.stet and words.st
 
 - Rings that are left alone arrive after a given number of hops just when they match the row of the tracks that's that many hops from the end.
 - The planner's plan can be played from the start of the turn, and wins, and no way to play from there wins in fewer puffs. If it finds none, every way to win takes more than three.
-- The move that's picked for a hint is never a second click on this turn's puff. A hint doesn't give up if that puff and three more would win.
+- The move that's picked for a hint is never a second click on this turn's puff. It only gives up that puff if every win that keeps it takes more puffs. A hint doesn't give up if three puffs would win, or that puff and three more.
 
 The proofs stop at those values and that sentence. The rest is **only tested**:
 

@@ -91,9 +91,16 @@ fn plan_ahead(game: Game) -> Plan? {
 
   fresh = best_plan(game)
   space = game.now.puff else return Plan { moves: try fresh, keeps_puff: false }
-  moves = fresh else return Plan { moves: try best_plan(game.hopped()), keeps_puff: true }
-  keeps_puff = moves.first() == Move { turn: game.turn(), space }
-  Plan { moves: if keeps_puff { moves[1..] } else { moves }, keeps_puff }
+  if fresh is some(moves) and moves.first() == (Move { turn: game.turn(), space }) {
+    return Plan { moves: moves[1..], keeps_puff: true }
+  }
+
+  // The player's puff may be as good as the planner's, or lead further than it can see.
+  if best_plan(game.hopped()) is some(moves) and moves.size < (fresh?.size else most_puffs + 1) {
+    return Plan { moves, keeps_puff: true }
+  }
+
+  Plan { moves: try fresh, keeps_puff: false }
 }
 
 // A first hint only says when to puff. A full one says where, too.

@@ -14,11 +14,13 @@ fn obey(edit game: Game) {
   }
 }
 
-test "a player who does just what the hints say wins at par, even after a stray puff" {
+test "a player who does just what the hints say wins at par, whatever puff they began with" {
   set_time_limit(120s)
   level = stations[each(0..stations.size)]
   var game = Game(level.puzzle)
-  game.set_puff(each(none, 20))
+
+  // Space 0 is out of reach, so it stands for no puff.
+  game.set_puff(each(0..=level.puzzle.length))
   for _ in 0..20 {
     if not game.is_over() { obey(edit game) }
   }
