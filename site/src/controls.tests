@@ -36,6 +36,13 @@ test "a hint admits when a puzzle is too long for it" {
   expect report(tab)[1] == "This takes over 3 puffs, which is further than a hint can see."
 }
 
+test "a hint doesn't send a player back who is making the setter's own moves" {
+  tab = open_game("/?puzzle=_0.1.1.10.2.20.3.30.4.40_5")
+  puff(tab, 1, last: 52)
+  for button in ["Hop", "Hint"] { tab.click(button) }
+  expect report(tab)[1] == "This takes over 3 puffs, which is further than a hint can see."
+}
+
 test "a ring that drifts out of the picture is still counted" {
   tab = open_game()
   puff(tab, 22)
