@@ -15,7 +15,8 @@ pub live can_hint = not play.game.is_over() and not play.game.puzzle.chimneys.ri
 
 pub fn give_hint() {
   if not @can_hint { return }
-  @hint = Hint { game: play.game, text: words.hint(play.game, is_full: @advice is not none) }
+  text = words.hint(play.game, play.level.par, is_full: @advice is not none)
+  @hint = Hint { game: play.game, text }
 }
 
 pub view Controls() {

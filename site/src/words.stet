@@ -103,8 +103,20 @@ fn plan_ahead(game: Game) -> Plan? {
   Plan { moves: try fresh, keeps_puff: false }
 }
 
+const go_back = "No {most_puffs} puffs can save this. Go back a turn or two."
+
 // A first hint only says when to puff. A full one says where, too.
-pub fn hint(game: Game, is_full: Bool) -> Text {
+pub fn hint(game: Game, par: Int, is_full: Bool) -> Text {
+  // A player who can still win at par is never sent back.
+  claim every won: Game {
+    if result == go_back
+        and not game.is_over()
+        and won.outcome() == :arrived
+        and passes(won, game.puzzle, game.now.landed, game.turn()) {
+      game.past.count(turn => turn.puff is not none) + puffs_from(won, game.turn()) > par
+    }
+  }
+
   if game.arrival() is not none { return "Touch nothing more, and let them run." }
   plan = plan_ahead(game) else return dead_end(game)
   move = plan.moves.first() else return "Take this puff back, and let them run."
@@ -127,5 +139,5 @@ fn dead_end(game: Game) -> Text {
     return "This takes over {most_puffs} puffs, which is further than a hint can see."
   }
 
-  "No {most_puffs} puffs can save this. Go back a turn or two."
+  go_back
 }

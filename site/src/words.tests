@@ -2,8 +2,8 @@ import ./game { Puzzle }
 import ./stations { stations }
 
 // Does the first thing that a full hint says. A click on this turn's puff takes it back.
-fn obey(edit game: Game) {
-  advice = hint(game, is_full: true)
+fn obey(edit game: Game, par: Int) {
+  advice = hint(game, par, is_full: true)
   if advice.starts_with("Take this puff back") {
     game.set_puff(none)
   } else if advice.strip_prefix("On turn {game.turn()}, click space ") is some(rest) {
@@ -22,7 +22,7 @@ test "a player who does just what the hints say wins at par, whatever puff they 
   // Space 0 is out of reach, so it stands for no puff.
   game.set_puff(each(0..=level.puzzle.length))
   for _ in 0..20 {
-    if not game.is_over() { obey(edit game) }
+    if not game.is_over() { obey(edit game, level.par) }
   }
 
   expect game.outcome() == :arrived and game.moves().size == level.par
@@ -32,9 +32,9 @@ test "a game isn't called lost if three puffs after the chosen one would win it"
   var game =
     Game(Puzzle { start: Row([]), chimneys: Row([5, 13, 22, 31]), length: 32, last_turn: 5 })
   game = game.hopped()
-  expect hint(game, is_full: true) == "No 3 puffs can save this. Go back a turn or two."
+  expect hint(game, par: 4, is_full: true) == "No 3 puffs can save this. Go back a turn or two."
   game.set_puff(1)
-  expect hint(game, is_full: true) == "On turn 2, click space 10."
+  expect hint(game, par: 4, is_full: true) == "On turn 2, click space 10."
   game.set_puff(32)
-  expect hint(game, is_full: true) == "No 3 puffs can save this. Go back a turn or two."
+  expect hint(game, par: 4, is_full: true) == "No 3 puffs can save this. Go back a turn or two."
 }
