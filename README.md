@@ -52,6 +52,7 @@ These are **proved**, in site/src/row.stet, game.stet, planner.stet and words.st
 - Rings that are left alone arrive after a given number of hops just when they match the row of the tracks that's that many hops from the end.
 - The planner's plan can be played from the start of the turn, and wins, and no way to play from there wins in fewer puffs. If it finds none, every way to win takes more than three.
 - The move that's picked for a hint is never a second click on this turn's puff. It only gives up that puff if every win that keeps it takes more puffs. A hint doesn't give up if three puffs would win, or that puff and three more.
+- A hint never says to go back while the game can still be won at par.
 
 The proofs stop at those values and that sentence. The rest is **only tested**:
 

@@ -118,7 +118,7 @@ pub fn hint(game: Game, par: Int, is_full: Bool) -> Text {
   }
 
   if game.arrival() is not none { return "Touch nothing more, and let them run." }
-  plan = plan_ahead(game) else return dead_end(game)
+  plan = plan_ahead(game) else return dead_end(game, par)
   move = plan.moves.first() else return "Take this puff back, and let them run."
   before = if move.turn > game.turn() and game.now.puff is not none and not plan.keeps_puff {
     "Take this puff back. "
@@ -134,8 +134,10 @@ pub fn hint(game: Game, par: Int, is_full: Bool) -> Text {
 }
 
 // A friend's puzzle may need more puffs than the planner looks for.
-fn dead_end(game: Game) -> Text {
-  if game.turn() == 0 {
+fn dead_end(game: Game, par: Int) -> Text {
+  puffs_left = par - game.past.count(turn => turn.puff is not none)
+  turns_left = game.puzzle.last_turn - game.turn()
+  if min(puffs_left, turns_left) > most_puffs {
     return "This takes over {most_puffs} puffs, which is further than a hint can see."
   }
 

@@ -31,10 +31,19 @@ test "a player who does just what the hints say wins at par, whatever puff they 
 test "a game isn't called lost if three puffs after the chosen one would win it" {
   var game =
     Game(Puzzle { start: Row([]), chimneys: Row([5, 13, 22, 31]), length: 32, last_turn: 5 })
+  too_far = "This takes over 3 puffs, which is further than a hint can see."
   game = game.hopped()
-  expect hint(game, par: 4, is_full: true) == "No 3 puffs can save this. Go back a turn or two."
+  expect hint(game, par: 4, is_full: true) == too_far
   game.set_puff(1)
   expect hint(game, par: 4, is_full: true) == "On turn 2, click space 10."
   game.set_puff(32)
-  expect hint(game, par: 4, is_full: true) == "No 3 puffs can save this. Go back a turn or two."
+  expect hint(game, par: 4, is_full: true) == too_far
+}
+
+test "a player is sent back once a long puzzle's par, or its turns, have run short" {
+  var game =
+    Game(Puzzle { start: Row([]), chimneys: Row([5, 13, 22, 31]), length: 32, last_turn: 5 })
+  if each(true, false) { game.set_puff(32) } else { game = game.hopped() }
+  expect hint(game.hopped(), par: 4, is_full: true)
+    == "No 3 puffs can save this. Go back a turn or two."
 }
