@@ -49,6 +49,15 @@ test "a slide moves the puff, and is one step to undo" {
   expect rings(tab) == "1 to 3"
 }
 
+test "a puff that's been placed can be picked up and slid" {
+  tab = open_game()
+  puff(tab, 9)
+  tab.pointer_down()
+  tab.point_at(css("#scene"), x_of(tab, 12), 80.0)
+  tab.pointer_up()
+  expect rings(tab) == "2 to 3, 12"
+}
+
 test "a touch that's interrupted changes nothing" {
   tab = open_game()
   tab.finger_down(css("#scene"), x_of(tab, 9), 80.0)
