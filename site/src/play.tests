@@ -49,6 +49,15 @@ fn Model.touch(edit self, space: Int) {
   @puffs[turn] = if @puffs[turn] == space { none } else { space }
 }
 
+// A slide leaves the puff on the last space in reach. One that reaches no other is just a click.
+fn Model.slide(edit self, path: [Int]) {
+  if @is_over() or path[0] < 1 { return }
+  reached = path.filter(space => space >= 1)
+  if reached.all(space => space == path[0]) { return @touch(path[0]) }
+  turn = @turn()
+  @puffs[turn] = reached.last()
+}
+
 fn Model.go_to(edit self, turn: Int) {
   @puffs.truncate(turn + 1)
   while @turn() < turn and not @is_over() { @puffs.push(none) }
@@ -64,7 +73,14 @@ table Spot | space: Int {
   edge     | 24
 }
 
-type Step = touch(Spot) | hop | click_diagram(Int, Spot) | undo | redo | start_over
+type Step =
+  | touch(Spot)
+  | slide(List<Spot>)
+  | hop
+  | click_diagram(Int, Spot)
+  | undo
+  | redo
+  | start_over
 
 fn random_step(edit rng: Rng) -> Step {
   spot = Spot.all[rng.below(Spot.all.size)]
@@ -88,6 +104,11 @@ fn check_play(steps: [Step]) {
       :touch(spot) => {
         board.puff(spot.space)
         model.touch(spot.space)
+      }
+      :slide(spots) => {
+        path = spots.map(spot => spot.space)
+        board.slide(path)
+        model.slide(path)
       }
       :hop => {
         tab.press("h")
@@ -173,4 +194,17 @@ test "the page agrees with the model through a win, its Undo, and a change to th
     :start_over,
     :undo,
   ])
+}
+
+test "the page agrees with the model through every slide, from on or off this turn's puff" {
+  set_time_limit(120s)
+  from = each(Spot.near, Spot.mouth, Spot.tunnel)
+  var steps = List<Step>()
+  for via in [Spot.near, Spot.far, Spot.tunnel] {
+    for to in [Spot.near, Spot.far, Spot.tunnel] {
+      steps += [:touch(:edge), :touch(:near), :slide([from, via, to]), :undo]
+    }
+  }
+
+  check_play(steps)
 }

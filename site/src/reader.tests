@@ -41,6 +41,17 @@ fn Board.y(self, turn: F64) -> F64 { 20.0 + (@height - 20.0) * (turn + 0.5) / F6
 
 pub fn Board.puff(self, space: Int) { player.puff(@tab, space, @first, @last) }
 
+// Presses on the path's first space, and lets go on its last. The hand wavers at each of them.
+pub fn Board.slide(self, path: [Int]) {
+  for index, space in path {
+    @tab.point_at(css("#scene"), @x(F64(space)), 80.0)
+    if index == 0 { @tab.pointer_down() }
+    @tab.point_at(css("#scene"), @x(F64(space) + 0.1), 82.0)
+  }
+
+  @tab.pointer_up()
+}
+
 pub fn Board.click_diagram(self, turn: Int, space: Int) {
   @tab.point_at(css("#diagram"), @x(F64(space)), @y(F64(turn)))
   @tab.pointer_down()
