@@ -51,9 +51,11 @@ pub fn open(chosen: Level) {
 
 pub fn point_at(space: Int?) {
   @cursor = space
-  if @before_slide is not none and space is not none and @game.now.puff is not none {
-    @game.set_puff(space)
-  }
+  before = @before_slide else return
+
+  // A press on the puff took it back, and it stays that way unless the pointer leaves its space.
+  is_taken_back = @game.now.puff is none and space == before.now.puff
+  if space is not none and not is_taken_back { @game.set_puff(space) }
 }
 
 // Puts this turn's puff on a space, or takes it back if it's there already.
