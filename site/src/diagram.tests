@@ -93,3 +93,19 @@ test "a winning puff shows in its own row, and the row where the trains arrive i
   expect painted(tab, 1, pink) == [4, 5, 6]
   expect [2, 3, 4, 5].filter(turn => is_outlined(tab, turn, 17)) == [5]
 }
+
+test "a puff that's made from the diagram leaves nothing in the sky once it has hopped" {
+  tab = open_game()
+  tab.set_reduced_motion(true)
+  (x, y) = (x_of(tab, 9) + 4.0, tab.bounding_box(css("#scene")).height * 0.312 - 10.0)
+  wait(400ms)
+  clear_sky = tab.color_at(css("#scene"), x, y)
+  tab.point_at(css("#diagram"), x_of(tab, 9), y_of(tab, 0))
+  tab.pointer_down()
+  tab.pointer_up()
+  wait(400ms)
+  expect tab.color_at(css("#scene"), x, y) != clear_sky
+  tab.click("Hop")
+  wait(400ms)
+  expect tab.color_at(css("#scene"), x, y) == clear_sky
+}
