@@ -199,3 +199,50 @@ test "the sign over a puff says whether it adds a ring or disperses one" {
   tab.hover("Hop")
   expect [2, 9].map(space => sign_over(tab, space)) == ["-", ""]
 }
+
+type Way = mouse | finger | keyboard | diagram | nudge
+
+// Adds a ring at 9, on the first turn.
+fn puff_by(tab: BrowserTab, way: Way) {
+  match way {
+    :mouse => puff(tab, 9)
+    :finger => {
+      tab.finger_down(css("#scene"), x_of(tab, 9), 80.0)
+      tab.finger_up()
+    }
+    :keyboard => {
+      for _ in 1..9 { tab.press_in(css("#scene"), "right") }
+      tab.press("enter")
+    }
+    :diagram => {
+      tab.point_at(css("#diagram"), x_of(tab, 9), 30.0)
+      tab.pointer_down()
+      tab.pointer_up()
+    }
+    :nudge => {
+      puff(tab, 8)
+      tab.click("Move the puff right")
+    }
+  }
+}
+
+// A column of pixels through the middle of each space, from the top of the sky to the chimneys.
+fn sky_after_a_hop(way: Way) -> List<TestColor> {
+  tab = open_game()
+  tab.resize(700, 900)
+  tab.set_reduced_motion(true)
+  puff_by(tab, way)
+  tab.click("Hop")
+  wait(400ms)
+  expect rings(tab) == "4 to 5, 10"
+  xs = List.filled_by(22, i => x_of(tab, i + 1))
+  sky = xs.flat_map(x => List.filled_by(9, i => tab.color_at(css("#scene"), x, 10.0 * F64(i))))
+  tab.close()
+  sky
+}
+
+test "however a puff was made, the sky is the same once it has hopped" {
+  set_time_limit(120s)
+  usual = sky_after_a_hop(:mouse)
+  expect Way.all.filter(way => sky_after_a_hop(way) != usual) == []
+}
