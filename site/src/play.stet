@@ -64,7 +64,6 @@ pub fn begin_slide(space: Int) {
   if @before_slide is not none or not @game.can_touch(space) { return }
   settle()
   @before_slide = @game
-  @cursor = space
   @game.set_puff(if @game.now.puff == space { none } else { space })
 }
 
