@@ -1,4 +1,4 @@
-import test_tabs
+import test_tabs { BrowserTab, css }
 import ./player { open_game, puff, report }
 
 with test_tabs
@@ -70,4 +70,22 @@ test "a hint goes on from a puff that's as good as its own" {
   puff(tab, 4, last: 26)
   for _ in 0..2 { tab.click("Hint") }
   expect report(tab)[1] == "On turn 2, click space 7."
+}
+
+// Whether whatever has the focus is within the window, and clear of the bar.
+fn is_focus_in_sight(tab: BrowserTab) -> Bool {
+  focus = tab.bounding_box(css(":focus"))
+  focus.y >= 0.0 and focus.y + focus.height <= tab.bounding_box(css(".controls")).y
+}
+
+test "in windows of many sizes, the bar never covers what has the focus" {
+  set_time_limit(120s)
+  tab = open_game()
+  tab.set_reduced_motion(true)
+  tab.resize(each(360, 740, 1280), each(360, 460, 560, 660, 760))
+  tab.focus("The Night Mail, 0 stars")
+  for key in ["tab", "enter", "h", "h", "h", "h", "h"] { tab.press(key) }
+  expect tab.is_focused("Next puzzle") and is_focus_in_sight(tab)
+  tab.press("shift+tab")
+  expect tab.is_focused("Tracks") and is_focus_in_sight(tab)
 }
