@@ -35,6 +35,16 @@ test "a game that makes no puzzle says why, and a new pattern can be undone" {
   expect rings(tab) == "-2 to 0, 4 to 7, 10 to 11, 15"
 }
 
+test "a look at another line doesn't wipe the open line" {
+  tab = open_game()
+  for button in ["Open line", "Empty"] { tab.click(button) }
+  puff(tab, 10, last: 52)
+  tab.click("Hop")
+  puff(tab, 12, last: 52)
+  for button in ["Specials", "Open line"] { tab.click(button) }
+  expect rings(tab) == "11 to 12" and tab.texts(css(".heading dd")) == ["1 of 14", "2"]
+}
+
 test "a broken link says so, and opens the main line" {
   tab = open_game("/?puzzle=1_0")
   expect tab.is_visible("That link doesn't hold a puzzle, so here's the main line.")
