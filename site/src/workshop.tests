@@ -1,4 +1,5 @@
-import test_tabs { css, wait }
+import random { Rng }
+import test_tabs { BrowserTab, css, wait }
 import ./player { open_game, puff, report, rings, run_to_end }
 
 with test_tabs
@@ -43,6 +44,54 @@ test "a look at another line doesn't wipe the open line" {
   puff(tab, 12, last: 52)
   for button in ["Specials", "Open line"] { tab.click(button) }
   expect rings(tab) == "11 to 12" and tab.texts(css(".heading dd")) == ["1 of 14", "2"]
+}
+
+// Everything on the open line that can change its game, apart from a puff.
+const buttons: List<Text> = ["Plaid", "Shuffle", "Start over"]
+const keys: List<Text> = ["h", "h", "h", "r", "b", "ctrl+z", "ctrl+shift+z"]
+
+fn tinker(tab: BrowserTab, edit rng: Rng) {
+  match rng.below(8) {
+    0 => tab.click(buttons[rng.below(buttons.size)])
+    1..=3 => puff(tab, 1 + rng.below(52), last: 52)
+    else => tab.press(keys[rng.below(keys.size)])
+  }
+}
+
+// Goes back a turn at a time to the start, and says how the game stood on each.
+fn whole_game(tab: BrowserTab) -> List<Text> {
+  var turns = [rings(tab)] + report(tab) + tab.texts(css(".heading dd"))
+  while tab.attribute(css("#diagram"), "aria-valuenow") != "0" {
+    tab.press("b")
+    turns += [rings(tab)] + report(tab)
+  }
+
+  turns
+}
+
+type Absence = other_line | arrow_keys | reload | friends_link
+
+test "however the open line is left, and whatever was done there, it's the same on coming back" {
+  set_time_limit(120s)
+  absence = Absence.all[each(0..Absence.all.size)]
+  var rng = random.new(Int(absence))
+  tab = open_game()
+  tab.click("Open line")
+  for _ in 0..4 {
+    for _ in 0..8 { tinker(tab, edit rng) }
+    turn = tab.attribute(css("#diagram"), "aria-valuenow")?.to_int() else panic("no turn")
+    before = whole_game(tab)
+    for _ in 0..turn { tab.press("ctrl+z") }
+    match absence {
+      :other_line => for button in ["Main line", "Hop"] { tab.click(button) }
+      :arrow_keys => tab.press_in("Open line", "left")
+      :reload => tab.reload()
+      :friends_link => tab.visit("/?puzzle=_0.10.1.12_2")
+    }
+
+    tab.click("Open line")
+    expect whole_game(tab) == before
+  }
 }
 
 test "a broken link says so, and opens the main line" {
