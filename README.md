@@ -15,7 +15,7 @@ The page is written in Stet, whose pages are experimental. It has only been trie
 - The **Main line** has twelve puzzles, and **Specials** makes more without end. The **Open line** is for free play, and turns a game into a puzzle with a link to send.
 - A hint says when to puff, and a second says where. It looks three puffs ahead. Once you've made the puff that it gave, or one as good, it goes on to the next. `?` lists the keys.
 
-The browser keeps your stars and whether sound is on, but not a game in progress.
+The browser keeps your stars, whether sound is on, and your game on the open line, though not its Undo. If two tabs play there, it keeps the one with the later move. A puzzle starts afresh when you leave it or reload.
 
 Where the brief is silent, these were chosen:
 

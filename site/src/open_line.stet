@@ -42,13 +42,19 @@ pub fn challenge(game: Game) -> Level {
 }
 
 pub fn from_code(code: Str) -> Level? {
+  challenge(try replay(code)) catch _ { return none }
+}
+
+// The game on the open line that has this code.
+pub fn replay(code: Str) -> Game? {
   [some(rings), some(puffs), some([turns])] = code.split('_').list().map(numbers) else return none
   if rings.any(ring => not deepest_space <= ring <= length) { return none }
-  if puffs.size % 2 != 0 or not 1 <= turns <= last_turn { return none }
+  if puffs.size % 2 != 0 or not 0 <= turns <= last_turn { return none }
 
   moves = List.filled_by(puffs.size / 2, i => Move { turn: puffs[2 * i], space: puffs[2 * i + 1] })
-  game = Game(Puzzle { ..free_play(Row(rings)).puzzle, last_turn: turns })
-  challenge(game.played_out(moves)) catch _ { return none }
+  var game = Game(free_play(Row(rings)).puzzle).played_out(moves)
+  game.rewind(turns)
+  game
 }
 
 fn numbers(text: Str) -> List<Int>? {

@@ -59,3 +59,13 @@ test "a puff that hasn't hopped yet is no part of the puzzle, or of its par" {
   expect level.puzzle.chimneys == Row([5, 13, 22, 31]) and level.par == 4
   expect from_code(to_code(game)) == level
 }
+
+test "any game on the open line comes back from its code" (pattern: Pattern, puffs: List<u8>) {
+  var game = Game(free_play(Row(pattern.rings)).puzzle)
+  for index, puff in puffs {
+    if index > 0 { game = game.hopped() }
+    game.set_puff(Int(puff) % 64)
+  }
+
+  expect replay(to_code(game)) == game
+}

@@ -22,6 +22,13 @@ var before_slide: Game? = none
 
 pub live has_arrived = @game.outcome() == :arrived and @flight is none
 
+task keep_open_line {
+  run while @level.line == :open_line
+  restart on @game
+
+  progress.keep_open_line(@game)
+}
+
 pub fn prefers_stillness() -> Bool { Window.matches_media("(prefers-reduced-motion: reduce)") }
 
 // Stops whatever is going on, so that the next move starts from a board at rest.
@@ -44,7 +51,7 @@ fn record(before: Game) {
 pub fn open(chosen: Level) {
   settle()
   @level = chosen
-  @game = Game(chosen.puzzle)
+  @game = progress.game_on(chosen)
   @history.clear()
   @cursor = none
 }

@@ -94,6 +94,28 @@ test "however the open line is left, and whatever was done there, it's the same 
   }
 }
 
+test "two tabs share one open line, and a tab that's on a puzzle leaves it alone" {
+  (first, second) = (open_game(), open_game())
+  for button in ["Open line", "Express", "Hop"] { first.click(button) }
+  for button in ["Hop", "Open line"] { second.click(button) }
+  expect rings(second) == "-3 to -1, 5, 9, 13, 17, 21, 25, 29"
+
+  // Neither game changes under its player, and the later move is the one that's kept.
+  second.click("Empty")
+  expect rings(first) == "-3 to -1, 5, 9, 13, 17, 21, 25, 29"
+  first.click("Undo")
+  second.reload()
+  second.click("Open line")
+  expect rings(second) == "-6 to -4, 4, 8, 12, 16, 20, 24, 28"
+}
+
+test "an open line that can't be read starts afresh" {
+  tab = open_game()
+  tab.store(:local, "open_line", each("not JSON", `"-99_0.5_3"`))
+  tab.click("Open line")
+  expect rings(tab) == "-6 to -3, 1 to 3, 8 to 9, 14"
+}
+
 test "a broken link says so, and opens the main line" {
   tab = open_game("/?puzzle=1_0")
   expect tab.is_visible("That link doesn't hold a puzzle, so here's the main line.")
