@@ -56,7 +56,7 @@ These are **proved**, in site/src/row.stet, game.stet, planner.stet and words.st
 
 The proofs stop at those values and that sentence. The rest is **only tested**:
 
-- That the canvases draw them. Page tests read the whole diagram back from its pixels while trains collide: each ring from the tunnel to the last space, its color, the ribbons, the puffs' marks, the tracks and the arrival's outline. They read the scene's rings too, and the order in which those land. Nothing reads the numbers in the diagram's margins, and only the main line's drawing is read back, in a desktop's window.
+- That the canvases draw them. Page tests read the whole diagram back from its pixels while trains collide: each ring from the tunnel to the last space, its color, the ribbons, the puffs' marks, the tracks and the arrival's outline. They read the scene's rings too, and the order in which those land. On the open line and on a phone, they read just the diagram's rings. Of the numbers in its margins, they read just where they are and how many digits they have.
 - That clicks, slides, keys, Run, Undo and Redo make the right moves. Random play is compared with a plain model that shares no code with the game.
 - The stars, and all the other words, including a hint's. A player who just obeys the hints wins every station at par.
 - That each station's par is the length of the planner's plan, which is checked for all twelve.

@@ -33,6 +33,17 @@ pub fn open_board(station: Str, first: Int, last: Int, last_turn: Int) -> Board 
   Board { tab, first, last, last_turn, width: box.width, height: box.height }
 }
 
+// The open line in a window of this width. The screen is dense, so a phone's thin rings can be
+// read.
+pub fn open_line_board(pattern: Str, width: Int) -> Board {
+  tab = open_game()
+  tab.resize(width, 1100, pixel_ratio: if width < 500 { 4.0 } else { 1.0 })
+  tab.set_reduced_motion(true)
+  for button in ["Open line", pattern] { tab.click(button) }
+  box = tab.bounding_box(css("#diagram"))
+  Board { tab, first: -6, last: 52, last_turn: 14, width: box.width, height: box.height }
+}
+
 fn Board.x(self, space: F64) -> F64 {
   26.0 + (@width - 32.0) * (space - F64(@first) + 0.5) / F64(@last - @first + 1)
 }
@@ -88,6 +99,36 @@ pub fn Board.rings(self) -> List<Text> {
     index = key_colors.find(rim) else return "."
     symbol(index + 1, is_solid: @pixel(turn, space, 3.5, 3.5) == rim)
   })
+}
+
+// One turn's rings, where they're too small for their colors to be exact.
+pub fn Board.small_rings(self, turn: Int) -> Text {
+  wait(400ms)
+  radius = min((@x(1.0) - @x(0.0)) * 0.33, (@y(1.0) - @y(0.0)) * 0.3)
+  var line = ""
+  for space in @first..=@last {
+    rim = light(@pixel(turn, space, radius * 0.8, 0.0))
+    index = key_colors.find_where(color => distance(rim, light(color)) < 80.0) else -1
+    is_solid = distance(light(@pixel(turn, space, 0.0, 0.0)), rim) < 80.0
+    line += symbol(index + 1, is_solid)
+  }
+
+  line
+}
+
+// How many digits the margin has above a space, or beside a turn, going by their width.
+pub fn Board.digits_over(self, space: Int) -> Int { @digits_at(@x(F64(space)), 9.0) }
+pub fn Board.digits_beside(self, turn: Int) -> Int { @digits_at(13.0, @y(F64(turn))) }
+
+fn Board.digits_at(self, x: F64, y: F64) -> Int {
+  inked = List.filled_by(17, i => i - 8).filter(right => {
+    [-3.0, 0.0, 3.0].any(
+      down => light(@tab.color_at(css("#diagram"), x + F64(right), y + down))[1] > 60.0
+    )
+  })
+
+  [leftmost, ..] = inked else return 0
+  if inked[inked.size - 1] - leftmost < 8 { 1 } else { 2 }
 }
 
 // An added ring has a dark "+" on it, and a dispersed one leaves a white "-". Any other mark is

@@ -1,7 +1,7 @@
 import test_tabs { css, wait }
 import ./plain
 import ./player { report }
-import ./reader { Board, open_board, symbol }
+import ./reader { Board, open_board, open_line_board, symbol }
 
 with test_tabs
 
@@ -185,4 +185,29 @@ test "in a collision, the rings are seen to land one at a time, from the rear" {
   }
 
   expect landed == [8, 12, 13, 15, 16, 27]
+}
+
+test "the open line is drawn to its last turn, on a desktop and on a phone" {
+  set_time_limit(120s)
+  board = open_line_board("Sorting", width: each(1280, 360))
+  for _ in 0..2 { board.tab.click("Hop") }
+  var rings: List<Int> = [-6, -5, -4, -3, 1, 2, 3, 8, 9, 14]
+  for turn in 0..=14 {
+    expect board.small_rings(turn) == board.line_of(rings, is_solid: turn <= 2)
+    rings = plain.hop(rings)
+  }
+}
+
+test "the margins' numbers gain their second digit at space 10 and at turn 10" {
+  set_time_limit(120s)
+  wide = open_board("Coupling Halt", first: -2, last: 22, last_turn: 5)
+  wait(400ms)
+  expect [0, 1, 9, 10, 22].map(space => wide.digits_over(space)) == [0, 1, 1, 2, 2]
+  wide.tab.close()
+
+  // Where the spaces are narrow, every fifth has a number.
+  narrow = open_line_board("Sorting", width: 1280)
+  wait(400ms)
+  expect [4, 5, 9, 10, 11, 50].map(space => narrow.digits_over(space)) == [0, 1, 0, 2, 0, 2]
+  expect [0, 9, 10, 14].map(turn => narrow.digits_beside(turn)) == [1, 1, 2, 2]
 }
