@@ -107,6 +107,8 @@ const go_back = "No {most_puffs} puffs can save this. Go back a turn or two."
 
 // A first hint only says when to puff. A full one says where, too.
 pub fn hint(game: Game, par: Int, is_full: Bool) -> Text {
+  claim if game.arrival() is not none { result == "Touch nothing more, and let them run." }
+
   // A player who can still win at par is never sent back.
   claim every won: Game {
     if result == go_back
