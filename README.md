@@ -8,6 +8,13 @@ The page is written in Stet, whose pages are experimental. It has only been trie
     stet test           # the page tests need Chromium
     stet prove
 
+## Questions for the owner
+
+- Should a puzzle in progress be kept? It starts afresh after a reload, or a click or an arrow key on the tabs. That costs a few puffs at a station, but up to fourteen on a friend's puzzle. It could be saved as the open line is.
+- Should a friend's link leave the address once the player moves on? It stays, so a reload goes back to that puzzle. That's also the only way back to it.
+- Should a special that's been won be open to play again? Specials goes to the first that hasn't been, so one or two stars can't be bettered later.
+- A friend's puzzle that needs over three puffs has the setter's count for its par, which may not be the fewest, and a hint can't help until three are left. Is that enough? The search takes up to half a second, and each further puff makes it about a hundred times longer.
+
 ## Playing
 
 - Click a space in the sky to add a ring, or a ring to disperse it. That's your *puff*. Until you press **Hop**, you can slide it, move it or take it back. **Run** keeps hopping.
@@ -51,19 +58,20 @@ These are **proved**, in site/src/row.stet, game.stet, planner.stet and words.st
 
 - Rings that are left alone arrive after a given number of hops just when they match the row of the tracks that's that many hops from the end.
 - The planner's plan can be played from the start of the turn, and wins, and no way to play from there wins in fewer puffs. If it finds none, every way to win takes more than three.
-- The move that's picked for a hint is never a second click on this turn's puff. It only gives up that puff if every win that keeps it takes more puffs. A hint doesn't give up if three puffs would win, or that puff and three more.
-- A hint never says to go back while the game can still be won at par.
+- When the trains are on course, a hint says to touch nothing more. Otherwise, the move that's picked for it is never a second click on this turn's puff. It only gives up that puff if every win that keeps it takes more puffs. A hint doesn't give up if three puffs would win, or that puff and three more.
+- A hint never says to go back while the game can still be won at the par that it's told.
 
 The proofs stop at those values and that sentence. The rest is **only tested**:
 
 - That the canvases draw them. Page tests read the whole diagram back from its pixels while trains collide: each ring from the tunnel to the last space, its color, the ribbons, the puffs' marks, the tracks and the arrival's outline. They read the scene's rings too, and the order in which those land. On the open line and on a phone, they read just the diagram's rings. Of the numbers in its margins, they read just where they are and how many digits they have.
 - That clicks, slides, keys, Run, Undo and Redo make the right moves. Random play is compared with a plain model that shares no code with the game.
-- The stars, and all the other words, including a hint's. A player who just obeys the hints wins every station at par.
+- The stars, and all the other words, including a hint's. A player who just obeys the hints wins every station at par, whatever puff they chose first.
 - That each station's par is the length of the planner's plan, which is checked for all twelve.
 - That specials and shared puzzles can be won, and are given the right par, on samples.
+- That the open line's game comes back as it was left, and that the bar of buttons doesn't cover Next puzzle or Tracks when they take the focus.
 - That trains come out of collisions whole but displaced, on examples.
 
-Tests check which notes a hop plays, but nobody has listened to them.
+Tests check which notes are chosen for a hop, but not that they're played, and nobody has listened to them.
 
 ## The code
 
