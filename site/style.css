@@ -15,6 +15,9 @@ html, body { background: var(--night) }
 /* The controls stick to the bottom of the window, and would otherwise cover what takes the focus. */
 html { scroll-padding-bottom: 10rem }
 
+/* Their own buttons are always in sight, so they need no such room. */
+.controls button { scroll-margin-block: 10rem -10rem }
+
 main, [role="tabpanel"] {
   display: grid;
   grid-template-columns: minmax(0, 1fr);

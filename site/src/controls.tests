@@ -89,3 +89,12 @@ test "in windows of many sizes, the bar never covers what has the focus" {
   tab.press("shift+tab")
   expect tab.is_focused("Tracks") and is_focus_in_sight(tab)
 }
+
+test "the bar's own buttons take the focus without scrolling the sky away" {
+  tab = open_game()
+  tab.resize(740, 360)
+  sky = tab.bounding_box(css("#scene"))
+  tab.focus("Hop")
+  tab.press("shift+tab")
+  expect tab.is_focused("Run") and tab.bounding_box(css("#scene")) == sky
+}
