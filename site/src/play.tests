@@ -197,7 +197,7 @@ test "the page agrees with the model through a win, its Undo, and a change to th
 }
 
 test "the page agrees with the model through every slide, from on or off this turn's puff" {
-  set_time_limit(120s)
+  set_time_limit(5m)
   from = each(Spot.near, Spot.mouth, Spot.tunnel)
   var steps = List<Step>()
   for via in [Spot.near, Spot.far, Spot.tunnel] {

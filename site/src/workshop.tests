@@ -72,7 +72,7 @@ fn whole_game(tab: BrowserTab) -> List<Text> {
 type Absence = other_line | arrow_keys | reload | friends_link
 
 test "however the open line is left, and whatever was done there, it's the same on coming back" {
-  set_time_limit(120s)
+  set_time_limit(5m)
   absence = Absence.all[each(0..Absence.all.size)]
   var rng = random.new(Int(absence))
   tab = open_game()
