@@ -8,27 +8,24 @@ The page is written in Stet, whose pages are experimental. It has only been trie
     stet test           # the page tests need Chromium
     stet prove
 
-## Questions for the owner
-
-- Should a puzzle in progress be kept? It starts afresh after a reload, or a click or an arrow key on the tabs. That costs a few puffs at a station, but up to fourteen on a friend's puzzle. It could be saved as the open line is.
-- Should a friend's link leave the address once the player moves on? It stays, so a reload goes back to that puzzle. That's also the only way back to it.
-- Should a special that's been won be open to play again? Specials goes to the first that hasn't been, so one or two stars can't be bettered later.
-- A friend's puzzle that needs over three puffs has the setter's count for its par, which may not be the fewest, and a hint can't help until three are left. Is that enough? The search takes up to half a second, and each further puff makes it about a hundred times longer.
-
 ## Playing
 
 - Click a space in the sky to add a ring, or a ring to disperse it. That's your *puff*. Until you press **Hop**, you can slide it, move it or take it back. **Run** keeps hopping.
 - The diagram has a row for each turn: solid for those so far, and hollow for the forecast. Click a row to go to that turn. **Tracks** outlines where the rings have to be, to arrive on the last turn.
-- The **Main line** has twelve puzzles, and **Specials** makes more without end. The **Open line** is for free play, and turns a game into a puzzle with a link to send.
+- The **Main line** has twelve puzzles, and **Specials** makes more without end. Any special that you've won can be played again, for more stars. The **Open line** is for free play, and turns a game into a puzzle with a link to send.
 - A hint says when to puff, and a second says where. It looks three puffs ahead. Once you've made the puff that it gave, or one as good, it goes on to the next. `?` lists the keys.
 
-The browser keeps your stars, whether sound is on, and your game on the open line, though not its Undo. If two tabs play there, it keeps the one with the later move. A puzzle starts afresh when you leave it or reload.
+The browser keeps your best stars, whether sound is on, and a game for each station, special and friend's puzzle, and for the open line. It doesn't keep Undo.
+
+- A game that was won, or that can't be read, opens afresh. One that ran out of turns comes back as it was.
+- Of two browser tabs on one puzzle, the later move is kept.
+- A reload stays on what was showing. An address with a friend's link opens that puzzle, and the link leaves the address when you move on. Specials has a way back to the friend's puzzle that was opened last.
 
 Where the brief is silent, these were chosen:
 
 - You win when a *hop* leaves a ring over every chimney and none anywhere else, on or before the puzzle's last turn.
 - The row has no ends. Rings in the tunnel, or past the right edge, still count and hop, but can't be touched.
-- Par earns three stars, two puffs more earn two, and any other win earns one. (A wasted puff takes another to mend, so no win is just one over.) Par is the fewest puffs that win, except that a friend's puzzle which needs over three has the number that they used.
+- Par earns three stars, two puffs more earn two, and any other win earns one. (A wasted puff takes another to mend, so no win is just one over.) Par is the fewest puffs that win, except that a friend's puzzle which needs over three has the number that they used. That may not be the fewest, and a hint can't help there until three are left. (The search takes up to half a second, and each further puff would make it about a hundred times longer.)
 
 ## The rules, and how they're checked
 
