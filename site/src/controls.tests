@@ -51,6 +51,14 @@ test "a ring that drifts out of the picture is still counted" {
   expect report(tab)[0] == "Not on course: 4 rings (1 out of sight) for 3 chimneys."
 }
 
+test "the right number of rings says how many of them are out of sight" {
+  tab = open_game()
+  puff(tab, 22)
+  expect report(tab)[0] == "The right number of rings, but not on course."
+  tab.click("Hop")
+  expect report(tab)[0] == "The right number of rings (1 out of sight), but not on course."
+}
+
 test "once a hint has been followed, the next goes on to the next puff" {
   tab = open_game()
   for button in ["Twopenny Bridge, 0 stars", "Hint", "Hint"] { tab.click(button) }
