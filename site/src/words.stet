@@ -42,6 +42,12 @@ pub fn outlook(game: Game) -> Text {
     not result.starts_with("On course")
   }
 
+  // A player whose rings are astray is always told how many have left the picture.
+  spec gone = game.row().rings.count(space => space > game.puzzle.length)
+  claim if gone > 0 and game.arrival() is none and game.row() != game.puzzle.chimneys {
+    result.contains(" ({gone} out of sight)")
+  }
+
   (row, chimneys) = (game.row(), game.puzzle.chimneys)
   rings = ring_count(game)
   if chimneys.rings.is_empty() {
