@@ -28,11 +28,10 @@ pub fn puff(turn: Turn) -> Text {
   if turn.landed.has(space) { "Dispersed the ring at {space}." } else { "Added a ring at {space}." }
 }
 
-fn ring_count(game: Game) -> Text {
-  rings = game.row().rings
-  total = rings.size.with_noun("ring", "rings")
-  gone = rings.count(space => space > game.puzzle.length)
-  if gone == 0 { total } else { "{total} ({gone} out of sight)" }
+// What follows a count of the rings, if some have drifted past the edge.
+fn out_of_sight(game: Game) -> Text {
+  gone = game.row().rings.count(space => space > game.puzzle.length)
+  if gone == 0 { "" } else { " ({gone} out of sight)" }
 }
 
 pub fn outlook(game: Game) -> Text {
@@ -49,7 +48,7 @@ pub fn outlook(game: Game) -> Text {
   }
 
   (row, chimneys) = (game.row(), game.puzzle.chimneys)
-  rings = ring_count(game)
+  rings = row.rings.size.with_noun("ring", "rings") + out_of_sight(game)
   if chimneys.rings.is_empty() {
     return "{rings} in {row.trains().size.with_noun("train", "trains")}."
   }
@@ -57,7 +56,7 @@ pub fn outlook(game: Game) -> Text {
   if game.arrival() is some(turn) { return "On course! The trains arrive on turn {turn}." }
   if row == chimneys { return "They'll hop away. They have to land there." }
   if row.rings.size == chimneys.rings.size {
-    return "The right number of rings, but not on course."
+    return "The right number of rings{out_of_sight(game)}, but not on course."
   }
 
   "Not on course: {rings} for {chimneys.rings.size.with_noun("chimney", "chimneys")}."
