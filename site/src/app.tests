@@ -83,6 +83,17 @@ test "the keyboard can play, and hurried hops each count once" {
   expect rings(tab) == "8 to 10"
 }
 
+test "Enter still acts once the mouse has crossed the sky and left" {
+  tab = open_game()
+  tab.focus(css("#scene"))
+  for key in ["right", "enter"] { tab.press(key) }
+  expect rings(tab) == "3"
+  tab.point_at(css("#scene"), x_of(tab, 9), 80.0)
+  tab.hover("Hop")
+  tab.press("enter")
+  expect rings(tab) == "2 to 3" and tab.texts(css(".heading dd")) == ["0 of 5", "0", "1"]
+}
+
 test "Run goes on until the trains arrive" {
   tab = open_game()
   puff(tab, 1)
