@@ -17,6 +17,9 @@ pub var flight: F64? = none
 // The space that the pointer or the arrow keys are on.
 pub var cursor: Int? = none
 
+// The space that Enter acts on. A pointer that has left the sky, or is on the tunnel, chooses none.
+pub live chosen_space = if @cursor is some(space) and space >= 1 { space } else { @game.now.puff else 1 }
+
 // The game as it was when the pointer went down. A whole slide is one step to undo.
 var before_slide: Game? = none
 

@@ -76,7 +76,7 @@ pub view Scene() {
     aria-label={words.scene(play.game)}
     aria-valuemin="1"
     aria-valuemax={play.game.puzzle.length}
-    aria-valuenow={max(play.cursor else 1, 1)}
+    aria-valuenow={play.chosen_space}
     on.mount={await animate(element)}
     on.pointerdown={if event.button == 0 { play.begin_slide(space_under(event)) }}
     on.pointermove={play.point_at(space_under(event))}
@@ -87,7 +87,7 @@ pub view Scene() {
     on.blur={play.point_at(none)}
     on.keydown.left.prevent={play.move_cursor(-1)}
     on.keydown.right.prevent={play.move_cursor(1)}
-    on.keydown.enter.prevent={play.puff_at(play.cursor else return)}
+    on.keydown.enter.prevent={play.puff_at(play.chosen_space)}
     on.keydown.space.prevent={play.hop()}
   ></canvas>
 }
