@@ -28,7 +28,7 @@ task open_linked_puzzle {
 view Page() {
   <main class="dark" on.keydown={help.press(event)}>
     <Masthead/>
-    <tabs.Panel id="lines">
+    <tabs.Panel id="lines" aria-label={play.level.name}>
       <Heading>
         if play.level.line == :main_line { <LineMap/> }
         if play.level.line == :open_line { <Workshop/> }
@@ -52,11 +52,11 @@ view Masthead() {
     <tabs.Tabs
       id="lines"
       aria-label="Lines"
-      items={Line.all}
+      items={Line.all.map(line => some(line))}
       selected={play.level.line}
-      on.select={if value != play.level.line { play.open(progress.next_level(value)) }}
+      on.select={if value is some(line) { play.open(progress.next_level(line)) }}
     >
-      view label(line) { {line.title} }
+      view label(item) { if item is some(line) { {line.title} } }
     </tabs.Tabs>
     <div class="buttons">
       <Tool

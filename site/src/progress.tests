@@ -38,6 +38,6 @@ test "from any level, a line's tab shows one of that line's own" {
   )
   tab = open_game()
   go_to(tab, place)
-  tab.click(line)
+  if each(true, false) { tab.click(line) } else { tab.press_in(line, "enter") }
   expect title(tab) == (if place.tab == line { place.name } else { first })
 }

@@ -23,5 +23,5 @@ pub fn set_level(played: Game, name: Str, brief: Str) -> Level {
   puffs_played = played.past.count(turn => turn.puff is not none)
   par = best_plan(Game(puzzle))?.size else puffs_played
   if par == 0 { fail Unsuitable.too_easy }
-  Level { name, brief, par, puzzle, line: :specials }
+  Level { name, brief, par, puzzle, line: none }
 }

@@ -15,7 +15,9 @@ pub fn special(number: Int) -> Level {
   var rng = random.new(number)
   loop {
     level = set_level(random_game(edit rng, par), special_name(number), brief) catch _ { continue }
-    if level.par == par and level.puzzle.chimneys.trains().size is 2..=4 { return level }
+    if level.par == par and level.puzzle.chimneys.trains().size is 2..=4 {
+      return Level { ..level, line: :specials }
+    }
   }
 }
 

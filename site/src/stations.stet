@@ -8,8 +8,8 @@ pub table Line | title: Str {
   open_line    | "Open line"
 }
 
-// `par` is the number of puffs that earns three stars.
-pub data Level { name: Text, brief: Text, par: Int, puzzle: Puzzle, line: Line = :main_line }
+// `par` is the number of puffs that earns three stars. A friend's puzzle is on no line.
+pub data Level { name: Text, brief: Text, par: Int, puzzle: Puzzle, line: Line? = :main_line }
 
 // A wasted puff takes another to mend, so the nearest miss is two over par.
 pub fn Level.stars(self, puffs: Int) -> Int {
