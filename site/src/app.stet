@@ -56,7 +56,9 @@ view Masthead() {
       selected={play.level.line}
       on.select={if value is some(line) { play.open(progress.next_level(line)) }}
     >
-      view label(item) { if item is some(line) { {line.title} } }
+      view label(item) {
+        if item is some(line) { {line.title} }
+      }
     </tabs.Tabs>
     <div class="buttons">
       <Tool

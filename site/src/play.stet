@@ -18,7 +18,11 @@ pub var flight: F64? = none
 pub var cursor: Int? = none
 
 // The space that Enter acts on. A pointer that has left the sky, or is on the tunnel, chooses none.
-pub live chosen_space = if @cursor is some(space) and space >= 1 { space } else { @game.now.puff else 1 }
+pub live chosen_space = if @cursor is some(space) and space >= 1 {
+  space
+} else {
+  @game.now.puff else 1
+}
 
 // The game as it was when the pointer went down. A whole slide is one step to undo.
 var before_slide: Game? = none

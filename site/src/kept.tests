@@ -1,0 +1,34 @@
+import ./row { Row }
+import ./stations { stations }
+
+// Players' browsers have games under these keys, so they mustn't change.
+expect key(stations[0]) == `game["Coupling Halt",[2,3],[16,17,18],22,5]`
+
+const twopenny_bridge = stations[5].puzzle
+
+test "a kept game has every turn's puff, including this turn's" {
+  game = resume(twopenny_bridge, `{"puffs":[4,10]}`)
+  expect game.turn() == 1 and game.row() == Row([1, 2, 6, 7, 10])
+  expect to_text(game) == `{"puffs":[4,10]}`
+}
+
+test "a game that ran out of turns comes back, and one that was won doesn't" {
+  halt = stations[0].puzzle
+  expect resume(halt, `{"puffs":[null,null,null,null,null,null]}`).outcome() == :out_of_turns
+  expect resume(halt, `{"puffs":[1,null,null,null,null,null]}`) == Game(halt)
+}
+
+test "a text that isn't a game of this puzzle opens afresh, and not halfway" {
+  text = each(
+    "",
+    "not JSON",
+    `{"puffs":[]}`,
+    `{"puffs":[4,"10"]}`,
+    `{"puffs":[4,0]}`,
+    `{"puffs":[4,27]}`,
+    `{"puffs":[4,9223372036854775807]}`,
+    `{"puffs":[4,null,null,null,null,null,null,3]}`,
+    `{"puffs":[4,null,null,null,null,null,null,null,null]}`,
+  )
+  expect resume(twopenny_bridge, text) == Game(twopenny_bridge)
+}
