@@ -1,5 +1,5 @@
 import test_tabs { BrowserTab, TestColor, css, wait }
-import ./player { open_game, pink, puff, report, rings, teal, x_of }
+import ./player { figures, open_game, pink, puff, report, rings, teal, x_of }
 
 with test_tabs
 
@@ -91,7 +91,7 @@ test "Enter still acts once the mouse has crossed the sky and left" {
   tab.point_at(css("#scene"), x_of(tab, 9), 80.0)
   tab.hover("Hop")
   tab.press("enter")
-  expect rings(tab) == "2 to 3" and tab.texts(css(".heading dd")) == ["0 of 5", "0", "1"]
+  expect rings(tab) == "2 to 3" and figures(tab) == ["0 of 5", "0", "1"]
 }
 
 test "Run goes on until the trains arrive" {
@@ -242,6 +242,7 @@ fn sky_after_a_hop(way: Way) -> List<TestColor> {
   tab = open_game()
   tab.resize(700, 900)
   tab.set_reduced_motion(true)
+  tab.click("Start over")
   puff_by(tab, way)
   tab.click("Hop")
   wait(400ms)

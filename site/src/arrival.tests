@@ -1,13 +1,11 @@
 import test_tabs { BrowserTab, TestColor, css, open_blank_tab, wait }
 import ./game { Game }
 import ./planner { best_plan }
-import ./player { open_game, puff, rings, run_to_end }
+import ./player { figures, open_game, puff, rings, run_to_end }
 import ./specials { special }
 import ./stations { Level }
 
 with test_tabs
-
-fn figures(tab: BrowserTab) -> List<Text> { tab.texts(css(".heading dd")) }
 
 test "a win at par earns three stars, which last, and leads to the next station" {
   tab = open_game()

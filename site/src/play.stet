@@ -8,7 +8,7 @@ import ./sound
 import ./stations { Level }
 
 pub var level = progress.next_level(:main_line)
-pub var game = Game(@level.puzzle)
+pub var game = progress.game_on(@level)
 pub var history = undo.History<Game>.new()
 
 // How far through the latest hop the rings are drawn, from 0 to 1, or none once they've landed.
@@ -29,13 +29,6 @@ var before_slide: Game? = none
 
 pub live has_arrived = @game.outcome() == :arrived and @flight is none
 
-task keep_open_line {
-  run while @level.line == :open_line
-  restart on @game
-
-  progress.keep_open_line(@game)
-}
-
 pub fn prefers_stillness() -> Bool { Window.matches_media("(prefers-reduced-motion: reduce)") }
 
 // Stops whatever is going on, so that the next move starts from a board at rest.
@@ -46,13 +39,18 @@ pub fn settle() {
   @flight = none
 }
 
-// Makes a step to undo, if the game has changed, and saves the stars for a win.
+// Only a move is saved. Anything less would write over a later one that another tab has made.
+fn keep() { progress.keep_game(@level, @game) }
+
+// If the game has changed, makes a step to undo, and saves the game and the stars for a win.
 fn record(before: Game) {
   if before == @game { return }
   @history.record(before)
   if @game.outcome() == :arrived {
     progress.award(@level.name, @level.stars(@game.moves().size))
   }
+
+  keep()
 }
 
 pub fn open(chosen: Level) {
@@ -151,12 +149,12 @@ pub fn run_or_pause() {
 
 pub fn undo_step() {
   settle()
-  @history.undo(edit @game)
+  if @history.undo(edit @game) { keep() }
 }
 
 pub fn redo_step() {
   settle()
-  @history.redo(edit @game)
+  if @history.redo(edit @game) { keep() }
 }
 
 pub fn start_over() { lay_out(@game.puzzle.start) }

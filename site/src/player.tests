@@ -29,6 +29,9 @@ pub fn rings(tab: BrowserTab) -> Text {
 
 pub fn report(tab: BrowserTab) -> List<Text> { tab.texts(css(".report > *")) }
 
+// The turn, the puffs and the par.
+pub fn figures(tab: BrowserTab) -> List<Text> { tab.texts(css(".heading dd")) }
+
 pub fn run_to_end(tab: BrowserTab) {
   tab.click("Run")
   wait(10s)

@@ -1,7 +1,9 @@
-// What the browser keeps: the stars that the player has won, and their game on the open line.
+// What the browser keeps: the stars that the player has won, and their game on each level.
 import json { Json }
 import storage
+import widgets/toasts
 import ./game { Game }
+import ./kept
 import ./open_line { Pattern, free_play, replay, to_code }
 import ./row { Row }
 import ./specials { special, special_name }
@@ -14,18 +16,35 @@ Progress is Json
 live saved = storage.slot("progress", Progress {})
 live open_line_code = storage.slot("open_line", "")
 
+// The player is told once, and not at every move.
+var has_failed_to_keep = false
+
 pub fn stars(name: Str) -> Int { @saved.value.stars.get(name) else 0 }
 
 pub fn award(name: Str, won: Int) {
   @saved.change(it => it.stars[name] = max(it.stars.get(name) else 0, won))
 }
 
-pub fn keep_open_line(game: Game) { @open_line_code.set(to_code(game)) }
+// Each puzzle has a key to itself, so that two tabs can't lose each other's games as they save.
+pub fn keep_game(level: Level, game: Game) {
+  if level.line == :open_line { return @open_line_code.set(to_code(game)) }
+  is_kept = Storage.set(:local, kept.key(level), kept.to_text(game))
+  if not is_kept and not @has_failed_to_keep {
+    toasts.show("This browser won't keep your game. Its storage may be full.", kind: :warning)
+  }
 
-// The open line is as the player left it, and a puzzle starts afresh.
+  @has_failed_to_keep = not is_kept
+}
+
+// The game that the player left on a level, or else a new one.
 pub fn game_on(level: Level) -> Game {
-  if level.line == :open_line and replay(@open_line_code.value) is some(game) { return game }
-  Game(level.puzzle)
+  left = if level.line == :open_line {
+    replay(@open_line_code.value)
+  } else {
+    Storage.get(:local, kept.key(level)).map(text => kept.resume(level.puzzle, text))
+  }
+
+  left else Game(level.puzzle)
 }
 
 // Where the player left off on a line.

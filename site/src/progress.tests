@@ -1,6 +1,6 @@
 // Going from one level to another, and what the browser keeps of them.
-import test_tabs { BrowserTab, css }
-import ./player { open_game }
+import test_tabs { BrowserTab, css, wait }
+import ./player { figures, open_game, puff, report, rings, run_to_end, x_of }
 
 with test_tabs
 
@@ -40,4 +40,102 @@ test "from any level, a line's tab shows one of that line's own" {
   go_to(tab, place)
   if each(true, false) { tab.click(line) } else { tab.press_in(line, "enter") }
   expect title(tab) == (if place.tab == line { place.name } else { first })
+}
+
+test "a puzzle comes back with this turn's puff, which can still be moved" {
+  tab = open_game()
+  go_to(tab, :station)
+  puff(tab, 4, last: 26)
+  tab.click("Hop")
+  puff(tab, 10, last: 26)
+  for button in ["Coupling Halt, 0 stars", "Specials", "Open line"] { tab.click(button) }
+  go_to(tab, :station)
+  expect figures(tab) == ["1 of 7", "2", "2"] and rings(tab) == "1 to 2, 6 to 7, 10"
+  puff(tab, 12, last: 26)
+  expect figures(tab) == ["1 of 7", "2", "2"] and rings(tab) == "1 to 2, 6 to 7, 12"
+}
+
+fn leave_and_come_back(tab: BrowserTab, stars: Int) {
+  tab.click("Little Uncoupling, 0 stars")
+  tab.click("Coupling Halt, {stars} stars")
+}
+
+test "a game that ran out of turns comes back as it was, and one that was won opens afresh" {
+  tab = open_game()
+  for _ in 0..5 { tab.click("Hop") }
+  leave_and_come_back(tab, stars: 0)
+  expect figures(tab) == ["5 of 5", "0", "1"] and rings(tab) == "12 to 13"
+  expect report(tab)[0] == "That was the last turn."
+  tab.click("Start over")
+  puff(tab, 1)
+  run_to_end(tab)
+  leave_and_come_back(tab, stars: 3)
+  expect figures(tab) == ["0 of 5", "0", "1"] and rings(tab) == "2 to 3"
+  expect tab.is_visible("Coupling Halt, 3 stars")
+}
+
+test "tabs on different puzzles each keep their own" {
+  (first, second) = (open_game(), open_game())
+  go_to(first, :station)
+  puff(first, 4, last: 26)
+  puff(second, 22)
+  for tab in [first, second] { tab.click("Hop") }
+  third = open_game()
+  expect rings(third) == "4 to 5, 23"
+  expect report(third)[0] == "The right number of rings (1 out of sight), but not on course."
+  go_to(third, :station)
+  expect rings(third) == "1 to 2, 6 to 7"
+}
+
+test "of two tabs on one level the later move is kept, whatever else the other does" {
+  set_time_limit(120s)
+  place = Place.all[each(0..Place.all.size)]
+  (stale, later) = (open_game(), open_game())
+  for tab in [stale, later] { go_to(tab, place) }
+  stale.click("Hop")
+  for _ in 0..3 { later.click("Hop") }
+
+  // None of these is a move: a touch that turns into a scroll, an idle Redo, and leaving.
+  stale.finger_down(css("#scene"), x_of(stale, 9), 80.0)
+  stale.cancel_touch()
+  stale.press("ctrl+shift+z")
+  expect figures(stale)[0].starts_with("1 of")
+  stale.click(if place == :station { "Specials" } else { "Main line" })
+  go_to(stale, place)
+  expect figures(stale) == figures(later) and rings(stale) == rings(later)
+}
+
+test "a kept game that can't be read opens afresh, and spoils no other" {
+  tab = open_game()
+  tab.click("Hop")
+  go_to(tab, :station)
+  tab.click("Hop")
+  tab.store(:local, kept.key(stations[0]), each("not JSON", `{"puffs":[9,23]}`))
+  tab.click("Coupling Halt, 0 stars")
+  expect figures(tab) == ["0 of 5", "0", "1"] and rings(tab) == "2 to 3"
+  go_to(tab, :station)
+  expect figures(tab) == ["1 of 7", "0", "2"]
+}
+
+test "a browser that can't keep the game says so once, and play goes on" {
+  tab = open_game()
+  tab.set_storage_full(true)
+  for _ in 0..2 { tab.click("Hop") }
+  expect rings(tab) == "6 to 7" and tab.count(css(".toast"), showing: "won't keep your game") == 1
+  wait(10s)
+  tab.click("Hop")
+  expect tab.count(css(".toast")) == 0
+}
+
+test "what the page kept before it kept puzzles is still there" {
+  tab = open_game()
+  tab.store(:local, "progress", `{"stars":{"Coupling Halt":2,"Special No. 1":3}}`)
+  tab.store(:local, "sound", "false")
+  tab.store(:local, "open_line", `"_0.10.1.12_1"`)
+  later = open_game()
+  expect title(later) == "Little Uncoupling" and later.is_visible("Coupling Halt, 2 stars")
+  later.click("Specials")
+  expect title(later) == "Special No. 2" and later.is_visible("Unmute")
+  later.click("Open line")
+  expect rings(later) == "11 to 12" and figures(later) == ["1 of 14", "2"]
 }
