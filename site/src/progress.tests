@@ -139,3 +139,10 @@ test "what the page kept before it kept puzzles is still there" {
   later.click("Open line")
   expect rings(later) == "11 to 12" and figures(later) == ["1 of 14", "2"]
 }
+
+test "a reload doesn't bring back a friend's puzzle that the player has left" {
+  tab = open_game(friends_link)
+  go_to(tab, :station)
+  tab.reload()
+  expect title(tab) == "Twopenny Bridge" and tab.address() == "/"
+}
