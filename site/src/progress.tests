@@ -146,3 +146,25 @@ test "a reload doesn't bring back a friend's puzzle that the player has left" {
   tab.reload()
   expect title(tab) == "Twopenny Bridge" and tab.address() == "/"
 }
+
+test "a reload stays on any level, whatever came before it and whatever another tab shows" {
+  set_time_limit(5m)
+  start = each("/", friends_link, "/?puzzle=1_0")
+  (tab, other) = (open_game(start), open_game())
+  for place in Place.all + Place.all.reversed() {
+    go_to(tab, place)
+    go_to(other, if place == :open { :station } else { :open })
+    expect tab.address() == (if place == :friends { friends_link } else { "/" })
+    tab.reload()
+    expect title(tab) == place.name
+  }
+}
+
+test "a reload stays on a station that has just been won, however the page was opened" {
+  tab = open_game(each("/", "/?puzzle=1_0"))
+  puff(tab, 1)
+  run_to_end(tab)
+  tab.reload()
+  expect title(tab) == "Coupling Halt" and figures(tab) == ["0 of 5", "0", "1"]
+  expect title(open_game()) == "Little Uncoupling"
+}
