@@ -8,7 +8,6 @@ import ./controls { Controls, Tool }
 import ./diagram { Diagram }
 import ./heading { Heading, LineMap }
 import ./help { Help }
-import ./open_line { from_code }
 import ./play
 import ./progress
 import ./scene { Scene }
@@ -16,12 +15,11 @@ import ./sound
 import ./stations { Line }
 import ./workshop { Workshop }
 
-task open_linked_puzzle {
-  code = router.query("puzzle") else return
-  if from_code(code) is some(level) {
-    play.open(level)
+task open_first_level {
+  if router.query("puzzle") is some(code) {
+    play.open_friends_puzzle(code)
   } else {
-    toasts.show("That link doesn't hold a puzzle, so here's the main line.", kind: :warning)
+    play.open(progress.kept_place() else progress.next_level(:main_line))
   }
 }
 

@@ -1,7 +1,10 @@
 // The game on the table, and everything that the player can do to it. A move takes effect at once,
 // and its animation only catches up with it, so interrupting one never loses or repeats a hop.
 import extra/undo
+import router
+import widgets/toasts
 import ./game { Game, Puzzle }
+import ./open_line { from_code }
 import ./progress
 import ./row { Row }
 import ./sound
@@ -29,6 +32,14 @@ var before_slide: Game? = none
 
 pub live has_arrived = @game.outcome() == :arrived and @flight is none
 
+// Back can wake this page as it was, after a later one in the same tab has kept another place.
+task keep_place_on_waking {
+  loop {
+    await Window.wait_for(["pageshow"])
+    progress.keep_place(@level)
+  }
+}
+
 pub fn prefers_stillness() -> Bool { Window.matches_media("(prefers-reduced-motion: reduce)") }
 
 // Stops whatever is going on, so that the next move starts from a board at rest.
@@ -53,12 +64,28 @@ fn record(before: Game) {
   keep()
 }
 
-pub fn open(chosen: Level) {
+fn show(chosen: Level) {
   settle()
   @level = chosen
   @game = progress.game_on(chosen)
   @history.clear()
   @cursor = none
+  progress.keep_place(chosen)
+}
+
+// Goes to a level on one of the lines. A link that stayed in the address would win at a reload.
+pub fn open(chosen: Level) {
+  show(chosen)
+  if router.query("puzzle") is not none { router.replace("/") }
+}
+
+pub fn open_friends_puzzle(code: Str) {
+  linked = from_code(code) else {
+    toasts.show("That link doesn't hold a puzzle, so here's the main line.", kind: :warning)
+    return open(progress.next_level(:main_line))
+  }
+
+  show(linked)
 }
 
 pub fn point_at(space: Int?) {

@@ -1,4 +1,5 @@
-// What the browser keeps: the stars that the player has won, and their game on each level.
+// What the browser keeps: the stars that the player has won, their game on each level, and which
+// level each tab is showing.
 import json { Json }
 import storage
 import widgets/toasts
@@ -6,7 +7,7 @@ import ./game { Game }
 import ./kept
 import ./open_line { Pattern, free_play, replay, to_code }
 import ./row { Row }
-import ./specials { special, special_name }
+import ./specials { special, special_name, special_number }
 import ./stations { Level, Line, stations }
 
 // The most stars won on each level, by the level's name.
@@ -45,6 +46,16 @@ pub fn game_on(level: Level) -> Game {
   }
 
   left else Game(level.puzzle)
+}
+
+// If this can't be saved, a reload only goes to the main line, which isn't worth a warning.
+pub fn keep_place(level: Level) { _ = Storage.set(:session, "level", level.name) }
+
+// What this tab was showing before a reload. A friend's puzzle is found by the address instead.
+pub fn kept_place() -> Level? {
+  name = try Storage.get(:session, "level")
+  if special_number(name) is some(number) { return special(number) }
+  (stations + [next_level(:open_line)]).first_where(level => level.name == name)
 }
 
 // Where the player left off on a line.

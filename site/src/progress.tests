@@ -168,3 +168,17 @@ test "a reload stays on a station that has just been won, however the page was o
   expect title(tab) == "Coupling Halt" and figures(tab) == ["0 of 5", "0", "1"]
   expect title(open_game()) == "Little Uncoupling"
 }
+
+test "a broken link opens the main line, whatever the tab was showing" {
+  tab = open_game()
+  go_to(tab, :open)
+  tab.visit("/?puzzle=1_0")
+  expect title(tab) == "Coupling Halt"
+}
+
+test "a place that can't be read opens the main line" {
+  tab = open_game()
+  tab.store(:session, "level", each("", "Nowhere", "Special No. x", "A private charter"))
+  tab.reload()
+  expect title(tab) == "Coupling Halt"
+}

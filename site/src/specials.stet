@@ -9,6 +9,8 @@ const brief = "An extra service, fresh from the yard. There's always another aft
 
 pub fn special_name(number: Int) -> Text { "Special No. {number}" }
 
+pub fn special_number(name: Str) -> Int? { (try name.strip_prefix("Special No. ")).to_int() }
+
 // Plays at random, until it reaches an ending that can't be reached in fewer puffs.
 pub fn special(number: Int) -> Level {
   par = if number % 4 == 0 { 3 } else { 2 }

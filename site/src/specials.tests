@@ -8,4 +8,5 @@ test "a special can be won at its par" (number: u16) {
   expect game.played_out(plan).outcome() == :arrived
 }
 
+expect special_number(special_name(107)) == 107 and special_number("Coupling Halt") is none
 expect special(1) == special(1) and special(1).puzzle != special(2).puzzle
