@@ -173,6 +173,8 @@ button.primary { background: var(--gold); color: #241a05; font-weight: 650 }
   [aria-current="step"] b { border-color: var(--gold); background: var(--gold); color: var(--night) }
 }
 
+.specials-map { display: flex; flex-wrap: wrap; align-items: center; gap: 0.25rem 0.5rem }
+
 .stars {
   color: #45456f;
   white-space: nowrap;

@@ -6,7 +6,7 @@ import widgets/tooltips
 import ./arrival { Arrival }
 import ./controls { Controls, Tool }
 import ./diagram { Diagram }
-import ./heading { Heading, LineMap }
+import ./heading { Heading, LineMap, SpecialsMap }
 import ./help { Help }
 import ./play
 import ./progress
@@ -29,6 +29,7 @@ view Page() {
     <tabs.Panel id="lines" aria-label={play.level.name}>
       <Heading>
         if play.level.line == :main_line { <LineMap/> }
+        if play.level.line == :specials { <SpecialsMap/> }
         if play.level.line == :open_line { <Workshop/> }
       </Heading>
       <div class="board">

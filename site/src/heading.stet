@@ -1,4 +1,5 @@
 // What's above the board: the level's name and figures, and the way to other levels.
+import icons { Icon }
 import ./play
 import ./progress
 import ./stations { stations }
@@ -32,6 +33,22 @@ pub view LineMap() {
       >
         <b>"{index + 1}"</b>
         <Stars count={stars}/>
+      </button>
+    }
+  </nav>
+}
+
+pub view SpecialsMap() {
+  // The button goes with the specials, so it hands on the focus.
+  fn go_back_to(code: Str) {
+    play.open_friends_puzzle(code)
+    Window.focus("scene")
+  }
+
+  <nav class="specials-map" aria-label="Other puzzles">
+    if progress.friends_code is some(code) {
+      <button class="small ghost" on.click={go_back_to(code)}>
+        <Icon name={icons.mail}/>"Back to your friend's puzzle"
       </button>
     }
   </nav>

@@ -86,6 +86,8 @@ pub fn open_friends_puzzle(code: Str) {
   }
 
   show(linked)
+  progress.keep_friends_code(code)
+  if router.query("puzzle") != code { router.replace("?puzzle={code}") }
 }
 
 pub fn point_at(space: Int?) {

@@ -16,6 +16,10 @@ Progress is Json
 
 live saved = storage.slot("progress", Progress {})
 live open_line_code = storage.slot("open_line", "")
+live last_link = storage.slot<Text?>("friends_puzzle", none)
+
+// The code of the friend's puzzle that was opened last, in any tab.
+pub live friends_code = @last_link.value
 
 // The player is told once, and not at every move.
 var has_failed_to_keep = false
@@ -50,6 +54,8 @@ pub fn game_on(level: Level) -> Game {
 
 // If this can't be saved, a reload only goes to the main line, which isn't worth a warning.
 pub fn keep_place(level: Level) { _ = Storage.set(:session, "level", level.name) }
+
+pub fn keep_friends_code(code: Str) { @last_link.set(code) }
 
 // What this tab was showing before a reload. A friend's puzzle is found by the address instead.
 pub fn kept_place() -> Level? {

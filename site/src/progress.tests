@@ -5,6 +5,7 @@ import ./player { figures, open_game, puff, report, rings, run_to_end, x_of }
 with test_tabs
 
 const friends_link = "/?puzzle=_0.1.1.10.2.20.3.30.4.40_5"
+const way_back = "Back to your friend's puzzle"
 
 fn title(tab: BrowserTab) -> Text { tab.texts(css(".heading h2"))[0] }
 
@@ -181,4 +182,49 @@ test "a place that can't be read opens the main line" {
   tab.store(:session, "level", each("", "Nowhere", "Special No. x", "A private charter"))
   tab.reload()
   expect title(tab) == "Coupling Halt"
+}
+
+test "Specials leads back to a friend's puzzle, and each friend's has its own game" {
+  tab = open_game(friends_link)
+  for space in [1, 10] {
+    puff(tab, space, last: 52)
+    tab.click("Hop")
+  }
+
+  for button in ["Main line", "The Night Mail, 0 stars"] { tab.click(button) }
+  expect tab.address() == "/"
+  tab.reload()
+  expect title(tab) == "The Night Mail"
+  for button in ["Specials", way_back] { tab.click(button) }
+  expect figures(tab) == ["2 of 5", "2", "5"] and tab.address() == friends_link
+  expect tab.name_of(css("#scene")) == "Rings: 3, 11. Chimneys: 6, 14, 23, 32, 41."
+  expect tab.is_focused(css("#scene"))
+
+  tab.visit("/?puzzle=_0.1_2")
+  expect figures(tab) == ["0 of 2", "0", "1"]
+  expect tab.name_of(css("#scene")) == "Rings: none. Chimneys: 3."
+  tab.visit(friends_link)
+  expect figures(tab) == ["2 of 5", "2", "5"] and rings(tab) == "3, 11"
+  tab.click("Specials")
+  expect title(tab) == "Special No. 1"
+}
+
+test "the way back is to the friend's puzzle that was opened last, in any tab" {
+  tab = open_game()
+  tab.click("Specials")
+  expect not tab.is_visible(way_back)
+  for link in [friends_link, "/?puzzle=_0.1_2", "/?puzzle=1_0"] { open_game(link).close() }
+  tab.click(way_back)
+  tab.reload()
+  expect tab.name_of(css("#scene")) == "Rings: none. Chimneys: 3."
+}
+
+test "Next puzzle takes a friend's link out of the address too" {
+  tab = open_game("/?puzzle=_0.1_2")
+  puff(tab, 1, last: 52)
+  run_to_end(tab)
+  tab.click("Next puzzle")
+  expect title(tab) == "Special No. 1" and tab.address() == "/"
+  tab.click(way_back)
+  expect figures(tab) == ["0 of 2", "0", "1"]
 }
