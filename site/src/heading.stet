@@ -1,7 +1,9 @@
 // What's above the board: the level's name and figures, and the way to other levels.
 import icons { Icon }
+import widgets/menus
 import ./play
 import ./progress
+import ./specials { special, special_name }
 import ./stations { stations }
 
 pub view Heading(children: view()) {
@@ -39,16 +41,43 @@ pub view LineMap() {
 }
 
 pub view SpecialsMap() {
-  // The button goes with the specials, so it hands on the focus.
+  // The list's button would take the shortcuts' letters for itself, if it kept the focus.
+  fn choose(number: Int) {
+    if special_name(number) != play.level.name { play.open(special(number)) }
+    Window.focus("scene")
+  }
+
+  // This button goes with the specials, so it hands on the focus.
   fn go_back_to(code: Str) {
     play.open_friends_puzzle(code)
     Window.focus("scene")
   }
 
   <nav class="specials-map" aria-label="Other puzzles">
+    <menus.Select aria-label="Choose a special" popup_class="specials-list">
+      view label() {
+        {play.level.name} <Stars count={progress.stars(play.level.name)}/>
+      }
+      for number in progress.open_specials() {
+        name = special_name(number)
+        stars = progress.stars(name)
+        <menus.Option
+          selected={name == play.level.name}
+          aria-label="{name}, {stars.with_noun("star", "stars")}"
+          on.click={choose(number)}
+        >
+          {name}
+          <Stars count={stars}/>
+        </menus.Option>
+      }
+    </menus.Select>
     if progress.friends_code is some(code) {
-      <button class="small ghost" on.click={go_back_to(code)}>
-        <Icon name={icons.mail}/>"Back to your friend's puzzle"
+      <button
+        class="small ghost"
+        aria-label="Back to your friend's puzzle"
+        on.click={go_back_to(code)}
+      >
+        <Icon name={icons.arrow_left}/>"Friend's puzzle"
       </button>
     }
   </nav>

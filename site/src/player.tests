@@ -29,6 +29,8 @@ pub fn rings(tab: BrowserTab) -> Text {
 
 pub fn report(tab: BrowserTab) -> List<Text> { tab.texts(css(".report > *")) }
 
+pub fn title(tab: BrowserTab) -> Text { tab.texts(css(".heading h2"))[0] }
+
 // The turn, the puffs and the par.
 pub fn figures(tab: BrowserTab) -> List<Text> { tab.texts(css(".heading dd")) }
 

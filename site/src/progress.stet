@@ -14,6 +14,17 @@ import ./stations { Level, Line, stations }
 data Progress { stars: Map<Text, Int> = Map() }
 Progress is Json
 
+fn Progress.best(self, name: Str) -> Int { @stars.get(name) else 0 }
+
+fn Progress.award(edit self, name: Str, won: Int) {
+  claim @best(name) == won or @best(name) == (old self).best(name) > won
+
+  // The player's best stars never go down, here or on any other level.
+  claim every level: Text { @best(level) >= (old self).best(level) }
+
+  @stars[name] = max(@best(name), won)
+}
+
 live saved = storage.slot("progress", Progress {})
 live open_line_code = storage.slot("open_line", "")
 live last_link = storage.slot<Text?>("friends_puzzle", none)
@@ -24,11 +35,9 @@ pub live friends_code = @last_link.value
 // The player is told once, and not at every move.
 var has_failed_to_keep = false
 
-pub fn stars(name: Str) -> Int { @saved.value.stars.get(name) else 0 }
+pub fn stars(name: Str) -> Int { @saved.value.best(name) }
 
-pub fn award(name: Str, won: Int) {
-  @saved.change(it => it.stars[name] = max(it.stars.get(name) else 0, won))
-}
+pub fn award(name: Str, won: Int) { @saved.change(it => it.award(name, won)) }
 
 // Each puzzle has a key to itself, so that two tabs can't lose each other's games as they save.
 pub fn keep_game(level: Level, game: Game) {
@@ -68,7 +77,7 @@ pub fn kept_place() -> Level? {
 pub fn next_level(line: Line) -> Level {
   match line {
     :main_line => next_station()
-    :specials => next_special()
+    :specials => special(next_special())
     :open_line => free_play(Row(Pattern.sorting.rings))
   }
 }
@@ -78,8 +87,15 @@ fn next_station() -> Level {
   stations.first_where(station => stars(station.name) == 0) else stations[stations.size - 1]
 }
 
-fn next_special() -> Level {
+// The number of the first special that has yet to be won.
+fn next_special() -> Int {
   var number = 1
   while stars(special_name(number)) > 0 { number += 1 }
-  special(number)
+  number
+}
+
+// The specials that the player may open. Making one takes a search, so these are just numbers.
+pub fn open_specials() -> List<Int> {
+  won = @saved.value.stars.keys().filter(name => stars(name) > 0).filter_map(special_number)
+  (won + [next_special()]).sorted()
 }

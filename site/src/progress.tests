@@ -1,13 +1,11 @@
 // Going from one level to another, and what the browser keeps of them.
 import test_tabs { BrowserTab, css, wait }
-import ./player { figures, open_game, puff, report, rings, run_to_end, x_of }
+import ./player { figures, open_game, puff, report, rings, run_to_end, title, x_of }
 
 with test_tabs
 
 const friends_link = "/?puzzle=_0.1.1.10.2.20.3.30.4.40_5"
 const way_back = "Back to your friend's puzzle"
-
-fn title(tab: BrowserTab) -> Text { tab.texts(css(".heading h2"))[0] }
 
 test "the Specials tab leads from a friend's puzzle to the first special" {
   tab = open_game(friends_link)
