@@ -1,4 +1,5 @@
 // Going from one level to another, and what the browser keeps of them.
+import random { Rng }
 import test_tabs { BrowserTab, css, wait }
 import ./player { figures, open_game, puff, report, rings, run_to_end, title, x_of }
 
@@ -49,6 +50,8 @@ test "a puzzle comes back with this turn's puff, which can still be moved" {
   puff(tab, 10, last: 26)
   for button in ["Coupling Halt, 0 stars", "Specials", "Open line"] { tab.click(button) }
   go_to(tab, :station)
+  tab.reload()
+  expect title(tab) == "Twopenny Bridge"
   expect figures(tab) == ["1 of 7", "2", "2"] and rings(tab) == "1 to 2, 6 to 7, 10"
   puff(tab, 12, last: 26)
   expect figures(tab) == ["1 of 7", "2", "2"] and rings(tab) == "1 to 2, 6 to 7, 12"
@@ -102,6 +105,41 @@ test "of two tabs on one level the later move is kept, whatever else the other d
   stale.click(if place == :station { "Specials" } else { "Main line" })
   go_to(stale, place)
   expect figures(stale) == figures(later) and rings(stale) == rings(later)
+}
+
+// Each way that there is to change a game. The spaces are only roughly aimed at.
+fn tinker(tab: BrowserTab, edit rng: Rng) {
+  keys: List<Text> = ["h", "h", "b", "ctrl+z", "ctrl+shift+z"]
+  match rng.below(10) {
+    0 => tab.click("Start over")
+    1 => for _ in 0..2 { tab.press("r") }
+    2 | 3 => puff(tab, 1 + rng.below(22))
+    4 => {
+      tab.point_at(css("#diagram"), x_of(tab, 1 + rng.below(22)), F64(30 + rng.below(200)))
+      tab.pointer_down()
+      tab.pointer_up()
+    }
+    else => tab.press(keys[rng.below(keys.size)])
+  }
+}
+
+fn all_that_shows(tab: BrowserTab) -> List<Text> {
+  figures(tab)
+    + report(tab)
+    + [title(tab), tab.name_of(css("#scene")), tab.name_of(css("#diagram"))]
+}
+
+test "after every move on any level, a tab that comes to it finds the same game and forecast" {
+  set_time_limit(5m)
+  place = Place.all[each(0..Place.all.size)]
+  var rng = random.new(Int(place))
+  (tab, visitor) = (open_game(), open_game())
+  for each_tab in [tab, visitor] { go_to(each_tab, place) }
+  for _ in 0..24 {
+    tinker(tab, edit rng)
+    visitor.reload()
+    expect all_that_shows(visitor) == all_that_shows(tab)
+  }
 }
 
 test "a kept game that can't be read opens afresh, and spoils no other" {
