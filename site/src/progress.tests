@@ -107,19 +107,23 @@ test "of two tabs on one level the later move is kept, whatever else the other d
   expect figures(stale) == figures(later) and rings(stale) == rings(later)
 }
 
-// Each way that there is to change a game. The spaces are only roughly aimed at.
-fn tinker(tab: BrowserTab, edit rng: Rng) {
-  keys: List<Text> = ["h", "h", "b", "ctrl+z", "ctrl+shift+z"]
-  match rng.below(10) {
-    0 => tab.click("Start over")
-    1 => for _ in 0..2 { tab.press("r") }
-    2 | 3 => puff(tab, 1 + rng.below(22))
-    4 => {
+type Change = puff | hop | run | back | diagram | undo | redo | start_over
+
+// The spaces are only roughly aimed at, since any will do.
+fn make_change(tab: BrowserTab, change: Change, edit rng: Rng) {
+  match change {
+    :puff => puff(tab, 1 + rng.below(22))
+    :hop => tab.press("h")
+    :run => for _ in 0..2 { tab.press("r") }
+    :back => for key in ["h", "b"] { tab.press(key) }
+    :diagram => {
       tab.point_at(css("#diagram"), x_of(tab, 1 + rng.below(22)), F64(30 + rng.below(200)))
       tab.pointer_down()
       tab.pointer_up()
     }
-    else => tab.press(keys[rng.below(keys.size)])
+    :undo => for key in ["h", "ctrl+z"] { tab.press(key) }
+    :redo => for key in ["h", "ctrl+z", "ctrl+shift+z"] { tab.press(key) }
+    :start_over => tab.click("Start over")
   }
 }
 
@@ -135,8 +139,10 @@ test "after every move on any level, a tab that comes to it finds the same game 
   var rng = random.new(Int(place))
   (tab, visitor) = (open_game(), open_game())
   for each_tab in [tab, visitor] { go_to(each_tab, place) }
-  for _ in 0..24 {
-    tinker(tab, edit rng)
+  var changes: List<Change> = Change.all[..] + Change.all + [Change.puff, Change.puff]
+  rng.shuffle(edit changes)
+  for change in changes {
+    make_change(tab, change, edit rng)
     visitor.reload()
     expect all_that_shows(visitor) == all_that_shows(tab)
   }
