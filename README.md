@@ -8,28 +8,36 @@ The page is written in Stet, whose pages are experimental. It has only been trie
     stet test           # the page tests need Chromium
     stet prove
 
+## Questions for the owner
+
+- Should a friend's puzzle show its best stars? A win shows that game's stars, but friends' puzzles share one saved best, which nothing shows.
+- Should two links that set the very same puzzle, by different puffs, share one game? They do, since a player can't tell the puzzles apart.
+
 ## Playing
 
 - Click a space in the sky to add a ring, or a ring to disperse it. That's your *puff*. Until you press **Hop**, you can slide it, move it or take it back. **Run** keeps hopping.
 - The diagram has a row for each turn: solid for those so far, and hollow for the forecast. Click a row to go to that turn. **Tracks** outlines where the rings have to be, to arrive on the last turn.
 - The **Main line** has twelve puzzles, and **Specials** makes more without end. Any special that you've won can be played again, for more stars. The **Open line** is for free play, and turns a game into a puzzle with a link to send.
 - A hint says when to puff, and a second says where. It looks three puffs ahead. Once you've made the puff that it gave, or one as good, it goes on to the next. `?` lists the keys.
+- In the sky, Enter acts on the space that the mouse or the arrow keys are on. If the mouse has left, or is on the tunnel, that's this turn's puff, or else space 1.
 
 The browser keeps your best stars, whether sound is on, and a game for each station, special and friend's puzzle, and for the open line. It doesn't keep Undo.
 
 - A game that was won, or that can't be read, opens afresh. One that ran out of turns comes back as it was.
-- Of two browser tabs on one puzzle, the later move is kept.
-- A reload stays on what was showing. An address with a friend's link opens that puzzle, and the link leaves the address when you move on. Specials has a way back to the friend's puzzle that was opened last.
+- Of two browser tabs on one puzzle, the later move is kept. A slide is a move once it's let go. If the browser can't save a game, the page says so.
+- A reload stays on what was showing. An address with a friend's link opens that puzzle, and the link leaves the address when you move on. Specials has a way back to the friend's puzzle that was opened last, which puts its link in the address again.
+- A new browser tab opens the first station that hasn't been won. So does a broken link, which leaves the address at once.
 
 Where the brief is silent, these were chosen:
 
 - You win when a *hop* leaves a ring over every chimney and none anywhere else, on or before the puzzle's last turn.
 - The row has no ends. Rings in the tunnel, or past the right edge, still count and hop, but can't be touched.
+- A friend's puzzle is on none of the lines, so no tab is selected while it shows.
 - Par earns three stars, two puffs more earn two, and any other win earns one. (A wasted puff takes another to mend, so no win is just one over.) Par is the fewest puffs that win, except that a friend's puzzle which needs over three has the number that they used. That may not be the fewest, and a hint can't help there until three are left. (The search takes up to half a second, and each further puff would make it about a hundred times longer.)
 
 ## The rules, and how they're checked
 
-These are **proved**, in site/src/row.stet, game.stet, planner.stet and words.stet, for every call that returns. (A space's number would overflow near 2^63, which no puzzle or link can approach.)
+These are **proved**, in site/src/row.stet, game.stet, planner.stet, words.stet, kept.stet and progress.stet, for every call that returns. (A space's number would overflow near 2^63, which no puzzle or link can approach.)
 
 *The rings*
 
@@ -50,6 +58,13 @@ These are **proved**, in site/src/row.stet, game.stet, planner.stet and words.st
 
 - It has a row for each hop that will happen if nothing more is touched, and no others, and each is the row that that hop gives.
 - The sentence for a game under way is "On course! The trains arrive on turn N" just when those hops will win it, and N is the turn on which they do. That's the forecast's last row, and the turn that's given for the gold outline.
+- When rings that aren't on course have drifted past the edge, the sentence says how many.
+
+*What's kept*
+
+- The text that's written for an unwon game of a puzzle reads back as that very game, with every turn and puff. The text for a won game reads back as a new one. No text gives a won game, or a game of another puzzle.
+- Two puzzles that differ in their name, rings, chimneys, length or turns are never kept under the same key.
+- Recording a win leaves that level with the better of its old stars and the new, and lowers no level's.
 
 *Tracks and hints*
 
@@ -58,14 +73,16 @@ These are **proved**, in site/src/row.stet, game.stet, planner.stet and words.st
 - When the trains are on course, a hint says to touch nothing more. Otherwise, the move that's picked for it is never a second click on this turn's puff. It only gives up that puff if every win that keeps it takes more puffs. A hint doesn't give up if three puffs would win, or that puff and three more.
 - A hint never says to go back while the game can still be won at the par that it's told.
 
-The proofs stop at those values and that sentence. The rest is **only tested**:
+The proofs stop at those values and those sentences. The rest is **only tested**:
 
 - That the canvases draw them. Page tests read the whole diagram back from its pixels while trains collide: each ring from the tunnel to the last space, its color, the ribbons, the puffs' marks, the tracks and the arrival's outline. They read the scene's rings too, and the order in which those land. On the open line and on a phone, they read just the diagram's rings. Of the numbers in its margins, they read just where they are and how many digits they have.
 - That clicks, slides, keys, Run, Undo and Redo make the right moves. Random play is compared with a plain model that shares no code with the game.
-- The stars, and all the other words, including a hint's. A player who just obeys the hints wins every station at par, whatever puff they chose first.
+- How many stars a win earns, and all the other words, including a hint's. A player who just obeys the hints wins every station at par, whatever puff they chose first.
 - That each station's par is the length of the planner's plan, which is checked for all twelve.
 - That specials and shared puzzles can be won, and are given the right par, on samples.
-- That the open line's game comes back as it was left, and that the bar of buttons doesn't cover Next puzzle or Tracks when they take the focus.
+- That the page saves the game at each move and at no other time, saves the stars, and reads both back. After each kind of move, on each kind of level, a second tab has to find the same game and forecast. The open line's game has a text of its own, which is only tested.
+- Where a tab, a link or a reload leads, and which specials are listed. That a reload stays put after Back has woken an earlier page was only tried by hand.
+- That the bar of buttons doesn't cover Next puzzle or Tracks when they take the focus.
 - That trains come out of collisions whole but displaced, on examples.
 
 Tests check which notes are chosen for a hop, but not that they're played, and nobody has listened to them.
@@ -74,11 +91,11 @@ Tests check which notes are chosen for a hop, but not that they're played, and n
 
 | In site/src | |
 |-|-|
-| The rules, with no vars or views | row, game, planner, stations, setter, specials, open_line, words |
+| The rules, with no vars or views | row, game, planner, stations, setter, specials, open_line, kept, words |
 | Their lemmas | proofs/ |
 | The state | play, progress, sound |
 | Drawing | paint, columns, stage, landscape, town, engine, steam, sheet |
 | Views | app, scene, diagram, heading, controls, arrival, workshop, help |
 | The page tests' helpers | player (steps), reader (pixels), plain (the model's rules) |
 
-It uses Stet's look, icons, tabs, dialog, toasts, tooltips, shortcuts and extra/undo. The map of stations is plain buttons and not tabs, since an arrow key on a tab would leave the game in progress. extra/zoomable is left out, since it pans on a drag, and here a drag moves the puff.
+It uses Stet's look, icons, tabs, menus, dialog, toasts, tooltips, shortcuts and extra/undo. The map of stations is plain buttons and not tabs, since an arrow key on a tab would leave the puzzle, and lose its Undo. extra/zoomable is left out, since it pans on a drag, and here a drag moves the puff.
