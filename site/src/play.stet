@@ -1,7 +1,7 @@
 // The game on the table, and everything that the player can do to it. A move takes effect at once,
 // and its animation only catches up with it, so interrupting one never loses or repeats a hop.
-import extra/undo
 import router
+import extra/undo
 import widgets/toasts
 import ./game { Game, Puzzle }
 import ./open_line { from_code }
