@@ -8,23 +8,29 @@ The page is written in Stet, whose pages are experimental. It has only been trie
     stet test           # the page tests need Chromium
     stet prove
 
-## Questions for the owner
-
-- Should a friend's puzzle show its best stars? A win shows that game's stars, but friends' puzzles share one saved best, which nothing shows.
-- Should two links that set the very same puzzle, by different puffs, share one game? They do, since a player can't tell the puzzles apart.
-
 ## Playing
 
 - Click a space in the sky to add a ring, or a ring to disperse it. That's your *puff*. Until you press **Hop**, you can slide it, move it or take it back. **Run** keeps hopping.
-- The diagram has a row for each turn: solid for those so far, and hollow for the forecast. Click a row to go to that turn. **Tracks** outlines where the rings have to be, to arrive on the last turn.
+- The diagram has a row for each turn: solid for those so far, and hollow for the forecast. Click an earlier row, or any turn's number, to go to that turn, or to the game's end if that's sooner. **Tracks** outlines where the rings have to be, to arrive on the last turn.
 - The **Main line** has twelve puzzles, and **Specials** makes more without end. Any special that you've won can be played again, for more stars. The **Open line** is for free play, and turns a game into a puzzle with a link to send.
 - A hint says when to puff, and a second says where. It looks three puffs ahead. Once you've made the puff that it gave, or one as good, it goes on to the next. `?` lists the keys.
 - In the sky, Enter acts on the space that the mouse or the arrow keys are on. If the mouse has left, or is on the tunnel, that's this turn's puff, or else space 1.
 
-The browser keeps your best stars, whether sound is on, and a game for each station, special and friend's puzzle, and for the open line. It doesn't keep Undo.
+You can plan ahead, on any puzzle and on the open line.
+
+- A click on a later row *books* that turn's puff. Another click in the row moves it, a click on it removes it, and it can be slid along the row. It adds a ring if its space is empty on that turn, and otherwise disperses one. When play reaches its turn, it becomes that turn's puff.
+- Nothing can be booked on the turn when the game will end, or later. A booking that an earlier arrival leaves there is *idle*: it's faint, and is never made or counted. It can be removed, and it wakes if that arrival goes.
+- Going back, by any means but Undo, keeps the later puffs as bookings. **Clear plan** removes every booking, and leaves this turn's puff. Start over, the presets and Shuffle remove them too. Each click, slide or clearing is one step to Undo.
+- The forecast and "On course!" include the bookings, and the other sentences describe the rings just after the last puff that will be made. **Puffs** counts those made, which the stars go by, and **Booked** those still to be made.
+- The line under the sentence names the puff that you chose last, and a phone's two arrows nudge it. Once it's gone or passed, they go back to this turn's.
+- Off course, a hint gives the next puff after the last booking, if up to three more would then win and it sees no shorter win. Otherwise it says "Clear the plan.", and then what it would say with none booked.
+- Make a puzzle uses only the turns played, and its link gives no booking away.
+
+The browser keeps your best stars, whether sound is on, and a game with its bookings for each station, special and friend's puzzle, and for the open line. It doesn't keep Undo.
 
 - A game that was won, or that can't be read, opens afresh. One that ran out of turns comes back as it was.
-- Of two browser tabs on one puzzle, the later move is kept. A slide is a move once it's let go. If the browser can't save a game, the page says so.
+- Of two browser tabs on one puzzle, the later move is kept. Making or changing a booking is a move, and a slide is one once it's let go. If the browser can't save a game, the page says so.
+- Two links to the very same puzzle share a game. A friend's puzzle doesn't show its best stars.
 - A reload stays on what was showing. An address with a friend's link opens that puzzle, and the link leaves the address when you move on. Specials has a way back to the friend's puzzle that was opened last, which puts its link in the address again.
 - A new browser tab opens the first station that hasn't been won. So does a broken link, which leaves the address at once.
 
@@ -33,6 +39,10 @@ Where the brief is silent, these were chosen:
 - You win when a *hop* leaves a ring over every chimney and none anywhere else, on or before the puzzle's last turn.
 - The row has no ends. Rings in the tunnel, or past the right edge, still count and hop, but can't be touched.
 - A friend's puzzle is on none of the lines, so no tab is selected while it shows.
+- An idle booking can't be slid or nudged, since that would book it anew. A press that slides off it leaves it where it was.
+- The puff that you chose last is the one that you last placed, moved or removed, in the sky or on the diagram. It stays chosen if going back makes it a booking, but not once it's idle, or after a reload.
+- A hint's shorter win is one with the plan cleared. It doesn't look for wins that keep just some of the bookings.
+- A link leaves out this turn's puff too, which is no part of the puzzle, and may have been a booking.
 - Par earns three stars, two puffs more earn two, and any other win earns one. (A wasted puff takes another to mend, so no win is just one over.) Par is the fewest puffs that win, except that a friend's puzzle which needs over three has the number that they used. That may not be the fewest, and a hint can't help there until three are left. (The search takes up to half a second, and each further puff would make it about a hundred times longer.)
 
 ## The rules, and how they're checked
