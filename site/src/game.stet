@@ -25,8 +25,15 @@ fn Puzzle.outcome(self, turn: Int, landed: Row) -> Outcome {
   if turn >= @last_turn { :out_of_turns } else { :under_way }
 }
 
-pub type Game { pub readonly puzzle: Puzzle, pub readonly past: List<Turn>, pub readonly now: Turn }
-  claim @past.size <= @puzzle.last_turn
+// `plan` has the one space, if any, that the player has chosen for each turn before the last. Those
+// that play hasn't made yet are the bookings.
+pub type Game {
+  pub readonly puzzle: Puzzle,
+  pub readonly plan: List<Int?>,
+  pub readonly past: List<Turn>,
+  pub readonly now: Turn,
+}
+  claim @past.size <= @puzzle.last_turn and @plan.size == @puzzle.last_turn
 
   // Play began from the puzzle's start, and each turn since began with the hop of the one before.
   claim turn_of(@past, @now, 0).landed == @puzzle.start
@@ -37,21 +44,36 @@ pub type Game { pub readonly puzzle: Puzzle, pub readonly past: List<Turn>, pub 
 
   // Nothing is played once a game is over, and no puff is ever out of reach.
   claim every i, turn in @past { @puzzle.outcome(i, turn.landed) == :under_way }
-  claim @now.puff is none or @puzzle.outcome(@past.size, @now.landed) == :under_way
-  claim every turn in @past + [@now] {
-    if turn.puff is some(space) { 1 <= space <= @puzzle.length }
+  claim every puff in @plan {
+    if puff is some(space) { 1 <= space <= @puzzle.length }
+  }
+
+  // Each turn's puff is the one that was chosen for it, but none is made as the game ends.
+  claim every i, turn in @past { turn.puff == @plan[i] }
+  claim if @puzzle.outcome(@past.size, @now.landed) == :under_way {
+    @now.puff == @plan[@past.size]
+  } else {
+    @now.puff is none
   }
 
 spec fn turn_of(past: [Turn], now: Turn, number: Int) -> Turn { past.get(number) else now }
 
 pub fn Game.new(puzzle: Puzzle) -> Game {
-  Game { puzzle, past: [], now: Turn { landed: puzzle.start } }
+  Game {
+    puzzle,
+    plan: List.filled(puzzle.last_turn, none),
+    past: [],
+    now: Turn { landed: puzzle.start },
+  }
 }
 
 // Turns are numbered from 0, so this is also the number of hops so far.
 pub fn Game.turn(self) -> Size { @past.size }
 
 pub spec fn Game.on_turn(self, number: Int) -> Turn { turn_of(@past, @now, number) }
+
+// The space that's been chosen for a turn, whether its puff is made, booked or idle.
+pub fn Game.choice(self, turn: Int) -> Int? { try @plan.get(turn) }
 
 pub fn Game.row(self) -> Row { @now.row() }
 
@@ -76,6 +98,10 @@ pub fn Game.can_touch(self, space: Int) -> Bool { not @is_over() and 1 <= space 
 pub fn Game.set_puff(edit self, puff: Int?) {
   spec is_allowed = if puff is some(space) { (old self).can_touch(space) } else { true }
   claim @now.puff == (if is_allowed { puff } else { old @now.puff })
+  claim every turn: Int {
+    if turn != @turn() or @is_over() { @choice(turn) == (old self).choice(turn) }
+  }
+
   claim @now.landed == old @now.landed and @past == old @past and @puzzle == old @puzzle
 
   // However often the player chooses again, just one space differs from how the turn began.
@@ -83,26 +109,77 @@ pub fn Game.set_puff(edit self, puff: Int?) {
     (@row().has(space) != @now.landed.has(space)) == (@now.puff == space)
   }
 
-  if puff is some(space) and not @can_touch(space) { return }
+  if @is_over() or (puff is some(space) and not @can_touch(space)) { return }
+  @plan[@past.size] = puff
   @now.puff = puff
 }
 
-// The game as this turn began.
-pub spec fn Game.without_puff(self) -> Game { Game { ..self, now: Turn { landed: @now.landed } } }
+// The turn on which the game will end, if nothing more is touched.
+pub fn Game.final_turn(self) -> Int { @turn() + @forecast().size }
 
-// The game after this turn has ended.
+pub fn Game.can_choose(self, turn: Int, space: Int) -> Bool {
+  @turn() <= turn < @final_turn() and 1 <= space <= @puzzle.length
+}
+
+// Chooses the puff of this turn or a later one, in place of any earlier choice for that turn. An
+// idle booking can only be removed.
+pub fn Game.choose(edit self, turn: Int, puff: Int?) {
+  if turn == @turn() and not @is_over() { return @set_puff(puff) }
+  if puff is some(space) and not @can_choose(turn, space) { return }
+  if @turn() <= turn < @plan.size { @plan[turn] = puff }
+}
+
+// A game that's over makes no puff on its final turn, so one that was chosen for it stays booked.
+fn Game.first_to_book(self) -> Int {
+  if @is_over() { @turn() } else { @turn() + 1 }
+}
+
+// Every booking, idle or not, in the order of their turns.
+pub fn Game.bookings(self) -> List<Move> {
+  var bookings = List<Move>()
+  for turn in @first_to_book()..@plan.size {
+    if @plan[turn] is some(space) { bookings.push(Move { turn, space }) }
+  }
+
+  bookings
+}
+
+// The bookings that will be made if nothing more is touched. The others are idle.
+pub fn Game.puffs_to_come(self) -> List<Move> {
+  final_turn = @final_turn()
+  @bookings().filter(booking => booking.turn < final_turn)
+}
+
+pub fn Game.without_bookings(take self) -> Game {
+  first = @first_to_book()
+  Game {
+    ..self,
+    plan: List.filled_by(@plan.size, turn => if turn < first { @plan[turn] } else { none }),
+  }
+}
+
+// The game as this turn began, with nothing booked.
+pub spec fn Game.unplanned(self) -> Game {
+  var game = @without_bookings()
+  game.set_puff(none)
+  game
+}
+
+// The game after this turn has ended. A puff that was booked for the next is then made.
 pub fn Game.hopped(self) -> Game {
-  claim result.row().rings.size == @row().rings.size
-  claim identical(result.puzzle, @puzzle)
+  claim result.now.landed.rings.size == @row().rings.size
+  claim identical(result.puzzle, @puzzle) and identical(result.plan, @plan)
   claim if @is_over() {
     identical(result, self)
   } else {
-    identical(result.now, Turn { landed: @row().hopped() }) and result.past == @past + [@now]
+    identical(result.now.landed, @row().hopped()) and result.past == @past + [@now]
   }
 
   if @is_over() { return self }
+  (turn, landed) = (@turn() + 1, @row().hopped())
+  puff = if @puzzle.outcome(turn, landed) == :under_way { @plan[turn] } else { none }
   var later = copy self
-  later.past.push(replace(edit later.now, Turn { landed: @row().hopped() }))
+  later.past.push(replace(edit later.now, Turn { landed, puff }))
   later
 }
 
@@ -116,9 +193,10 @@ pub fn Game.rewind(edit self, turn: Int) {
 
   @now = @past.get(turn) else return
   @past.truncate(turn)
+  self = @without_bookings()
 }
 
-// The row after each of the hops that are still to come, if nothing more is touched.
+// The row of each turn that's still to come, with its puff, if nothing more is touched.
 pub fn Game.forecast(self) -> List<Row> {
   decreases @puzzle.last_turn - @turn()
 
@@ -178,14 +256,15 @@ pub proof fn arrival_ends_the_forecast(game: Game) {
   only_the_end_arrives(game)
 }
 
-// The puff that these moves make on a turn. One that's out of reach is passed over.
+// The puff that these moves make on a turn, or else the plan's. One that's out of reach is passed
+// over.
 pub spec fn Game.puff_on(self, turn: Int, moves: [Move]) -> Int? {
   if moves.first_where(move => move.turn == turn) is some(move)
       and 1 <= move.space <= @puzzle.length {
     return move.space
   }
 
-  if turn == @turn() { @now.puff } else { none }
+  @choice(turn)
 }
 
 // The finished game that these moves lead to.
@@ -197,7 +276,7 @@ pub fn Game.played_out(self, moves: [Move]) -> Game {
 
   var game = copy self
   while not game.is_over() {
-    invariant game.now.puff == (if game.turn() == @turn() { @now.puff } else { none })
+    invariant every turn in game.turn()..@plan.size { game.choice(turn) == @choice(turn) }
 
     proof one_more_hop(self, game.turn() - @turn())
     if moves.first_where(move => move.turn == game.turn()) is some(move) {

@@ -59,7 +59,47 @@ test "a finished game takes no more moves, but can be rewound" {
   expect game.turn() == 0 and game.row() == Row([2, 3])
 }
 
-type Step = touch(u8) | take_back | hop | rewind(u8)
+test "a booking is in the forecast, and becomes its turn's puff" {
+  var game = pair_game()
+  game.choose(2, 9)
+  game.choose(2, 5)
+  expect game.bookings() == [Move { turn: 2, space: 5 }] and game.moves().is_empty()
+  expect game.forecast() == [Row([3]), Row([4, 5]), Row([6, 7]), Row([8, 9])]
+  game = game.hopped().hopped()
+  expect game.moves() == [Move { turn: 2, space: 5 }] and game.bookings().is_empty()
+  game.set_puff(none)
+  expect game == pair_game().hopped().hopped()
+}
+
+test "nothing is booked in the past, out of reach, or once the game will have ended" {
+  before = pair_game().hopped()
+  var game = copy before
+  (turn, space) = each((0, 5), (3, 0), (3, 13), (5, 5), (6, 5))
+  game.choose(turn, space)
+  expect game == before
+}
+
+test "a booking that an arrival leaves idle is never made, but can wake or be removed" {
+  var game = pair_game()
+  turn = each(3, 4)
+  idle = [Move { turn, space: 1 }]
+  game.choose(turn, 1)
+  game.set_puff(3)
+  game.choose(turn, 2)
+  expect game.bookings() == idle and game.puffs_to_come().is_empty() and game.arrival() == 3
+
+  var won = game.played_out([])
+  won.set_puff(none)
+  expect won.row() == Row([8, 9]) and won.moves().size == 1 and won.bookings() == idle
+  expect won.without_bookings().bookings().is_empty()
+  won.choose(turn, none)
+  expect won.bookings().is_empty()
+
+  game.set_puff(none)
+  expect game.puffs_to_come() == idle
+}
+
+type Step = touch(u8) | take_back | book(u8, u8) | hop | rewind(u8)
 
 test "after any play, the puffs account for every ring" (steps: List<Step>) {
   var game = pair_game()
@@ -67,6 +107,7 @@ test "after any play, the puffs account for every ring" (steps: List<Step>) {
     match step {
       :touch(space) => game.set_puff(Int(space) % 16)
       :take_back => game.set_puff(none)
+      :book(turn, space) => game.choose(Int(turn) % 7, Int(space) % 16)
       :hop => game = game.hopped()
       :rewind(turn) => game.rewind(Int(turn) % 6)
     }

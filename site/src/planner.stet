@@ -19,7 +19,7 @@ pub fn best_plan(game: Game) -> List<Move>? {
   claim if result is some(moves) {
     moves.size <= most_puffs
       and is_playable(game.puzzle, game.turn(), moves)
-      and game.without_puff().played_out(moves).outcome() == :arrived
+      and game.unplanned().played_out(moves).outcome() == :arrived
   }
 
   // No way to win from here takes fewer puffs. With no plan, they all take too many.

@@ -70,9 +70,9 @@ spec fn wins(puzzle: Puzzle, row: Row, turn: Int, moves: [Move]) -> Bool {
 proof fn plays_out(game: Game, moves: [Move]) {
   require wins(game.puzzle, game.now.landed, game.turn(), moves)
   claim is_playable(game.puzzle, game.turn(), moves)
-  claim if game.without_puff().played_out(moves) returns ending { ending.outcome() == :arrived }
+  claim if game.unplanned().played_out(moves) returns ending { ending.outcome() == :arrived }
 
-  if game.without_puff().played_out(moves) returns ending {
+  if game.unplanned().played_out(moves) returns ending {
     prove ends_well(ending, game.puzzle, game.now.landed, game.turn(), moves)
   }
 }
