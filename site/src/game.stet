@@ -58,13 +58,18 @@ pub type Game {
 
 spec fn turn_of(past: [Turn], now: Turn, number: Int) -> Turn { past.get(number) else now }
 
-pub fn Game.new(puzzle: Puzzle) -> Game {
-  Game {
-    puzzle,
-    plan: List.filled(puzzle.last_turn, none),
-    past: [],
-    now: Turn { landed: puzzle.start },
-  }
+// `plan` has a puff or none for each turn from 0. One that could never be made is passed over.
+pub fn Game.new(puzzle: Puzzle, plan: [Int?] = []) -> Game {
+  in_reach = List.filled_by(puzzle.last_turn, turn => {
+    if plan.get(turn) is some(some(space)) and 1 <= space <= puzzle.length {
+      some(space)
+    } else {
+      none
+    }
+  })
+
+  now = Turn { landed: puzzle.start, puff: in_reach.first() else none }
+  Game { puzzle, plan: in_reach, past: [], now }
 }
 
 // Turns are numbered from 0, so this is also the number of hops so far.
@@ -194,6 +199,12 @@ pub fn Game.rewind(edit self, turn: Int) {
   @now = @past.get(turn) else return
   @past.truncate(turn)
   self = @without_bookings()
+}
+
+// Goes back to an earlier turn, or hops on to a later one, or to the game's end if that's sooner.
+pub fn Game.go_to(edit self, turn: Int) {
+  @rewind(turn)
+  while @turn() < turn and not @is_over() { self = @hopped() }
 }
 
 // The row of each turn that's still to come, with its puff, if nothing more is touched.

@@ -23,48 +23,33 @@ pub proof fn keys_differ(a: Level, b: Level) {
   prove json.try_decode<Identity>(json.encode(identity(b))) == identity(b)
 }
 
-// The puff of each turn so far, with this turn's last.
-data Kept { puffs: List<Int?> }
+// The puff of each turn so far, with this turn's last, and then the booking of each later turn. A
+// game that was kept before puffs could be booked has no list of those.
+data Kept { puffs: List<Int?>, bookings: List<Int?> = [] }
 Kept is Json { is_saved = true }
 
 fn puffs_of(game: Game) -> List<Int?> { (game.past + [game.now]).map(turn => turn.puff) }
 
-pub fn to_text(game: Game) -> Text { json.encode(Kept { puffs: puffs_of(game) }) }
+fn bookings_of(game: Game) -> [Int?] { game.plan[min(game.turn() + 1, game.plan.size)..] }
+
+pub fn to_text(game: Game) -> Text {
+  json.encode(Kept { puffs: puffs_of(game), bookings: bookings_of(game) })
+}
 
 // The game to go on with. One that was won, or can't be read, opens afresh.
 pub fn resume(puzzle: Puzzle, text: Str) -> Game {
   claim result.puzzle == puzzle and result.outcome() != :arrived
 
   kept = json.try_decode<Kept>(text) else return Game(puzzle)
-  game = played(puzzle, kept.puffs)
-  if puffs_of(game) == kept.puffs and game.outcome() != :arrived { game } else { Game(puzzle) }
+  var game = Game(puzzle, plan: kept.puffs + kept.bookings)
+  game.go_to(kept.puffs.size - 1)
+  is_whole = puffs_of(game) == kept.puffs
+    and (kept.bookings.is_empty() or bookings_of(game) == kept.bookings)
+  if is_whole and game.outcome() != :arrived { game } else { Game(puzzle) }
 }
 
-// An unwon game comes back just as it was left, with every turn and puff.
+// An unwon game comes back just as it was left, with every turn, puff and booking.
 pub proof fn comes_back(left: Game) {
   claim resume(left.puzzle, to_text(left))
     == (if left.outcome() == :arrived { Game(left.puzzle) } else { left })
-}
-
-// A puff that's out of reach, or a turn after the end, is passed over.
-fn played(puzzle: Puzzle, puffs: [Int?]) -> Game {
-  claim result.puzzle == puzzle
-  claim every left: Game {
-    if left.puzzle == puzzle and puffs_of(left) == puffs { result == left }
-  }
-
-  var game = Game(puzzle)
-  for turn, puff in puffs {
-    invariant if turn == 0 { game == Game(puzzle) }
-    invariant every left: Game {
-      if turn > 0 and left.puzzle == puzzle and puffs_of(left) == puffs {
-        game.past == left.past[..turn - 1] and game.now == left.on_turn(turn - 1)
-      }
-    }
-
-    if turn > 0 { game = game.hopped() }
-    game.set_puff(puff)
-  }
-
-  game
 }

@@ -9,7 +9,16 @@ const twopenny_bridge = stations[5].puzzle
 test "a kept game has every turn's puff, including this turn's" {
   game = resume(twopenny_bridge, `{"puffs":[4,10]}`)
   expect game.turn() == 1 and game.row() == Row([1, 2, 6, 7, 10])
-  expect to_text(game) == `{"puffs":[4,10]}`
+  expect to_text(game) == `{"puffs":[4,10],"bookings":[null,null,null,null,null]}`
+}
+
+test "a kept game has its bookings, even an idle one" {
+  var game = Game(stations[6].puzzle)
+  for (turn, space) in [(6, 2), (3, 14), (5, 19)] { game.choose(turn, space) }
+  game = game.hopped()
+  expect game.bookings().size == 3 and game.puffs_to_come().size == 2
+  expect to_text(game) == `{"puffs":[null,null],"bookings":[null,14,null,19,2]}`
+  expect resume(game.puzzle, to_text(game)) == game
 }
 
 test "a game that ran out of turns comes back, and one that was won doesn't" {
@@ -24,6 +33,10 @@ test "a text that isn't a game of this puzzle opens afresh, and not halfway" {
     "not JSON",
     `{"puffs":[]}`,
     `{"puffs":[4,"10"]}`,
+    `{"puffs":[],"bookings":[4,null,null,null,null,null,null]}`,
+    `{"puffs":[4],"bookings":[10]}`,
+    `{"puffs":[4],"bookings":[10,27,null,null,null,null]}`,
+    `{"puffs":[4],"bookings":[10,null,null,null,null,null,3]}`,
     `{"puffs":[4,0]}`,
     `{"puffs":[4,27]}`,
     `{"puffs":[4,9223372036854775807]}`,

@@ -195,11 +195,9 @@ pub fn lay_out(take start: Row) {
   record(replace(edit @game, fresh))
 }
 
-// Goes back to an earlier turn, or lets the rings hop untouched until a later one.
 pub fn go_to_turn(turn: Int) {
   settle()
   before = copy @game
-  @game.rewind(turn)
-  for _ in @game.turn()..turn { @game = @game.hopped() }
+  @game.go_to(turn)
   record(before)
 }
