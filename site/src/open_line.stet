@@ -25,12 +25,22 @@ pub fn free_play(start: Row) -> Level {
   }
 }
 
-// A link holds the game that set a puzzle, and not its chimneys, so it can't describe one that
-// has no answer. "-1.0_2.7_5" starts with rings at -1 and 0, puffs on turn 2 at 7, and ends on 5.
+// "-1.0_2.7_5" starts with rings at -1 and 0, puffs on turn 2 at 7, and has got to turn 5.
+fn code_of(start: Row, puffs: [Move], turn: Int) -> Text {
+  rings = start.rings.map(ring => "{ring}").join(".")
+  moves = puffs.map(move => "{move.turn}.{move.space}").join(".")
+  "{rings}_{moves}_{turn}"
+}
+
+// The whole game, as the browser keeps it.
 pub fn to_code(game: Game) -> Text {
-  rings = game.puzzle.start.rings.map(ring => "{ring}").join(".")
-  moves = game.moves().map(move => "{move.turn}.{move.space}").join(".")
-  "{rings}_{moves}_{game.turn()}"
+  code_of(game.puzzle.start, game.moves() + game.bookings(), game.turn())
+}
+
+// A link holds the turns that set a puzzle, and not its chimneys, so it can't describe one that
+// has no answer.
+pub fn link_code(game: Game) -> Text {
+  code_of(game.puzzle.start, game.moves().filter(move => move.turn < game.turn()), game.turn())
 }
 
 pub fn challenge(game: Game) -> Level {
@@ -52,8 +62,9 @@ pub fn replay(code: Str) -> Game? {
   if puffs.size % 2 != 0 or not 0 <= turns <= last_turn { return none }
 
   moves = List.filled_by(puffs.size / 2, i => Move { turn: puffs[2 * i], space: puffs[2 * i + 1] })
-  var game = Game(free_play(Row(rings)).puzzle).played_out(moves)
-  game.rewind(turns)
+  plan = List.filled_by(last_turn, turn => moves.first_where(move => move.turn == turn)?.space)
+  var game = Game(free_play(Row(rings)).puzzle, plan)
+  game.go_to(turns)
   game
 }
 

@@ -39,11 +39,11 @@ test "any game that makes a puzzle survives its link, and wins it" (puffs: List<
   }
 
   level = challenge(game) catch Unsuitable(_) {
-    expect from_code(to_code(game)) is none
+    expect from_code(link_code(game)) is none
     return
   }
 
-  expect from_code(to_code(game)) == level
+  expect from_code(link_code(game)) == level
   expect Game(level.puzzle).played_out(game.moves()).outcome() == :arrived
 }
 
@@ -57,15 +57,31 @@ test "a puff that hasn't hopped yet is no part of the puzzle, or of its par" {
   game.set_puff(40)
   level = challenge(game)
   expect level.puzzle.chimneys == Row([5, 13, 22, 31]) and level.par == 4
-  expect from_code(to_code(game)) == level
+  expect from_code(link_code(game)) == level
+
+  // Links used to have that puff in them.
+  expect from_code("_0.1.1.10.2.20.3.30.4.40_4") == level
 }
 
-test "any game on the open line comes back from its code" (pattern: Pattern, puffs: List<u8>) {
+test "a link has no booking in it, not even one that has just become this turn's puff" {
+  var game = Game(free_play(Row([])).puzzle)
+  for (turn, space) in [(0, 1), (1, 10), (2, 30), (4, 20)] { game.choose(turn, space) }
+  game.go_to(2)
+  expect to_code(game) == "_0.1.1.10.2.30.4.20_2" and link_code(game) == "_0.1.1.10_2"
+  expect from_code("_0.1.1.10_2") == challenge(game) and from_code(to_code(game)) == challenge(game)
+}
+
+test "any game on the open line comes back from its code" (
+  pattern: Pattern,
+  puffs: List<u8>,
+  bookings: List<(u8, u8)>,
+) {
   var game = Game(free_play(Row(pattern.rings)).puzzle)
   for index, puff in puffs {
     if index > 0 { game = game.hopped() }
     game.set_puff(Int(puff) % 64)
   }
 
+  for (turn, space) in bookings { game.choose(Int(turn) % 16, Int(space) % 64) }
   expect replay(to_code(game)) == game
 }

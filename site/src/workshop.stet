@@ -4,7 +4,7 @@ import icons { Icon }
 import random
 import widgets/dialog
 import widgets/toasts
-import ./open_line { Pattern, challenge, to_code }
+import ./open_line { Pattern, challenge, link_code }
 import ./play
 import ./row { Row }
 import ./specials { random_trains }
@@ -25,7 +25,7 @@ pub view Workshop() {
       return
     }
 
-    @code = to_code(play.game)
+    @code = link_code(play.game)
   }
 
   <div class="workshop">
