@@ -155,6 +155,12 @@ pub fn Game.puffs_to_come(self) -> List<Move> {
   @bookings().filter(booking => booking.turn < final_turn)
 }
 
+// The rings just after the last puff that will be made, or as they are now if none is booked.
+pub fn Game.planned_row(self) -> Row {
+  last = @puffs_to_come().last() else return @row()
+  @forecast()[last.turn - @turn() - 1]
+}
+
 pub fn Game.without_bookings(take self) -> Game {
   first = @first_to_book()
   Game {

@@ -29,11 +29,12 @@ pub fn puff(turn: Turn) -> Text {
 }
 
 // What follows a count of the rings, if some have drifted past the edge.
-fn out_of_sight(game: Game) -> Text {
-  gone = game.row().rings.count(space => space > game.puzzle.length)
+fn out_of_sight(row: Row, length: Int) -> Text {
+  gone = row.rings.count(space => space > length)
   if gone == 0 { "" } else { " ({gone} out of sight)" }
 }
 
+// Off course, this describes the rings just after the last puff that will be made.
 pub fn outlook(game: Game) -> Text {
   claim if game.arrival() is some(turn) {
     result == "On course! The trains arrive on turn {turn}."
@@ -42,13 +43,14 @@ pub fn outlook(game: Game) -> Text {
   }
 
   // A player whose rings are astray is always told how many have left the picture.
-  spec gone = game.row().rings.count(space => space > game.puzzle.length)
-  claim if gone > 0 and game.arrival() is none and game.row() != game.puzzle.chimneys {
+  spec gone = game.planned_row().rings.count(space => space > game.puzzle.length)
+  claim if gone > 0 and game.arrival() is none and game.planned_row() != game.puzzle.chimneys {
     result.contains(" ({gone} out of sight)")
   }
 
-  (row, chimneys) = (game.row(), game.puzzle.chimneys)
-  rings = row.rings.size.with_noun("ring", "rings") + out_of_sight(game)
+  (row, chimneys) = (game.planned_row(), game.puzzle.chimneys)
+  unseen = out_of_sight(row, game.puzzle.length)
+  rings = row.rings.size.with_noun("ring", "rings") + unseen
   if chimneys.rings.is_empty() {
     return "{rings} in {row.trains().size.with_noun("train", "trains")}."
   }
@@ -56,7 +58,7 @@ pub fn outlook(game: Game) -> Text {
   if game.arrival() is some(turn) { return "On course! The trains arrive on turn {turn}." }
   if row == chimneys { return "They'll hop away. They have to land there." }
   if row.rings.size == chimneys.rings.size {
-    return "The right number of rings{out_of_sight(game)}, but not on course."
+    return "The right number of rings{unseen}, but not on course."
   }
 
   "Not on course: {rings} for {chimneys.rings.size.with_noun("chimney", "chimneys")}."

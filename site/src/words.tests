@@ -47,3 +47,20 @@ test "a player is sent back once a long puzzle's par, or its turns, have run sho
   expect hint(game.hopped(), par: 4, is_full: true)
     == "No 3 puffs can save this. Go back a turn or two."
 }
+
+fn planned(puzzle: Puzzle, puffs: [(Int, Int)]) -> Game {
+  var game = Game(puzzle)
+  for (turn, space) in puffs { game.choose(turn, space) }
+  game
+}
+
+test "the sentence describes the rings just after the last booking, and not before or later" {
+  halt = stations[0].puzzle
+  expect outlook(planned(halt, [(1, 22)])) == "The right number of rings, but not on course."
+  expect outlook(planned(halt, [(1, 22), (3, 1)]))
+    == "Not on course: 4 rings (1 out of sight) for 3 chimneys."
+  expect outlook(planned(Puzzle { ..halt, chimneys: Row([6, 7, 12]) }, [(2, 12)]))
+    == "They'll hop away. They have to land there."
+  expect outlook(planned(Puzzle { ..halt, chimneys: Row([]) }, [(1, 9), (2, 11)]))
+    == "4 rings in 2 trains."
+}
