@@ -5,6 +5,7 @@
 :root {
   --font-heading: "Iowan Old Style", "Palatino Linotype", Palatino, Georgia, serif;
   --gold: #ffc85c;
+  --orange: #ff9440;
   --night: #0b0c1f;
   --slate: #14152e;
   --rule: #34345e;
@@ -127,6 +128,7 @@ button.primary { background: var(--gold); color: #241a05; font-weight: 650 }
   label { margin-inline-start: auto; color: var(--foreground) }
   .dot { width: 0.8rem; height: 0.8rem; border: 2px solid; border-radius: 50% }
   .solid { background: currentColor }
+  .booked { display: grid; place-content: center; width: 0.95rem; height: 0.95rem; border: 2px solid; color: var(--orange); font-style: normal; font-weight: 700 }
 
   @media (width < 48rem) {
     .wide-only { display: none }

@@ -91,7 +91,7 @@ test "Enter still acts once the mouse has crossed the sky and left" {
   tab.point_at(css("#scene"), x_of(tab, 9), 80.0)
   tab.hover("Hop")
   tab.press("enter")
-  expect rings(tab) == "2 to 3" and figures(tab) == ["0 of 5", "0", "1"]
+  expect rings(tab) == "2 to 3" and figures(tab) == ["0 of 5", "0", "0", "1"]
 }
 
 test "Run goes on until the trains arrive" {

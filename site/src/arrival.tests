@@ -9,10 +9,10 @@ with test_tabs
 
 test "a win at par earns three stars, which last, and leads to the next station" {
   tab = open_game()
-  expect figures(tab) == ["0 of 5", "0", "1"]
+  expect figures(tab) == ["0 of 5", "0", "0", "1"]
   puff(tab, 1)
   run_to_end(tab)
-  expect figures(tab) == ["5 of 5", "1", "1"] and tab.count(css(".arrival .earned")) == 3
+  expect figures(tab) == ["5 of 5", "1", "0", "1"] and tab.count(css(".arrival .earned")) == 3
   tab.click("Next puzzle")
   expect rings(tab) == "-1 to 2" and tab.is_disabled("Undo")
   tab.reload()
@@ -60,7 +60,7 @@ test "changing stations in the middle of a run leaves the new one untouched" {
   tab.click("Run")
   tab.click("Twopenny Bridge, 0 stars")
   wait(2s)
-  expect rings(tab) == "-1 to 0, 5" and figures(tab) == ["0 of 7", "0", "2"]
+  expect rings(tab) == "-1 to 0, 5" and figures(tab) == ["0 of 7", "0", "0", "2"]
 }
 
 test "progress that can't be read starts the line afresh" {

@@ -1,6 +1,6 @@
 // The canvas that shows the past turns and the forecast, with its key.
 import browser
-import ./columns { Columns }
+import ./columns { Columns, left_margin }
 import ./paint { surface_of, train_colors }
 import ./play
 import ./sheet { Sheet, turn_at }
@@ -32,11 +32,12 @@ fn turn_under(event: PointerEvent) -> Int? {
   turn_at(event.y, event.height, play.game.puzzle.last_turn)
 }
 
-// A click on the present row puffs, as it does in the sky. On any other, it goes to that turn.
+// A click on the present row puffs, as it does in the sky, and on a later one it books a puff. On
+// an earlier row, or on any turn's number, it goes to that turn.
 fn choose(event: PointerEvent) {
   turn = turn_under(event) else return
-  if turn == play.game.turn() {
-    play.puff_at(Columns(play.game.puzzle, event.width).space_at(event.x))
+  if turn >= play.game.turn() and event.x >= left_margin {
+    play.puff_on(turn, Columns(play.game.puzzle, event.width).space_at(event.x))
   } else {
     play.go_to_turn(turn)
   }
@@ -63,6 +64,7 @@ pub view Diagram() {
   <div class="key">
     <span><i class="dot solid"></i>"So far"</span>
     <span><i class="dot"></i>"Forecast"</span>
+    <span><i class="booked">"+"</i>"Booked"</span>
     <span>
       "Length = speed"
       for index, color in train_colors key index {
@@ -72,7 +74,9 @@ pub view Diagram() {
         </b>
       }
     </span>
-    <span class="wide-only">"Click a row to go to that turn"</span>
+    <span class="wide-only">
+      "Click a later row to book a puff, or a turn's number to go there"
+    </span>
     if not play.game.puzzle.chimneys.rings.is_empty() {
       <label><input type="checkbox" role="switch" checked={edit @shows_tracks}/>"Tracks"</label>
     }

@@ -16,7 +16,7 @@ fn painted(tab: BrowserTab, turn: Int, color: TestColor, offset: F64 = 8.0) -> L
 }
 
 fn click_turn(tab: BrowserTab, turn: Int) {
-  tab.point_at(css("#diagram"), 60.0, y_of(tab, turn))
+  tab.point_at(css("#diagram"), 13.0, y_of(tab, turn))
   tab.pointer_down()
   tab.pointer_up()
 }
@@ -50,7 +50,7 @@ test "a puff changes the forecast and not the past, and pointing changes neither
     == "Diagram of every turn. Turn 2: 6 to 7, 9. Turn 3: 8, 10 to 11. Turn 4: 9, 12 to 13. Turn 5: 10, 14 to 15."
 }
 
-test "a click on a row goes to that turn, and Undo brings back the puffs that it dropped" {
+test "a click on a turn's number goes to that turn, and Undo brings back the puffs that it dropped" {
   tab = open_game()
   click_turn(tab, 3)
   puff(tab, 20)

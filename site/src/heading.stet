@@ -15,6 +15,7 @@ pub view Heading(children: view()) {
     <dl>
       <div><dt>"Turn"</dt><dd>"{play.game.turn()} of {play.game.puzzle.last_turn}"</dd></div>
       <div><dt>"Puffs"</dt><dd>"{play.game.moves().size}"</dd></div>
+      <div><dt>"Booked"</dt><dd>"{play.game.puffs_to_come().size}"</dd></div>
       if play.level.par > 0 { <div><dt>"Par"</dt><dd>"{play.level.par}"</dd></div> }
     </dl>
     children()

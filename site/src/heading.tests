@@ -38,15 +38,15 @@ test "a special can be won again, and keeps its best stars" {
   tab = open_game()
   tab.click("Specials")
   play_first_special(tab, [12, 8, 14, 9])
-  expect figures(tab) == ["6 of 7", "4", "2"] and tab.count(css(".arrival .earned")) == 2
+  expect figures(tab) == ["6 of 7", "4", "0", "2"] and tab.count(css(".arrival .earned")) == 2
   tab.click("Next puzzle")
   expect title(tab) == "Special No. 2" and stars_shown(tab) == 0
 
   choose(tab, "Special No. 1, 2 stars")
   expect title(tab) == "Special No. 1" and stars_shown(tab) == 2
-  expect figures(tab) == ["0 of 7", "0", "2"]
+  expect figures(tab) == ["0 of 7", "0", "0", "2"]
   play_first_special(tab, [7, 1])
-  expect figures(tab) == ["7 of 7", "2", "2"] and stars_shown(tab) == 3
+  expect figures(tab) == ["7 of 7", "2", "0", "2"] and stars_shown(tab) == 3
 
   tab.reload()
   play_first_special(tab, [12, 8, 14, 9])

@@ -23,6 +23,7 @@ fn mix_channel(from: Int, to: Int, share: F64) -> Int {
 }
 
 pub const gold = Color { red: 255, green: 200, blue: 92 }
+pub const orange = Color { red: 255, green: 148, blue: 64 }
 pub const white = Color { red: 255, green: 255, blue: 255 }
 
 pub const train_colors: List<Color> = [

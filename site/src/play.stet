@@ -27,8 +27,11 @@ pub live chosen_space = if @cursor is some(space) and space >= 1 {
   @game.now.puff else 1
 }
 
-// The game as it was when the pointer went down. A whole slide is one step to undo.
-var before_slide: Game? = none
+// `before` is the game as it was when the pointer went down, since a whole slide is one step to
+// undo. `turn` is the one whose puff is being slid.
+data Slide { before: Game, turn: Int }
+
+var slide: Slide? = none
 
 pub live has_arrived = @game.outcome() == :arrived and @flight is none
 
@@ -92,28 +95,35 @@ pub fn open_friends_puzzle(code: Str) {
 
 pub fn point_at(space: Int?) {
   @cursor = space
-  before = @before_slide else return
+  held = @slide else return
 
   // A press on the puff took it back, and it stays that way unless the pointer leaves its space.
-  is_taken_back = @game.now.puff is none and space == before.now.puff
-  if space is not none and not is_taken_back { @game.set_puff(space) }
+  is_taken_back = @game.choice(held.turn) is none and space == held.before.choice(held.turn)
+  if space is not none and not is_taken_back { @game.choose(held.turn, space) }
 }
 
-// Puts this turn's puff on a space, or takes it back if it's there already.
+// The sky only has this turn's puff, and never an idle booking.
 pub fn begin_slide(space: Int) {
+  if @game.can_touch(space) { begin_slide_on(@game.turn(), space) }
+}
+
+// Puts a turn's puff on a space, or takes it back if it's there already.
+fn begin_slide_on(turn: Int, space: Int) {
   // A second finger is the start of a pinch, and mustn't make the first one's puff final.
-  if @before_slide is not none or not @game.can_touch(space) { return }
+  if @slide is not none { return }
+  var changed = copy @game
+  changed.choose(turn, if @game.choice(turn) == space { none } else { space })
+  if changed == @game { return }
   settle()
-  @before_slide = @game
-  @game.set_puff(if @game.now.puff == space { none } else { space })
+  @slide = Slide { before: replace(edit @game, changed), turn }
 }
 
 pub fn end_slide() {
-  if @before_slide.take() is some(before) { record(before) }
+  if @slide.take() is some(held) { record(held.before) }
 }
 
 pub fn cancel_slide() {
-  if @before_slide.take() is some(before) { @game = before }
+  if @slide.take() is some(held) { @game = held.before }
 }
 
 pub fn move_cursor(by: Int) {
@@ -122,6 +132,11 @@ pub fn move_cursor(by: Int) {
 
 pub fn puff_at(space: Int) {
   begin_slide(space)
+  end_slide()
+}
+
+pub fn puff_on(turn: Int, space: Int) {
+  begin_slide_on(turn, space)
   end_slide()
 }
 
@@ -136,14 +151,16 @@ pub fn hop() {
 
 fn hop_once() {
   if @game.is_over() { return }
-  sound.play_hop(@game.row(), flight_time())
   later = @game.hopped()
-  record(replace(edit @game, later))
+  before = replace(edit @game, later)
+  sound.play_hop(before.row(), flight_time())
+  record(before)
   if @game.outcome() == :arrived { sound.play_whistle(delay: flight_time()) }
   if not prefers_stillness() { fly(flight_time()) }
 }
 
-fn flight_time() -> Duration { 360ms + 70ms * min(@game.row().rings.size, 9) }
+// How long the latest hop takes. A booked puff comes after it.
+fn flight_time() -> Duration { 360ms + 70ms * min(@game.now.landed.rings.size, 9) }
 
 action fly(time: Duration) {
   restart if running

@@ -12,19 +12,23 @@ const chimneys: List<Int> = [14, 21, 22, 23]
 const last_space = 24
 const last_turn = 7
 
-// A game is just the puff of each turn so far, with this turn's last.
-data Model { puffs: List<Int?> = [none] }
+// A game is just the puff of each turn so far, with this turn's last, and the bookings by turn.
+data Model { puffs: List<Int?> = [none], booked: Map<Int, Int> = Map() }
 
 fn Model.turn(self) -> Int { @puffs.size - 1 }
 
 fn Model.puff_count(self) -> Int { @puffs.count(puff => puff is not none) }
+
+fn Model.booked_count(self) -> Int { @booked.count((turn, _) => turn < @final_turn()) }
+
+fn Model.puff_on(self, turn: Int) -> Int? { @booked.get(turn) else try @puffs.get(turn) }
 
 // The rings on each turn so far, and then on each turn that's to come if nothing is touched.
 fn Model.rows(self) -> List<List<Int>> {
   var rows = List<List<Int>>(), rings = copy start
   for turn in 0..=last_turn {
     if turn > 0 and rings == chimneys { return rows + [rings] }
-    if turn <= @turn() and @puffs[turn] is some(space) {
+    if @puff_on(turn) is some(space) {
       rings = if rings.has(space) {
         rings.filter(ring => ring != space)
       } else {
@@ -39,7 +43,9 @@ fn Model.rows(self) -> List<List<Int>> {
   rows
 }
 
-fn Model.is_over(self) -> Bool { @turn() == @rows().size - 1 }
+fn Model.final_turn(self) -> Int { @rows().size - 1 }
+
+fn Model.is_over(self) -> Bool { @turn() == @final_turn() }
 
 fn Model.is_on_course(self) -> Bool { @rows().last() == chimneys }
 
@@ -59,8 +65,33 @@ fn Model.slide(edit self, path: [Int]) {
 }
 
 fn Model.go_to(edit self, turn: Int) {
+  if turn < @turn() { @booked.clear() }
   @puffs.truncate(turn + 1)
-  while @turn() < turn and not @is_over() { @puffs.push(none) }
+  while @turn() < turn and not @is_over() {
+    next = @turn() + 1
+    @puffs.push(if next < @final_turn() { @booked.swap_remove(next) } else { none })
+  }
+}
+
+fn Model.click_row(edit self, turn: Int, space: Int) {
+  if turn < @turn() { return @go_to(turn) }
+  if @booked.get(turn) == space {
+    _ = @booked.swap_remove(turn)
+  } else if turn == @turn() {
+    @touch(space)
+  } else if turn < @final_turn() and space >= 1 {
+    @booked[turn] = space
+  }
+}
+
+fn Model.booking_marks(self) -> List<Text> {
+  rows = @rows()
+  @booked.keys().sorted().map(turn => {
+    space = @booked.get(turn) else panic("no booking")
+    is_empty = turn >= rows.size or not plain.hop(rows[turn - 1]).has(space)
+    sign = if is_empty { "+" } else { "-" }
+    "{turn}/{space}{sign}" + (if turn < @final_turn() { "" } else { " idle" })
+  })
 }
 
 // A puff at 9 on turn 0 wins.
@@ -78,18 +109,20 @@ type Step =
   | slide(List<Spot>)
   | hop
   | click_diagram(Int, Spot)
+  | click_number(Int)
   | undo
   | redo
   | start_over
 
 fn random_step(edit rng: Rng) -> Step {
   spot = Spot.all[rng.below(Spot.all.size)]
-  match rng.below(14) {
+  match rng.below(18) {
     0..=3 => :touch(spot)
     4..=6 => :hop
-    7..=9 => :click_diagram(rng.below(last_turn + 1), spot)
-    10 | 11 => :undo
-    12 => :redo
+    7..=11 => :click_diagram(rng.below(last_turn + 1), spot)
+    12 | 13 => :click_number(rng.below(last_turn + 1))
+    14 | 15 => :undo
+    16 => :redo
     else => :start_over
   }
 }
@@ -118,7 +151,11 @@ fn check_play(steps: [Step]) {
         // The ticket for a win covers part of the diagram.
         if model.is_over() and model.is_on_course() { continue }
         board.click_diagram(turn, spot.space)
-        if turn == model.turn() { model.touch(spot.space) } else { model.go_to(turn) }
+        model.click_row(turn, spot.space)
+      }
+      :click_number(turn) => {
+        board.click_number(turn)
+        model.go_to(turn)
       }
       :undo => {
         tab.press("ctrl+z")
@@ -149,7 +186,8 @@ fn check_play(steps: [Step]) {
     }
 
     expect tab.name_of(css("#diagram")) == forecast
-    expect tab.texts(css(".heading dd")) == ["{model.turn()} of 7", "{model.puff_count()}", "1"]
+    expect tab.texts(css(".heading dd"))
+      == ["{model.turn()} of 7", "{model.puff_count()}", "{model.booked_count()}", "1"]
     expect (report(tab)[0] == "On course! The trains arrive on turn {rows.size - 1}.")
       == (model.is_on_course() and not has_won)
     expect tab.is_disabled("Hop") == model.is_over()
@@ -163,6 +201,8 @@ fn check_play(steps: [Step]) {
   for turn, line in board.rings() {
     expect line == board.line_of(rows.get(turn) else [], is_solid: turn <= model.turn())
   }
+
+  expect board.bookings() == model.booking_marks()
 }
 
 // A session takes seconds, so there are a few long ones, and not the hundreds that a parameter
@@ -180,14 +220,14 @@ test "the page agrees with the model through a win, its Undo, and a change to th
     :hop,
     :touch(:edge),
     :touch(:edge),
-    :click_diagram(7, :far),
+    :click_number(7),
     :touch(:near),
     :undo,
     :redo,
     :undo,
+    :click_number(3),
     :click_diagram(3, :far),
-    :click_diagram(3, :far),
-    :click_diagram(7, :far),
+    :click_number(7),
     :click_diagram(2, :far),
     :touch(:near),
     :hop,

@@ -31,7 +31,7 @@ pub fn report(tab: BrowserTab) -> List<Text> { tab.texts(css(".report > *")) }
 
 pub fn title(tab: BrowserTab) -> Text { tab.texts(css(".heading h2"))[0] }
 
-// The turn, the puffs and the par.
+// The turn, the puffs made, those booked, and the par.
 pub fn figures(tab: BrowserTab) -> List<Text> { tab.texts(css(".heading dd")) }
 
 pub fn run_to_end(tab: BrowserTab) {

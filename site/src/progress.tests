@@ -52,9 +52,9 @@ test "a puzzle comes back with this turn's puff, which can still be moved" {
   go_to(tab, :station)
   tab.reload()
   expect title(tab) == "Twopenny Bridge"
-  expect figures(tab) == ["1 of 7", "2", "2"] and rings(tab) == "1 to 2, 6 to 7, 10"
+  expect figures(tab) == ["1 of 7", "2", "0", "2"] and rings(tab) == "1 to 2, 6 to 7, 10"
   puff(tab, 12, last: 26)
-  expect figures(tab) == ["1 of 7", "2", "2"] and rings(tab) == "1 to 2, 6 to 7, 12"
+  expect figures(tab) == ["1 of 7", "2", "0", "2"] and rings(tab) == "1 to 2, 6 to 7, 12"
 }
 
 fn leave_and_come_back(tab: BrowserTab, stars: Int) {
@@ -66,13 +66,13 @@ test "a game that ran out of turns comes back as it was, and one that was won op
   tab = open_game()
   for _ in 0..5 { tab.click("Hop") }
   leave_and_come_back(tab, stars: 0)
-  expect figures(tab) == ["5 of 5", "0", "1"] and rings(tab) == "12 to 13"
+  expect figures(tab) == ["5 of 5", "0", "0", "1"] and rings(tab) == "12 to 13"
   expect report(tab)[0] == "That was the last turn."
   tab.click("Start over")
   puff(tab, 1)
   run_to_end(tab)
   leave_and_come_back(tab, stars: 3)
-  expect figures(tab) == ["0 of 5", "0", "1"] and rings(tab) == "2 to 3"
+  expect figures(tab) == ["0 of 5", "0", "0", "1"] and rings(tab) == "2 to 3"
   expect tab.is_visible("Coupling Halt, 3 stars")
 }
 
@@ -155,9 +155,9 @@ test "a kept game that can't be read opens afresh, and spoils no other" {
   tab.click("Hop")
   tab.store(:local, kept.key(stations[0]), each("not JSON", `{"puffs":[9,23]}`))
   tab.click("Coupling Halt, 0 stars")
-  expect figures(tab) == ["0 of 5", "0", "1"] and rings(tab) == "2 to 3"
+  expect figures(tab) == ["0 of 5", "0", "0", "1"] and rings(tab) == "2 to 3"
   go_to(tab, :station)
-  expect figures(tab) == ["1 of 7", "0", "2"]
+  expect figures(tab) == ["1 of 7", "0", "0", "2"]
 }
 
 test "a browser that can't keep the game says so once, and play goes on" {
@@ -180,7 +180,7 @@ test "what the page kept before it kept puzzles is still there" {
   later.click("Specials")
   expect title(later) == "Special No. 2" and later.is_visible("Unmute")
   later.click("Open line")
-  expect rings(later) == "11 to 12" and figures(later) == ["1 of 14", "2"]
+  expect rings(later) == "11 to 12" and figures(later) == ["1 of 14", "2", "0"]
 }
 
 test "a reload doesn't bring back a friend's puzzle that the player has left" {
@@ -208,7 +208,7 @@ test "a reload stays on a station that has just been won, however the page was o
   puff(tab, 1)
   run_to_end(tab)
   tab.reload()
-  expect title(tab) == "Coupling Halt" and figures(tab) == ["0 of 5", "0", "1"]
+  expect title(tab) == "Coupling Halt" and figures(tab) == ["0 of 5", "0", "0", "1"]
   expect title(open_game()) == "Little Uncoupling"
 }
 
@@ -238,15 +238,15 @@ test "Specials leads back to a friend's puzzle, and each friend's has its own ga
   tab.reload()
   expect title(tab) == "The Night Mail"
   for button in ["Specials", way_back] { tab.click(button) }
-  expect figures(tab) == ["2 of 5", "2", "5"] and tab.address() == friends_link
+  expect figures(tab) == ["2 of 5", "2", "0", "5"] and tab.address() == friends_link
   expect tab.name_of(css("#scene")) == "Rings: 3, 11. Chimneys: 6, 14, 23, 32, 41."
   expect tab.is_focused(css("#scene"))
 
   tab.visit("/?puzzle=_0.1_2")
-  expect figures(tab) == ["0 of 2", "0", "1"]
+  expect figures(tab) == ["0 of 2", "0", "0", "1"]
   expect tab.name_of(css("#scene")) == "Rings: none. Chimneys: 3."
   tab.visit(friends_link)
-  expect figures(tab) == ["2 of 5", "2", "5"] and rings(tab) == "3, 11"
+  expect figures(tab) == ["2 of 5", "2", "0", "5"] and rings(tab) == "3, 11"
   tab.click("Specials")
   expect title(tab) == "Special No. 1"
 }
@@ -268,5 +268,5 @@ test "Next puzzle takes a friend's link out of the address too" {
   tab.click("Next puzzle")
   expect title(tab) == "Special No. 1" and tab.address() == "/"
   tab.click(way_back)
-  expect figures(tab) == ["0 of 2", "0", "1"]
+  expect figures(tab) == ["0 of 2", "0", "0", "1"]
 }

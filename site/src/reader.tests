@@ -69,6 +69,12 @@ pub fn Board.click_diagram(self, turn: Int, space: Int) {
   @tab.pointer_up()
 }
 
+pub fn Board.click_number(self, turn: Int) {
+  @tab.point_at(css("#diagram"), 13.0, @y(F64(turn)))
+  @tab.pointer_down()
+  @tab.pointer_up()
+}
+
 // The pixel that's this far to the right of a space's middle, and this far below it.
 fn Board.pixel(self, turn: Int, space: Int, right: F64, down: F64) -> TestColor {
   @tab.color_at(css("#diagram"), @x(F64(space)) + right, @y(F64(turn)) + down)
@@ -143,6 +149,28 @@ pub fn Board.marks(self) -> List<Text> {
     if across == dark and is_cross { return "+" }
     if across == white and not is_cross { "-" } else { "?" }
   })
+}
+
+// Each booking's orange box, as in "4/8+", or "4/8+ idle" if it's faint.
+pub fn Board.bookings(self) -> List<Text> {
+  wait(400ms)
+  var found = List<Text>()
+  for turn in 0..=@last_turn {
+    for space in @first..=@last {
+      corner = @pixel(turn, space, -12.0, -12.0)
+      if not is_orange(corner) or not is_orange(@pixel(turn, space, 3.5, 0.0)) { continue }
+      sign = if is_orange(@pixel(turn, space, 0.0, 3.5)) { "+" } else { "-" }
+      found.push("{turn}/{space}{sign}" + (if corner.a < 160 { " idle" } else { "" }))
+    }
+  }
+
+  found
+}
+
+// Pink has more blue in it than green, and a gold column is too faint.
+fn is_orange(color: TestColor) -> Bool {
+  seen = light(color)
+  seen[0] - seen[2] > 45.0 and seen[1] > seen[2] and seen[0] - seen[1] > 25.0
 }
 
 // The trains that the gold outline of an arrival goes around, on each turn, as in "4-6 9-9".

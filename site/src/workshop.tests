@@ -31,7 +31,7 @@ test "a game that makes no puzzle says why, and a new pattern can be undone" {
   expect tab.is_visible("Pick a turn when every ring is out of the tunnel, and still in sight.")
   expect rings(tab) == "-2 to 0, 4 to 7, 10 to 11, 15"
   tab.click("Shuffle")
-  expect tab.texts(css(".heading dd")) == ["0 of 14", "0"]
+  expect tab.texts(css(".heading dd")) == ["0 of 14", "0", "0"]
   tab.click("Undo")
   expect rings(tab) == "-2 to 0, 4 to 7, 10 to 11, 15"
 }
@@ -43,7 +43,7 @@ test "a look at another line doesn't wipe the open line" {
   tab.click("Hop")
   puff(tab, 12, last: 52)
   for button in ["Specials", "Open line"] { tab.click(button) }
-  expect rings(tab) == "11 to 12" and tab.texts(css(".heading dd")) == ["1 of 14", "2"]
+  expect rings(tab) == "11 to 12" and tab.texts(css(".heading dd")) == ["1 of 14", "2", "0"]
 }
 
 // Everything on the open line that can change its game, apart from a puff.
