@@ -125,7 +125,8 @@ button.primary { background: var(--gold); color: #241a05; font-weight: 650 }
 
   span { display: flex; align-items: center; gap: 0.375rem }
   b { min-width: 1.1rem; padding-inline: 0.2rem; border-radius: 1rem; color: var(--night); font-size: 0.7rem; line-height: 1.1rem; text-align: center }
-  label { margin-inline-start: auto; color: var(--foreground) }
+  .buttons { gap: 1rem }
+  label { color: var(--foreground) }
   .dot { width: 0.8rem; height: 0.8rem; border: 2px solid; border-radius: 50% }
   .solid { background: currentColor }
   .booked { display: grid; place-content: center; width: 0.95rem; height: 0.95rem; border: 2px solid; color: var(--orange); font-style: normal; font-weight: 700 }

@@ -1,13 +1,16 @@
 // Planning puffs ahead on the diagram, from a player's side.
 import test_tabs { css }
-import ./player { figures, report, rings, run_to_end }
-import ./reader { Board, open_board }
+import ./player { figures, open_game, report, rings, run_to_end }
+import ./reader { Board, open_board, open_line_board }
 
 with test_tabs
 
 fn twopenny_bridge() -> Board {
   open_board("Twopenny Bridge", first: -2, last: 26, last_turn: 7)
 }
+
+// With no rings in it, the tunnel is drawn less deep.
+fn empty_line() -> Board { Board { ..open_line_board("Empty", width: 1280), first: -2 } }
 
 fn book(board: Board, puffs: [(Int, Int)]) {
   for (turn, space) in puffs { board.click_diagram(turn, space) }
@@ -75,4 +78,69 @@ test "a booking is idle while an earlier arrival leaves it no turn" {
   // The sky is out of reach once the game is over, though the booking's turn has come.
   board.puff(2)
   expect board.bookings() == ["6/2+ idle"]
+  tab.press("b")
+  tab.reload()
+  expect board.bookings() == ["6/2+ idle"] and figures(tab) == ["5 of 7", "2", "0", "2"]
+
+  // A turn's number goes no further than the arrival.
+  board.click_number(7)
+  tab.click("Clear plan")
+  expect board.bookings().is_empty() and figures(tab) == ["6 of 7", "2", "0", "2"]
+}
+
+test "going back keeps the later puffs as bookings, until the plan is cleared" {
+  set_time_limit(120s)
+  board = twopenny_bridge()
+  tab = board.tab
+  board.puff(6)
+  board.click_number(3)
+  board.puff(10)
+  tab.click("Hop")
+  board.click_diagram(0, 20)
+  tab.reload()
+  expect rings(tab) == "-1 to 0, 5 to 6" and figures(tab) == ["0 of 7", "1", "1", "2"]
+  expect report(tab)[0] == on_course(7)
+  tab.click("Clear plan")
+  expect figures(tab) == ["0 of 7", "1", "0", "2"] and forecast(board, 7) == "13 to 14, 19 to 20"
+  expect report(tab)[0] == "Not on course: 4 rings for 5 chimneys."
+  tab.click("Undo")
+  expect board.bookings() == ["3/10+"]
+}
+
+test "the keyboard books by going back, but Undo books nothing" {
+  tab = open_game()
+  tab.focus(css("#scene"))
+  for key in ["h", "h", "enter"] { tab.press(key) }
+  (keys, booked) = each((["b", "b"], "1"), (["up", "up"], "1"), (["ctrl+z", "ctrl+z"], "0"))
+  for key in keys { tab.press_in(css("#diagram"), key) }
+  expect figures(tab)[1..3] == ["0", booked]
+}
+
+test "the open line's plan is kept, and is no part of a puzzle that's made there" {
+  set_time_limit(120s)
+  board = empty_line()
+  tab = board.tab
+  board.puff(1)
+  book(board, [(1, 10), (4, 20)])
+  for _ in 0..2 { tab.click("Hop") }
+  tab.reload()
+  expect rings(tab) == "3, 11" and figures(tab) == ["2 of 14", "2", "1"]
+  expect forecast(board, 4) == "5, 13, 20" and report(tab)[0] == "3 rings in 3 trains."
+  tab.click("Make a puzzle")
+  expect tab.value("Link").ends_with("/?puzzle=_0.1.1.10_2")
+  tab.visit("/?puzzle=_0.1.1.10_2")
+  expect tab.name_of(css("#scene")) == "Rings: none. Chimneys: 3, 11."
+  expect figures(tab) == ["0 of 2", "0", "0", "2"]
+}
+
+test "Start over, a preset and Shuffle each remove the plan" {
+  set_time_limit(120s)
+  board = empty_line()
+  book(board, [(4, 20)])
+  for button in ["Start over", "Empty", "Plaid", "Shuffle"] {
+    board.tab.click(button)
+    expect figures(board.tab) == ["0 of 14", "0", "0"]
+    board.tab.click("Undo")
+    expect figures(board.tab) == ["0 of 14", "0", "1"]
+  }
 }

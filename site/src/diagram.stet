@@ -77,8 +77,11 @@ pub view Diagram() {
     <span class="wide-only">
       "Click a later row to book a puff, or a turn's number to go there"
     </span>
-    if not play.game.puzzle.chimneys.rings.is_empty() {
-      <label><input type="checkbox" role="switch" checked={edit @shows_tracks}/>"Tracks"</label>
-    }
+    <div class="buttons">
+      <button class="small" disabled={play.game.bookings().is_empty()} on.click={play.clear_plan()}>"Clear plan"</button>
+      if not play.game.puzzle.chimneys.rings.is_empty() {
+        <label><input type="checkbox" role="switch" checked={edit @shows_tracks}/>"Tracks"</label>
+      }
+    </div>
   </div>
 }

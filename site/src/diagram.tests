@@ -50,7 +50,7 @@ test "a puff changes the forecast and not the past, and pointing changes neither
     == "Diagram of every turn. Turn 2: 6 to 7, 9. Turn 3: 8, 10 to 11. Turn 4: 9, 12 to 13. Turn 5: 10, 14 to 15."
 }
 
-test "a click on a turn's number goes to that turn, and Undo brings back the puffs that it dropped" {
+test "a click on a turn's number goes to that turn, and is one step to undo" {
   tab = open_game()
   click_turn(tab, 3)
   puff(tab, 20)

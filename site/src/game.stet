@@ -194,7 +194,8 @@ pub fn Game.hopped(self) -> Game {
   later
 }
 
-// Goes back to an earlier turn, as it was just before its rings hopped.
+// Goes back to an earlier turn, as it was just before its rings hopped. The later puffs stay in the
+// plan, as bookings.
 pub fn Game.rewind(edit self, turn: Int) {
   claim if 0 <= turn < old @past.size {
     @now == (old @past)[turn] and @past == (old @past)[..turn]
@@ -204,7 +205,6 @@ pub fn Game.rewind(edit self, turn: Int) {
 
   @now = @past.get(turn) else return
   @past.truncate(turn)
-  self = @without_bookings()
 }
 
 // Goes back to an earlier turn, or hops on to a later one, or to the game's end if that's sooner.

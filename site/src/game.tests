@@ -101,7 +101,9 @@ test "a booking that an arrival leaves idle is never made, but can wake or be re
 
 type Step = touch(u8) | take_back | book(u8, u8) | hop | rewind(u8)
 
-test "after any play, the puffs account for every ring" (steps: List<Step>) {
+test "after any play, the puffs account for every ring, and can be played again" (
+  steps: List<Step>,
+) {
   var game = pair_game()
   for step in steps {
     match step {
@@ -116,4 +118,12 @@ test "after any play, the puffs account for every ring" (steps: List<Step>) {
   turns = game.past + [game.now]
   added = game.moves().sum(move => if turns[move.turn].landed.has(move.space) { -1 } else { 1 })
   expect game.row().rings.size == 1 + added
+
+  // Going back and then forward again changes nothing.
+  for earlier in 0..game.turn() {
+    var again = copy game
+    again.go_to(earlier)
+    again.go_to(game.turn())
+    expect again == game
+  }
 }

@@ -203,6 +203,12 @@ pub fn redo_step() {
   if @history.redo(edit @game) { keep() }
 }
 
+pub fn clear_plan() {
+  settle()
+  cleared = @game.without_bookings()
+  record(replace(edit @game, cleared))
+}
+
 pub fn start_over() { lay_out(@game.puzzle.start) }
 
 // Begins again from these rings.

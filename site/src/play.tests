@@ -65,7 +65,10 @@ fn Model.slide(edit self, path: [Int]) {
 }
 
 fn Model.go_to(edit self, turn: Int) {
-  if turn < @turn() { @booked.clear() }
+  for later, puff in @puffs {
+    if later > turn and puff is some(space) { @booked[later] = space }
+  }
+
   @puffs.truncate(turn + 1)
   while @turn() < turn and not @is_over() {
     next = @turn() + 1
@@ -112,17 +115,19 @@ type Step =
   | click_number(Int)
   | undo
   | redo
+  | clear_plan
   | start_over
 
 fn random_step(edit rng: Rng) -> Step {
   spot = Spot.all[rng.below(Spot.all.size)]
-  match rng.below(18) {
+  match rng.below(19) {
     0..=3 => :touch(spot)
     4..=6 => :hop
     7..=11 => :click_diagram(rng.below(last_turn + 1), spot)
     12 | 13 => :click_number(rng.below(last_turn + 1))
     14 | 15 => :undo
     16 => :redo
+    17 => :clear_plan
     else => :start_over
   }
 }
@@ -165,6 +170,10 @@ fn check_play(steps: [Step]) {
         tab.press("ctrl+shift+z")
         if undone.pop() is some(later) { done.push(replace(edit model, later)) }
       }
+      :clear_plan => if not model.booked.is_empty() {
+        tab.click("Clear plan")
+        model.booked.clear()
+      }
       :start_over => {
         tab.click(role(:button, "Start over"))
         model = Model {}
@@ -191,6 +200,7 @@ fn check_play(steps: [Step]) {
     expect (report(tab)[0] == "On course! The trains arrive on turn {rows.size - 1}.")
       == (model.is_on_course() and not has_won)
     expect tab.is_disabled("Hop") == model.is_over()
+    expect tab.is_disabled("Clear plan") == model.booked.is_empty()
     expect (tab.count(css(".arrival")) == 1) == has_won
     expect tab.is_visible("Overtaking Cross, {stars.with_noun("star", "stars")}")
   }
@@ -232,6 +242,30 @@ test "the page agrees with the model through a win, its Undo, and a change to th
     :touch(:near),
     :hop,
     :start_over,
+    :undo,
+  ])
+}
+
+test "the page agrees with the model as a plan is run, gone back over, cleared and changed" {
+  set_time_limit(120s)
+  check_play([
+    :click_diagram(6, :near),
+    :click_diagram(3, :mouth),
+    :click_number(7),
+    :click_diagram(1, :tunnel),
+    :click_diagram(3, :tunnel),
+    :click_diagram(7, :near),
+    :clear_plan,
+    :undo,
+    :click_number(0),
+    :touch(:winning),
+    :click_diagram(3, :mouth),
+    :click_diagram(6, :near),
+    :click_number(7),
+    :click_number(2),
+    :undo,
+    :undo,
+    :undo,
     :undo,
   ])
 }

@@ -107,7 +107,7 @@ test "of two tabs on one level the later move is kept, whatever else the other d
   expect figures(stale) == figures(later) and rings(stale) == rings(later)
 }
 
-type Change = puff | hop | run | back | diagram | undo | redo | start_over
+type Change = puff | hop | run | back | diagram | book | clear_plan | undo | redo | start_over
 
 // The spaces are only roughly aimed at, since any will do.
 fn make_change(tab: BrowserTab, change: Change, edit rng: Rng) {
@@ -120,6 +120,11 @@ fn make_change(tab: BrowserTab, change: Change, edit rng: Rng) {
       tab.point_at(css("#diagram"), x_of(tab, 1 + rng.below(22)), F64(30 + rng.below(200)))
       tab.pointer_down()
       tab.pointer_up()
+    }
+    :book => for key in ["h", "enter", "b"] { tab.press_in(css("#scene"), key) }
+    :clear_plan => {
+      make_change(tab, :book, edit rng)
+      if not tab.is_disabled("Clear plan") { tab.click("Clear plan") }
     }
     :undo => for key in ["h", "ctrl+z"] { tab.press(key) }
     :redo => for key in ["h", "ctrl+z", "ctrl+shift+z"] { tab.press(key) }

@@ -18,6 +18,7 @@ fn wins_after_one_whim(puzzle: Puzzle) -> List<Game> {
     for space in 1..=puzzle.length {
       var game = copy best
       game.rewind(turn)
+      game = game.without_bookings()
       game.set_puff(space)
       if best_plan(game.hopped()) is some(rest) { wins.push(game.played_out(rest)) }
     }
