@@ -110,7 +110,11 @@ button.primary { background: var(--gold); color: #241a05; font-weight: 650 }
   .report strong { font-size: 0.92rem }
 }
 
-#diagram { height: clamp(12rem, min(68vh - 16rem, 45vw), 28rem); cursor: pointer }
+#diagram {
+  height: clamp(12rem, min(68vh - 16rem, 45vw), 28rem);
+  cursor: pointer;
+  touch-action: pan-y pinch-zoom;
+}
 
 .key {
   display: flex;

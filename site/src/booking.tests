@@ -1,5 +1,5 @@
 // Planning puffs ahead on the diagram, from a player's side.
-import test_tabs { css }
+import test_tabs { css, wait }
 import ./player { figures, open_game, report, rings, run_to_end }
 import ./reader { Board, open_board, open_line_board }
 
@@ -143,4 +143,70 @@ test "Start over, a preset and Shuffle each remove the plan" {
     board.tab.click("Undo")
     expect figures(board.tab) == ["0 of 14", "0", "1"]
   }
+}
+
+test "a booking slides along its own row, short of the tunnel, and that's one step to undo" {
+  set_time_limit(120s)
+  board = twopenny_bridge()
+  board.slide_on_diagram([(2, 12), (2, 7), (4, 1), (0, -1)])
+  expect board.bookings() == ["2/1+"] and figures(board.tab) == ["0 of 7", "0", "1", "2"]
+
+  // It can be picked up and put back, and a slide from the tunnel does nothing.
+  board.slide_on_diagram([(2, 1), (2, 9), (2, 1)])
+  board.slide_on_diagram([(2, 0), (2, 9)])
+  expect board.bookings() == ["2/1+"]
+
+  // A hand that wavers within the space has only clicked.
+  board.slide_on_diagram([(2, 1)])
+  expect figures(board.tab)[2] == "0"
+  for _ in 0..2 { board.tab.click("Undo") }
+  expect figures(board.tab)[2] == "0" and board.tab.is_disabled("Undo")
+}
+
+test "an idle booking can't be slid, but a click removes it" {
+  set_time_limit(120s)
+  board = open_board("Shunter's End", first: -2, last: 28, last_turn: 7)
+  book(board, [(6, 2), (3, 14), (5, 19)])
+  board.slide_on_diagram([(6, 2), (6, 9)])
+  board.slide_on_diagram([(6, 9), (6, 2)])
+  expect board.bookings() == ["3/14+", "5/19-", "6/2+ idle"]
+  book(board, [(6, 2)])
+  expect board.bookings() == ["3/14+", "5/19-"]
+}
+
+test "a finger's slide shows as it goes, and changes nothing if it turns into a pinch" {
+  set_time_limit(120s)
+  board = twopenny_bridge()
+  tab = board.tab
+  board.finger_down(2, 12)
+  board.finger_move(2, 7)
+  board.finger_down(4, 20, finger: 2)
+  board.finger_move(4, 22, finger: 2)
+  expect forecast(board, 2) == "3 to 4" and figures(tab)[2] == "1"
+  tab.cancel_touch()
+  expect figures(tab)[2] == "0" and tab.is_disabled("Undo")
+  board.finger_down(2, 7)
+  tab.finger_up()
+  expect forecast(board, 2) == "3 to 4"
+}
+
+test "a run goes on through a scroll on the diagram, but stops at a booking" {
+  board = twopenny_bridge()
+  board.tab.click("Run")
+  board.finger_down(5, 12)
+  board.tab.cancel_touch()
+  expect board.tab.is_visible("Pause")
+  book(board, [(5, 12)])
+  wait(5s)
+  expect figures(board.tab) == ["1 of 7", "0", "1", "2"]
+}
+
+test "a hop in the middle of a booking's slide ends it" {
+  board = twopenny_bridge()
+  board.finger_down(1, 12)
+  board.finger_move(1, 14)
+  board.tab.press("h")
+  board.finger_move(1, 20)
+  board.tab.finger_up()
+  expect rings(board.tab) == "1 to 2, 6, 14" and figures(board.tab) == ["1 of 7", "1", "0", "2"]
 }

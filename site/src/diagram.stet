@@ -9,6 +9,12 @@ import ./words
 var shows_tracks = false
 var hovered_turn: Int? = none
 
+// Where a pointer went down, with no space if it's on the turn's number. Nothing changes until it
+// leaves that space or is let go, so a finger can scroll the page without stopping a run.
+data Press { pointer: Int, turn: Int, space: Int?, is_slide: Bool = false }
+
+var press: Press? = none
+
 fn keep_drawn(canvas: HTMLCanvasElement) {
   pen = canvas.get_context("2d") else return
   var drawn: Sheet? = none
@@ -32,15 +38,45 @@ fn turn_under(event: PointerEvent) -> Int? {
   turn_at(event.y, event.height, play.game.puzzle.last_turn)
 }
 
+fn space_under(event: PointerEvent) -> Int {
+  Columns(play.game.puzzle, event.width).space_at(event.x)
+}
+
+fn begin_press(event: PointerEvent) {
+  turn = turn_under(event) else return
+  if event.button != 0 or @press is not none { return }
+  space = if event.x < left_margin { none } else { some(space_under(event)) }
+  @press = Press { pointer: event.id, turn, space }
+}
+
+fn follow_pointer(event: PointerEvent) {
+  @hovered_turn = turn_under(event)
+  held = @press else return
+  from = held.space else return
+  if event.id != held.pointer { return }
+  if not held.is_slide and space_under(event) != from and held.turn >= play.game.turn() {
+    @press = Press { ..held, is_slide: true }
+    play.begin_slide_on(held.turn, from)
+  }
+
+  play.slide_to(space_under(event))
+}
+
 // A click on the present row puffs, as it does in the sky, and on a later one it books a puff. On
 // an earlier row, or on any turn's number, it goes to that turn.
-fn choose(event: PointerEvent) {
-  turn = turn_under(event) else return
-  if turn >= play.game.turn() and event.x >= left_margin {
-    play.puff_on(turn, Columns(play.game.puzzle, event.width).space_at(event.x))
-  } else {
-    play.go_to_turn(turn)
+fn end_press(event: PointerEvent) {
+  if @press?.pointer != event.id { return }
+  held = @press.take() else return
+  match held.space {
+    some(_) if held.is_slide => play.end_slide()
+    some(space) if held.turn >= play.game.turn() => play.puff_on(held.turn, space)
+    else => play.go_to_turn(held.turn)
   }
+}
+
+fn cancel_press() {
+  @press = none
+  play.cancel_slide()
 }
 
 pub view Diagram() {
@@ -55,9 +91,11 @@ pub view Diagram() {
     aria-label={words.forecast(play.game)}
     style.min-height="{14 * play.game.puzzle.last_turn + 34}px"
     on.mount={await keep_drawn(element)}
-    on.pointermove={@hovered_turn = turn_under(event)}
+    on.pointerdown={begin_press(event)}
+    on.pointermove={follow_pointer(event)}
+    on.pointerup={end_press(event)}
+    on.pointercancel={cancel_press()}
     on.pointerleave={@hovered_turn = none}
-    on.click={choose(event)}
     on.keydown.up.prevent={play.go_to_turn(play.game.turn() - 1)}
     on.keydown.down.prevent={play.hop()}
   ></canvas>
@@ -78,7 +116,9 @@ pub view Diagram() {
       "Click a later row to book a puff, or a turn's number to go there"
     </span>
     <div class="buttons">
-      <button class="small" disabled={play.game.bookings().is_empty()} on.click={play.clear_plan()}>"Clear plan"</button>
+      <button class="small" disabled={play.game.bookings().is_empty()} on.click={play.clear_plan()}>
+        "Clear plan"
+      </button>
       if not play.game.puzzle.chimneys.rings.is_empty() {
         <label><input type="checkbox" role="switch" checked={edit @shows_tracks}/>"Tracks"</label>
       }

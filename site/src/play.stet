@@ -95,11 +95,19 @@ pub fn open_friends_puzzle(code: Str) {
 
 pub fn point_at(space: Int?) {
   @cursor = space
+  if space is some(reached) { slide_to(reached) }
+}
+
+pub fn slide_to(space: Int) {
   held = @slide else return
 
   // A press on the puff took it back, and it stays that way unless the pointer leaves its space.
   is_taken_back = @game.choice(held.turn) is none and space == held.before.choice(held.turn)
-  if space is not none and not is_taken_back { @game.choose(held.turn, space) }
+  if is_taken_back or space < 1 { return }
+
+  // An idle booking can't be placed anew, so this leaves it where it was.
+  @game = held.before
+  @game.choose(held.turn, space)
 }
 
 // The sky only has this turn's puff, and never an idle booking.
@@ -108,7 +116,7 @@ pub fn begin_slide(space: Int) {
 }
 
 // Puts a turn's puff on a space, or takes it back if it's there already.
-fn begin_slide_on(turn: Int, space: Int) {
+pub fn begin_slide_on(turn: Int, space: Int) {
   // A second finger is the start of a pinch, and mustn't make the first one's puff final.
   if @slide is not none { return }
   var changed = copy @game

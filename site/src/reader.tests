@@ -69,6 +69,25 @@ pub fn Board.click_diagram(self, turn: Int, space: Int) {
   @tab.pointer_up()
 }
 
+// Presses on the first of these turns and spaces, and lets go on the last.
+pub fn Board.slide_on_diagram(self, path: [(Int, Int)]) {
+  for index, (turn, space) in path {
+    @tab.point_at(css("#diagram"), @x(F64(space)), @y(F64(turn)))
+    if index == 0 { @tab.pointer_down() }
+    @tab.point_at(css("#diagram"), @x(F64(space) + 0.1), @y(F64(turn) + 0.1))
+  }
+
+  @tab.pointer_up()
+}
+
+pub fn Board.finger_down(self, turn: Int, space: Int, finger: Int = 1) {
+  @tab.finger_down(css("#diagram"), @x(F64(space)), @y(F64(turn)), finger: finger)
+}
+
+pub fn Board.finger_move(self, turn: Int, space: Int, finger: Int = 1) {
+  @tab.finger_move(css("#diagram"), @x(F64(space)), @y(F64(turn)), finger: finger)
+}
+
 pub fn Board.click_number(self, turn: Int) {
   @tab.point_at(css("#diagram"), 13.0, @y(F64(turn)))
   @tab.pointer_down()
