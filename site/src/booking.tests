@@ -12,6 +12,14 @@ fn twopenny_bridge() -> Board {
 // With no rings in it, the tunnel is drawn less deep.
 fn empty_line() -> Board { Board { ..open_line_board("Empty", width: 1280), first: -2 } }
 
+// Coupling Halt, in a window that's narrow enough to have the nudges.
+fn narrow_halt(width: Int) -> Board {
+  tab = open_game()
+  tab.resize(width, 740)
+  box = tab.bounding_box(css("#diagram"))
+  Board { tab, first: -2, last: 22, last_turn: 5, width: box.width, height: box.height }
+}
+
 fn book(board: Board, puffs: [(Int, Int)]) {
   for (turn, space) in puffs { board.click_diagram(turn, space) }
 }
@@ -209,4 +217,58 @@ test "a hop in the middle of a booking's slide ends it" {
   board.finger_move(1, 20)
   board.tab.finger_up()
   expect rings(board.tab) == "1 to 2, 6, 14" and figures(board.tab) == ["1 of 7", "1", "0", "2"]
+}
+
+test "on a phone, a booking that missed can be nudged" {
+  board = narrow_halt(width: 360)
+  tab = board.tab
+  board.finger_down(1, 7)
+  tab.finger_up()
+  tab.click("Move the puff left")
+  expect report(tab) == [on_course(5), "Booked: add a ring at 6 on turn 1."]
+  tab.click("Hop")
+  expect report(tab)[1] == "Added a ring at 6."
+  board.puff(6)
+  expect rings(tab) == "4 to 5" and figures(tab) == ["1 of 5", "0", "0", "1"]
+  expect tab.is_disabled("Move the puff left")
+}
+
+test "the nudges and the line under the sentence follow the puff that was chosen last" {
+  set_time_limit(120s)
+  board = narrow_halt(width: 700)
+  tab = board.tab
+  book(board, [(3, 1), (2, 8)])
+  tab.click("Move the puff left")
+  expect report(tab)[1] == "Booked: disperse the ring at 7 on turn 2."
+
+  // Neither Undo, nor a click that changes nothing, nor a scroll chooses another.
+  tab.click("Undo")
+  book(board, [(5, 9), (3, 0)])
+  tab.finger_down(css("#scene"), 300.0, 80.0)
+  tab.cancel_touch()
+  expect report(tab)[1] == "Booked: add a ring at 8 on turn 2."
+
+  board.puff(20)
+  tab.click("Move the puff right")
+  expect report(tab)[1] == "Added a ring at 21."
+
+  // A nudge stops at the tunnel, and a booking that's gone hands back to this turn's puff.
+  book(board, [(4, 1)])
+  tab.click("Move the puff left")
+  expect report(tab)[1] == "Booked: add a ring at 1 on turn 4."
+  book(board, [(4, 1)])
+  tab.click("Move the puff left")
+  expect report(tab)[1] == "Added a ring at 20."
+
+  // Going back makes it a booking again, but once it has been passed, it's no longer chosen.
+  book(board, [(1, 12)])
+  for key in ["h", "b"] { tab.press(key) }
+  expect report(tab)[1] == "Booked: add a ring at 12 on turn 1."
+  for key in ["h", "h", "b", "b"] { tab.press(key) }
+  expect report(tab)[1] == "Added a ring at 20."
+
+  // Nor does the choice carry over to another puzzle's plan.
+  book(board, [(2, 15)])
+  for station in ["Little Uncoupling", "Coupling Halt"] { tab.click("{station}, 0 stars") }
+  expect report(tab)[1] == "Added a ring at 20."
 }

@@ -52,7 +52,7 @@ pub view Controls() {
 
 // On a phone, a space is narrower than a finger.
 view Nudges() {
-  live has_no_puff = play.game.now.puff is none
+  live has_no_puff = not play.game.can_move(play.chosen_turn)
 
   <div class="nudges">
     <Tool
@@ -75,7 +75,7 @@ view Report() {
     match play.game.outcome() {
       :under_way => {
         <strong>{words.outlook(play.game)}</strong>
-        <span class.advice={@advice is not none}>{@advice else words.puff(play.game.now)}</span>
+        <span class.advice={@advice is not none}>{@advice else words.puff(play.game, play.chosen_turn)}</span>
       }
       :arrived => <strong>"All trains arrived together!"</strong>
       :out_of_turns => {

@@ -126,6 +126,9 @@ pub fn Game.can_choose(self, turn: Int, space: Int) -> Bool {
   @turn() <= turn < @final_turn() and 1 <= space <= @puzzle.length
 }
 
+// Whether a turn has a puff that's neither passed nor idle.
+pub fn Game.can_move(self, turn: Int) -> Bool { @choice(turn) is some(space) and @can_choose(turn, space) }
+
 // Chooses the puff of this turn or a later one, in place of any earlier choice for that turn. An
 // idle booking can only be removed.
 pub fn Game.choose(edit self, turn: Int, puff: Int?) {
@@ -153,6 +156,13 @@ pub fn Game.bookings(self) -> List<Move> {
 pub fn Game.puffs_to_come(self) -> List<Move> {
   final_turn = @final_turn()
   @bookings().filter(booking => booking.turn < final_turn)
+}
+
+// Whether a booking's space will be empty as its turn begins. No rings are left after the end.
+pub fn Game.would_add(self, booking: Move) -> Bool {
+  var later = copy self
+  later.go_to(booking.turn)
+  later.turn() != booking.turn or not later.now.landed.has(booking.space)
 }
 
 // The rings just after the last puff that will be made, or as they are now if none is booked.

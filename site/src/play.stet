@@ -33,6 +33,12 @@ data Slide { before: Game, turn: Int }
 
 var slide: Slide? = none
 
+// The turn of the puff that the player chose last, until that's gone, passed or idle.
+var last_chosen: Int? = none
+
+// The turn whose puff is named under the sentence, and that the buttons nudge.
+pub live chosen_turn = if (@slide?.turn else @last_chosen) is some(turn) and @game.can_move(turn) { turn } else { @game.turn() }
+
 pub live has_arrived = @game.outcome() == :arrived and @flight is none
 
 // Back can wake this page as it was, after a later one in the same tab has kept another place.
@@ -54,7 +60,10 @@ pub fn settle() {
 }
 
 // Only a move is saved. Anything less would write over a later one that another tab has made.
-fn keep() { progress.keep_game(@level, @game) }
+fn finish_move() {
+  progress.keep_game(@level, @game)
+  if @last_chosen is some(turn) and not @game.can_move(turn) { @last_chosen = none }
+}
 
 // If the game has changed, makes a step to undo, and saves the game and the stars for a win.
 fn record(before: Game) {
@@ -64,7 +73,7 @@ fn record(before: Game) {
     progress.award(@level.name, @level.stars(@game.moves().size))
   }
 
-  keep()
+  finish_move()
 }
 
 fn show(chosen: Level) {
@@ -73,6 +82,7 @@ fn show(chosen: Level) {
   @game = progress.game_on(chosen)
   @history.clear()
   @cursor = none
+  @last_chosen = none
   progress.keep_place(chosen)
 }
 
@@ -127,7 +137,9 @@ pub fn begin_slide_on(turn: Int, space: Int) {
 }
 
 pub fn end_slide() {
-  if @slide.take() is some(held) { record(held.before) }
+  held = @slide.take() else return
+  @last_chosen = held.turn
+  record(held.before)
 }
 
 pub fn cancel_slide() {
@@ -149,7 +161,7 @@ pub fn puff_on(turn: Int, space: Int) {
 }
 
 pub fn nudge_puff(by: Int) {
-  if @game.now.puff is some(space) { puff_at(space + by) }
+  if @game.choice(@chosen_turn) is some(space) { puff_on(@chosen_turn, space + by) }
 }
 
 pub fn hop() {
@@ -203,12 +215,12 @@ pub fn run_or_pause() {
 
 pub fn undo_step() {
   settle()
-  if @history.undo(edit @game) { keep() }
+  if @history.undo(edit @game) { finish_move() }
 }
 
 pub fn redo_step() {
   settle()
-  if @history.redo(edit @game) { keep() }
+  if @history.redo(edit @game) { finish_move() }
 }
 
 pub fn clear_plan() {

@@ -53,7 +53,8 @@ pub fn Sheet.draw(self, pen: Pen) {
   }
 
   if @game.arrival() is some(turn) { @draw_arrival(pen, turn) }
-  for booking in @game.bookings() { @draw_booking(pen, booking, rows) }
+  to_come = @game.puffs_to_come()
+  for booking in @game.bookings() { @draw_booking(pen, booking, is_idle: not to_come.has(booking)) }
 }
 
 fn Sheet.draw_highlights(self, pen: Pen) {
@@ -149,17 +150,11 @@ fn Sheet.draw_puff(self, pen: Pen, turn: Int, space: Int, is_added: Bool) {
 }
 
 // A booking's sign is in a box, which stays large enough to see on a phone.
-fn Sheet.draw_booking(self, pen: Pen, booking: Move, rows: [Row]) {
-  is_idle = not @game.puffs_to_come().has(booking)
-
-  // A row is drawn with its puff, but an idle booking makes none, and may have no row at all.
-  has_ring = rows.get(booking.turn) is some(row) and row.has(booking.space)
-  is_added = if is_idle { not has_ring } else { has_ring }
-
+fn Sheet.draw_booking(self, pen: Pen, booking: Move, is_idle: Bool) {
   (x, y, reach) = (@x(booking.space), @y(booking.turn), max(@radius() * 1.2, 6.0))
   set_stroke(pen, orange.css(if is_idle { 0.35 } else { 1.0 }), min(reach / 5.0, 2.0))
   pen.stroke_rect(x - reach, y - reach, reach * 2.0, reach * 2.0)
-  draw_sign(pen, x, y, max(@radius() * 0.5, 4.0), is_added)
+  draw_sign(pen, x, y, max(@radius() * 0.5, 4.0), is_added: @game.would_add(booking))
 }
 
 fn draw_sign(pen: Pen, x: F64, y: F64, arm: F64, is_added: Bool) {

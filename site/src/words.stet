@@ -1,5 +1,5 @@
 // Puts the state of a game into sentences.
-import ./game { Game, Move, Turn }
+import ./game { Game, Move }
 import ./planner { best_plan, most_puffs, passes, puffs_from }
 import ./row { Row }
 
@@ -23,9 +23,15 @@ pub fn scene(game: Game) -> Text {
   "Rings: {spaces(game.row())}. Chimneys: {spaces(game.puzzle.chimneys)}."
 }
 
-pub fn puff(turn: Turn) -> Text {
-  space = turn.puff else return "Add or disperse one ring, or just hop."
-  if turn.landed.has(space) { "Dispersed the ring at {space}." } else { "Added a ring at {space}." }
+// Names the puff of this turn, or of a later one.
+pub fn puff(game: Game, turn: Int) -> Text {
+  space = game.choice(turn) else return "Add or disperse one ring, or just hop."
+  is_added = game.would_add(Move { turn, space })
+  if turn > game.turn() {
+    return "Booked: {if is_added { "add a" } else { "disperse the" }} ring at {space} on turn {turn}."
+  }
+
+  if is_added { "Added a ring at {space}." } else { "Dispersed the ring at {space}." }
 }
 
 // What follows a count of the rings, if some have drifted past the edge.
