@@ -75,7 +75,9 @@ view Report() {
     match play.game.outcome() {
       :under_way => {
         <strong>{words.outlook(play.game)}</strong>
-        <span class.advice={@advice is not none}>{@advice else words.puff(play.game, play.chosen_turn)}</span>
+        <span class.advice={@advice is not none}>
+          {@advice else words.puff(play.game, play.chosen_turn)}
+        </span>
       }
       :arrived => <strong>"All trains arrived together!"</strong>
       :out_of_turns => {

@@ -79,7 +79,14 @@ pub fn forecast(game: Game) -> Text {
 // `moves` are those that the player has yet to make.
 data Plan { moves: List<Move>, keeps_puff: Bool }
 
+// How many puffs a plan wins in, from the start of this turn.
+fn Plan.puffs(self) -> Int {
+  @moves.size + (if @keeps_puff { 1 } else { 0 })
+}
+
 fn plan_ahead(game: Game) -> Plan? {
+  require game.bookings().is_empty()
+
   // A second click on this turn's puff would take it back, so a hint never asks for one.
   claim if result?.moves.first() is some(move) {
     move.turn > game.turn() or game.now.puff != move.space
@@ -116,6 +123,18 @@ fn plan_ahead(game: Game) -> Plan? {
   Plan { moves: try fresh, keeps_puff: false }
 }
 
+// The next puff after the last booking, if a few more would then win, and `rival` is no shorter.
+fn puff_after_bookings(game: Game, rival: Plan?) -> Move? {
+  booked = game.puffs_to_come()
+  var later = copy game
+  later.go_to((try booked.last()).turn + 1)
+  more = try best_plan(later)
+  puffs = (if game.now.puff is none { 0 } else { 1 }) + booked.size + more.size
+  if rival is some(plan) and plan.puffs() < puffs { return none }
+  more.first()
+}
+
+const let_them_run = "Touch nothing more, and let them run."
 const go_back = "No {most_puffs} puffs can save this. Go back a turn or two."
 
 // A first hint only says when to puff. A full one says where, too.
@@ -132,8 +151,18 @@ pub fn hint(game: Game, par: Int, is_full: Bool) -> Text {
     }
   }
 
-  if game.arrival() is not none { return "Touch nothing more, and let them run." }
-  plan = plan_ahead(game) else return dead_end(game, par)
+  if game.arrival() is not none { return let_them_run }
+  cleared = game.without_bookings()
+  plan = plan_ahead(cleared)
+  if puff_after_bookings(game, rival: plan) is some(move) { return point_out(move, is_full) }
+  advice = hint_from(cleared, plan, par, is_full)
+  if game.bookings().is_empty() { advice } else { "Clear the plan. {advice}" }
+}
+
+// The hint for a game with nothing booked.
+fn hint_from(game: Game, found: Plan?, par: Int, is_full: Bool) -> Text {
+  if game.arrival() is not none { return let_them_run }
+  plan = found else return dead_end(game, par)
   move = plan.moves.first() else return "Take this puff back, and let them run."
   before = if move.turn > game.turn() and game.now.puff is not none and not plan.keeps_puff {
     "Take this puff back. "
@@ -141,11 +170,15 @@ pub fn hint(game: Game, par: Int, is_full: Bool) -> Text {
     ""
   }
 
+  before + point_out(move, is_full)
+}
+
+fn point_out(move: Move, is_full: Bool) -> Text {
   if not is_full {
-    return "{before}Look closely at turn {move.turn}. Ask again to learn where."
+    return "Look closely at turn {move.turn}. Ask again to learn where."
   }
 
-  "{before}On turn {move.turn}, click space {move.space}."
+  "On turn {move.turn}, click space {move.space}."
 }
 
 // A friend's puzzle may need more puffs than the planner looks for.

@@ -64,3 +64,57 @@ test "the sentence describes the rings just after the last booking, and not befo
   expect outlook(planned(Puzzle { ..halt, chimneys: Row([]) }, [(1, 9), (2, 11)]))
     == "4 rings in 2 trains."
 }
+
+// Does all that a full hint says without a hop, so a later turn's puff is booked.
+fn obey_by_booking(edit game: Game, par: Int) {
+  advice = hint(game, par, is_full: true)
+  if advice.starts_with("Clear the plan. ") { game = game.without_bookings() }
+  if advice.contains("Take this puff back") { game.set_puff(none) }
+  if advice.cut_text("On turn ").1 is some(rest) {
+    [turn, space] = rest
+        .replace(", click space", "")
+        .replace(".", "")
+        .words()
+        .list()
+        .filter_map(word => word.to_int())
+      else panic("no puff in: {advice}")
+    game.choose(turn, if game.choice(turn) == space { none } else { space })
+  }
+}
+
+test "a player who books what the hints say is on course at par, whatever they booked first" {
+  set_time_limit(120s)
+  level = stations[each(0..stations.size)]
+  turn = each(1..level.puzzle.last_turn)
+  for space in 1 + turn % 4..=level.puzzle.length by 4 {
+    var game = planned(level.puzzle, [(turn, space)])
+    for _ in 0..level.par { obey_by_booking(edit game, level.par) }
+    won = game.played_out([])
+    expect won.outcome() == :arrived and won.moves().size == level.par
+  }
+}
+
+test "a hint says to clear a plan that's in the way, and then what it would say without it" {
+  (halt, bridge) = (stations[0].puzzle, stations[5].puzzle)
+  expect hint(planned(halt, [(0, 1), (4, 2)]), par: 1, is_full: true)
+    == "Clear the plan. Touch nothing more, and let them run."
+  expect hint(planned(bridge, [(1, 20)]), par: 2, is_full: false)
+    == "Clear the plan. Look closely at turn 0. Ask again to learn where."
+
+  var late = planned(halt, [(4, 2)])
+  late.go_to(3)
+  expect hint(late, par: 1, is_full: true)
+    == "Clear the plan. " + hint(late.without_bookings(), par: 1, is_full: true)
+
+  // A plan that's on course is left alone, however wasteful it is.
+  expect hint(planned(halt, [(0, 1), (1, 20), (2, 21)]), par: 1, is_full: true)
+    == "Touch nothing more, and let them run."
+}
+
+test "bookings let a hint see the end of a long puzzle" {
+  long = Puzzle { start: Row([]), chimneys: Row([6, 14, 23, 32, 41]), length: 42, last_turn: 5 }
+  expect hint(planned(long, [(0, 1), (1, 10)]), par: 5, is_full: true)
+    == "On turn 2, click space 20."
+  expect hint(planned(long, [(1, 10)]), par: 5, is_full: true)
+    == "Clear the plan. This takes over 3 puffs, which is further than a hint can see."
+}
