@@ -134,10 +134,7 @@ button.primary { background: var(--gold); color: #241a05; font-weight: 650 }
   .dot { width: 0.8rem; height: 0.8rem; border: 2px solid; border-radius: 50% }
   .solid { background: currentColor }
   .booked { display: grid; place-content: center; width: 0.95rem; height: 0.95rem; border: 2px solid; color: var(--orange); font-style: normal; font-weight: 700 }
-
-  @media (width < 48rem) {
-    .wide-only { display: none }
-  }
+  .idle { opacity: 0.4 }
 }
 
 .heading {

@@ -103,6 +103,7 @@ pub view Diagram() {
     <span><i class="dot solid"></i>"So far"</span>
     <span><i class="dot"></i>"Forecast"</span>
     <span><i class="booked">"+"</i>"Booked"</span>
+    <span><i class="booked idle">"+"</i>"Idle"</span>
     <span>
       "Length = speed"
       for index, color in train_colors key index {
@@ -112,9 +113,7 @@ pub view Diagram() {
         </b>
       }
     </span>
-    <span class="wide-only">
-      "Click a later row to book a puff, or a turn's number to go there"
-    </span>
+    <span>"Click a later row to book a puff"</span>
     <div class="buttons">
       <button class="small" disabled={play.game.bookings().is_empty()} on.click={play.clear_plan()}>
         "Clear plan"

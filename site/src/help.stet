@@ -42,7 +42,9 @@ pub view Help() {
         <Rules/>
         <div>
           <shortcuts.Sheet commands={commands}/>
-          <p class="muted">"In the sky, ← and → choose a space, Enter puffs, and Space hops."</p>
+          <p class="muted">
+            "In the sky, ← and → choose a space, Enter puffs, and Space hops. To book by keyboard, puff on a later turn and go back."
+          </p>
         </div>
       </div>
       <footer><button class="primary" on.click={@is_open = false}>"All aboard"</button></footer>
@@ -69,7 +71,14 @@ view Rules() {
     <p>
       <b>"The diagram has a row for each turn. "</b>
       "Its hollow rings show what will happen if you touch nothing more. "
-      "Tracks outlines where they should be, to arrive on the last turn."
+      "Tracks outlines where they should be, to arrive on the last turn. "
+      "Click an earlier row, or any turn's number, to go to that turn."
+    </p>
+    <p>
+      <b>"Click a later row to book a puff, "</b>
+      "which is made when its turn comes. Slide it along the row, or click it to remove it. "
+      "A faint one is idle, since the trains arrive first. "
+      "Going back keeps your later puffs as bookings, and Clear plan removes them all."
     </p>
     <p class="muted">"Mathematicians call this the box-ball system, and its trains solitons."</p>
   </div>

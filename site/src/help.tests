@@ -1,4 +1,4 @@
-import test_tabs { role }
+import test_tabs { css, role }
 import ./player { open_game, rings }
 
 with test_tabs
@@ -14,4 +14,14 @@ test "the shortcuts work with nothing focused, but not behind the help" {
   tab.press("h")
   tab.click("All aboard")
   expect rings(tab) == "8 to 9" and not tab.is_visible(role(:dialog))
+}
+
+test "the key and the help explain booking" {
+  tab = open_game()
+  for words in ["Booked", "Idle", "Click a later row to book a puff"] {
+    expect tab.has_text(css(".key"), words)
+  }
+
+  tab.click("How to play")
+  expect tab.has_text(role(:dialog), "Click a later row to book a puff")
 }
