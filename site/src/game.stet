@@ -60,6 +60,16 @@ spec fn turn_of(past: [Turn], now: Turn, number: Int) -> Turn { past.get(number)
 
 // `plan` has a puff or none for each turn from 0. One that could never be made is passed over.
 pub fn Game.new(puzzle: Puzzle, plan: [Int?] = []) -> Game {
+  claim identical(result.puzzle, puzzle) and result.turn() == 0
+  claim every turn: Int {
+    every space: Int {
+      (result.choice(turn) == space)
+        == (0 <= turn < min(plan.size, puzzle.last_turn)
+          and plan[turn] == space
+          and 1 <= space <= puzzle.length)
+    }
+  }
+
   in_reach = List.filled_by(puzzle.last_turn, turn => {
     if plan.get(turn) is some(some(space)) and 1 <= space <= puzzle.length {
       some(space)
@@ -127,13 +137,24 @@ pub fn Game.can_choose(self, turn: Int, space: Int) -> Bool {
 }
 
 // Whether a turn has a puff that's neither passed nor idle.
-pub fn Game.can_move(self, turn: Int) -> Bool { @choice(turn) is some(space) and @can_choose(turn, space) }
+pub fn Game.can_move(self, turn: Int) -> Bool {
+  @choice(turn) is some(space) and @can_choose(turn, space)
+}
 
 // Chooses the puff of this turn or a later one, in place of any earlier choice for that turn. An
 // idle booking can only be removed.
 pub fn Game.choose(edit self, turn: Int, puff: Int?) {
-  if turn == @turn() and not @is_over() { return @set_puff(puff) }
+  spec is_allowed = turn >= (old self).turn()
+    and if puff is some(space) {
+      turn < (old self).final_turn() and 1 <= space <= old @puzzle.length
+    }
+
+  claim @choice(turn) == (if is_allowed { puff } else { (old self).choice(turn) })
+  claim every other: Int { other == turn or @choice(other) == (old self).choice(other) }
+  claim @now.landed == old @now.landed and @past == old @past and @puzzle == old @puzzle
+
   if puff is some(space) and not @can_choose(turn, space) { return }
+  if turn == @turn() and not @is_over() { return @set_puff(puff) }
   if @turn() <= turn < @plan.size { @plan[turn] = puff }
 }
 
@@ -144,6 +165,16 @@ fn Game.first_to_book(self) -> Int {
 
 // Every booking, idle or not, in the order of their turns.
 pub fn Game.bookings(self) -> List<Move> {
+  claim every move: Move {
+    result.has(move)
+      == (@choice(move.turn) == move.space
+        and (move.turn > @turn() or (move.turn == @turn() and @is_over())))
+  }
+
+  claim every later in 0..result.size {
+    every earlier in 0..later { result[earlier].turn < result[later].turn }
+  }
+
   var bookings = List<Move>()
   for turn in @first_to_book()..@plan.size {
     if @plan[turn] is some(space) { bookings.push(Move { turn, space }) }
@@ -154,14 +185,19 @@ pub fn Game.bookings(self) -> List<Move> {
 
 // The bookings that will be made if nothing more is touched. The others are idle.
 pub fn Game.puffs_to_come(self) -> List<Move> {
+  claim every move: Move {
+    result.has(move) == (@choice(move.turn) == move.space and @turn() < move.turn < @final_turn())
+  }
+
+  claim every move in result { result.last() is some(last) and move.turn <= last.turn }
+
   final_turn = @final_turn()
   @bookings().filter(booking => booking.turn < final_turn)
 }
 
 // Whether a booking's space will be empty as its turn begins. No rings are left after the end.
 pub fn Game.would_add(self, booking: Move) -> Bool {
-  var later = copy self
-  later.go_to(booking.turn)
+  later = @at(booking.turn)
   later.turn() != booking.turn or not later.now.landed.has(booking.space)
 }
 
@@ -171,7 +207,16 @@ pub fn Game.planned_row(self) -> Row {
   @forecast()[last.turn - @turn() - 1]
 }
 
+pub spec fn Game.is_unbooked(self) -> Bool {
+  every turn in @first_to_book()..@plan.size { @plan[turn] is none }
+}
+
 pub fn Game.without_bookings(take self) -> Game {
+  claim result.is_unbooked()
+  claim identical(result.now, old @now)
+    and identical(result.past, old @past)
+    and identical(result.puzzle, old @puzzle)
+
   first = @first_to_book()
   Game {
     ..self,
@@ -207,6 +252,7 @@ pub fn Game.hopped(self) -> Game {
 // Goes back to an earlier turn, as it was just before its rings hopped. The later puffs stay in the
 // plan, as bookings.
 pub fn Game.rewind(edit self, turn: Int) {
+  claim identical(@plan, old @plan) and identical(@puzzle, old @puzzle)
   claim if 0 <= turn < old @past.size {
     @now == (old @past)[turn] and @past == (old @past)[..turn]
   } else {
@@ -219,12 +265,40 @@ pub fn Game.rewind(edit self, turn: Int) {
 
 // Goes back to an earlier turn, or hops on to a later one, or to the game's end if that's sooner.
 pub fn Game.go_to(edit self, turn: Int) {
+  claim identical(@plan, old @plan) and identical(@puzzle, old @puzzle)
+  claim turn < 0 or @turn() == turn or (@turn() < turn and @is_over())
+
   @rewind(turn)
   while @turn() < turn and not @is_over() { self = @hopped() }
 }
 
+pub fn Game.at(self, turn: Int) -> Game {
+  var game = copy self
+  game.go_to(turn)
+  game
+}
+
+// Going to any turn and then returning, with nothing else touched, gives the very same game.
+pub proof fn there_and_back(game: Game, turn: Int) {
+  claim game.at(turn).at(game.turn()) == game
+
+  same_plan_same_game(game.at(turn).at(game.turn()), game)
+}
+
+// A game is settled by its puzzle, its plan and how far it has been played.
+pub proof fn same_plan_same_game(shorter: Game, longer: Game) {
+  require shorter.puzzle == longer.puzzle,
+    shorter.plan == longer.plan,
+    shorter.turn() <= longer.turn()
+  claim if shorter.turn() == longer.turn() { shorter == longer } else { not shorter.is_over() }
+  claim shorter.now == longer.on_turn(shorter.turn())
+
+  same_puffs_same_rings(shorter, longer, shorter.turn())
+}
+
 // The row of each turn that's still to come, with its puff, if nothing more is touched.
 pub fn Game.forecast(self) -> List<Row> {
+  claim @turn() + result.size <= @puzzle.last_turn
   decreases @puzzle.last_turn - @turn()
 
   if @is_over() { return [] }
@@ -268,13 +342,15 @@ pub proof fn arrival_comes_true(game: Game, hops: Size) {
 }
 
 // The arrival's outline goes on the diagram's last row, whose rings are the chimneys. If there's no
-// arrival, the forecast never shows them there.
+// arrival, the forecast never shows them there, unless a booked puff has just put one in place.
 pub proof fn arrival_ends_the_forecast(game: Game) {
   spec (forecast, chimneys) = (game.forecast(), game.puzzle.chimneys)
   claim if game.arrival() is some(turn) {
     turn == game.turn() + forecast.size and (forecast.last() else game.row()) == chimneys
   } else {
-    chimneys.rings.is_empty() or every row in forecast { row != chimneys }
+    chimneys.rings.is_empty() or every index, row in forecast {
+      row != chimneys or game.choice(game.turn() + index + 1) is not none
+    }
   }
 
   ends_with_the_forecast(game)
@@ -297,6 +373,7 @@ pub spec fn Game.puff_on(self, turn: Int, moves: [Move]) -> Int? {
 // The finished game that these moves lead to.
 pub fn Game.played_out(self, moves: [Move]) -> Game {
   claim result.is_over() and result.turn() >= @turn() and identical(result.puzzle, @puzzle)
+  claim if moves.is_empty() { identical(result.plan, @plan) }
   claim if moves.is_empty() { identical(result, left_alone(self, result.turn() - @turn())) }
   claim result.on_turn(@turn()).landed == @now.landed
   claim every turn in @turn()..result.turn() { result.past[turn].puff == @puff_on(turn, moves) }
@@ -324,12 +401,61 @@ pub fn Game.moves(self) -> List<Move> {
     result.has(move) == (0 <= move.turn <= @turn() and turns[move.turn].puff == move.space)
   }
 
+  puffs_in(@past + [@now])
+}
+
+pub fn puffs_in(turns: [Turn]) -> List<Move> {
   var moves = List<Move>()
-  for turn, played in @past + [@now] {
+  for turn, played in turns {
     if played.puff is some(space) { moves.push(Move { turn, space }) }
   }
 
   moves
+}
+
+// Left alone, a game ends on its final turn, and has by then made every booking that isn't idle,
+// and no other puff.
+pub proof fn bookings_come_true(game: Game) {
+  spec ending = game.played_out([])
+  claim ending.turn() == game.final_turn()
+  claim every move: Move {
+    ending.moves().has(move) == (game.moves().has(move) or game.puffs_to_come().has(move))
+  }
+
+  claim every move in game.puffs_to_come() { not game.moves().has(move) }
+
+  ends_with_the_forecast(game)
+  stops_with_the_forecast(game, game.forecast().size)
+}
+
+// What's said of a booking is what then happens: whether it adds a ring, and the rings that the
+// last one leaves.
+pub proof fn bookings_are_described(game: Game, index: Int) {
+  require 0 <= index < game.puffs_to_come().size
+
+  spec booking = game.puffs_to_come()[index]
+  spec made = game.played_out([]).on_turn(booking.turn)
+  claim game.would_add(booking) == made.row().has(booking.space)
+  claim if index == game.puffs_to_come().size - 1 { game.planned_row() == made.row() }
+
+  ending = game.played_out([])
+  hops = booking.turn - game.turn()
+  bookings_come_true(game)
+  same_plan_same_game(game.at(booking.turn), ending)
+  forecast_comes_true(game, hops - 1)
+  stops_with_the_forecast(game, hops)
+  same_plan_same_game(left_alone(game, hops), ending)
+}
+
+// No ring comes or goes from one turn to the next, except the one in the space that was chosen.
+pub proof fn only_a_choice_changes_the_rings(game: Game, turn: Int) {
+  require 0 <= turn < game.turn()
+
+  spec (before, after) = (game.on_turn(turn).landed, game.on_turn(turn + 1).landed)
+  claim after.rings.size - before.rings.size == match game.choice(turn) {
+    none => 0
+    some(space) => if before.has(space) { -1 } else { 1 }
+  }
 }
 
 // Each puff changes the number of rings by one, and nothing else changes it. So a puff that's

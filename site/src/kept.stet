@@ -1,7 +1,7 @@
 // A puzzle's game as the browser keeps it. Only the puffs are written, and they're played again on
 // the way back, so no text can bring back a game that couldn't have been played.
 import json { Json }
-import ./game { Game, Puzzle }
+import ./game { Game, Puzzle, same_plan_same_game, same_puffs_same_rings }
 import ./stations { Level }
 
 // The name isn't enough, since friends' puzzles all have the same one.
@@ -41,8 +41,7 @@ pub fn resume(puzzle: Puzzle, text: Str) -> Game {
   claim result.puzzle == puzzle and result.outcome() != :arrived
 
   kept = json.try_decode<Kept>(text) else return Game(puzzle)
-  var game = Game(puzzle, plan: kept.puffs + kept.bookings)
-  game.go_to(kept.puffs.size - 1)
+  game = Game(puzzle, plan: kept.puffs + kept.bookings).at(kept.puffs.size - 1)
   is_whole = puffs_of(game) == kept.puffs
     and (kept.bookings.is_empty() or bookings_of(game) == kept.bookings)
   if is_whole and game.outcome() != :arrived { game } else { Game(puzzle) }
@@ -52,4 +51,17 @@ pub fn resume(puzzle: Puzzle, text: Str) -> Game {
 pub proof fn comes_back(left: Game) {
   claim resume(left.puzzle, to_text(left))
     == (if left.outcome() == :arrived { Game(left.puzzle) } else { left })
+
+  kept = Kept { puffs: puffs_of(left), bookings: bookings_of(left) }
+  fresh = Game(left.puzzle, plan: kept.puffs + kept.bookings)
+  prove json.try_decode<Kept>(to_text(left)) == kept
+  again = fresh.at(left.turn())
+
+  // A won game's text leaves out an idle booking on its final turn.
+  if left.outcome() == :arrived {
+    same_puffs_same_rings(again, left, again.turn())
+  } else {
+    prove fresh.plan == left.plan
+    same_plan_same_game(again, left)
+  }
 }

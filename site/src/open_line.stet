@@ -1,5 +1,5 @@
 // The open line has no chimneys. It's for making patterns, and puzzles to send to a friend.
-import ./game { Game, Move, Puzzle }
+import ./game { Game, Move, Puzzle, puffs_in }
 import ./row { Row }
 import ./setter { set_level }
 import ./stations { Level }
@@ -40,7 +40,13 @@ pub fn to_code(game: Game) -> Text {
 // A link holds the turns that set a puzzle, and not its chimneys, so it can't describe one that
 // has no answer.
 pub fn link_code(game: Game) -> Text {
-  code_of(game.puzzle.start, game.moves().filter(move => move.turn < game.turn()), game.turn())
+  code_of(game.puzzle.start, puffs_in(game.past), game.turn())
+}
+
+// Games that have played the same turns have the same link, so it says nothing of what's planned.
+pub proof fn link_hides_the_plan(a: Game, b: Game) {
+  require a.puzzle == b.puzzle, a.past == b.past
+  claim link_code(a) == link_code(b)
 }
 
 pub fn challenge(game: Game) -> Level {
@@ -63,9 +69,7 @@ pub fn replay(code: Str) -> Game? {
 
   moves = List.filled_by(puffs.size / 2, i => Move { turn: puffs[2 * i], space: puffs[2 * i + 1] })
   plan = List.filled_by(last_turn, turn => moves.first_where(move => move.turn == turn)?.space)
-  var game = Game(free_play(Row(rings)).puzzle, plan)
-  game.go_to(turns)
-  game
+  Game(free_play(Row(rings)).puzzle, plan).at(turns)
 }
 
 fn numbers(text: Str) -> List<Int>? {

@@ -13,8 +13,8 @@ type Search { puzzle: Puzzle, approaches: List<Row> }
   claim not @puzzle.chimneys.rings.is_empty()
   claim @approaches.size == @puzzle.last_turn and leads_to(@approaches, @puzzle.chimneys)
 
-// The shortest plan from the start of this turn, which may undo the puff that's been chosen in it.
-// Returns none if there's no plan within `most_puffs`.
+// The shortest plan from the start of this turn, which may undo the puff that's been chosen in it,
+// and takes no account of the bookings. Returns none if there's no plan within `most_puffs`.
 pub fn best_plan(game: Game) -> List<Move>? {
   claim if result is some(moves) {
     moves.size <= most_puffs
@@ -82,9 +82,9 @@ pub spec fn leads_to(rows: [Row], goal: Row) -> Bool {
   }
 }
 
-// Rings that are left alone arrive after so many hops just when they're on that row of the tracks.
+// With nothing booked, rings arrive after so many hops just when they're on that row of the tracks.
 pub proof fn tracks_are_the_only_way(game: Game, hops: Size) {
-  require not game.is_over(), not game.puzzle.chimneys.rings.is_empty()
+  require not game.is_over(), game.is_unbooked(), not game.puzzle.chimneys.rings.is_empty()
   require 1 <= hops <= game.puzzle.last_turn - game.turn()
   claim (game.arrival() == game.turn() + hops) == (game.row() == approaches(game.puzzle)[hops - 1])
 

@@ -37,7 +37,11 @@ var slide: Slide? = none
 var last_chosen: Int? = none
 
 // The turn whose puff is named under the sentence, and that the buttons nudge.
-pub live chosen_turn = if (@slide?.turn else @last_chosen) is some(turn) and @game.can_move(turn) { turn } else { @game.turn() }
+pub live chosen_turn = if (@slide?.turn else @last_chosen) is some(turn) and @game.can_move(turn) {
+  turn
+} else {
+  @game.turn()
+}
 
 pub live has_arrived = @game.outcome() == :arrived and @flight is none
 

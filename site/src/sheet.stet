@@ -4,8 +4,8 @@ import browser
 import ./columns { Columns, left_margin }
 import ./game { Game, Move }
 import ./paint {
-  Color, Pen, Surface, begin_frame, block, disc, eased, gold, line, orange, oval, polygon, set_stroke,
-  train_color, white,
+  Color, Pen, Surface, begin_frame, block, disc, eased, gold, line, orange, oval, polygon,
+  set_stroke, train_color, white,
 }
 import ./planner { approaches }
 import ./row { Row }
@@ -54,7 +54,9 @@ pub fn Sheet.draw(self, pen: Pen) {
 
   if @game.arrival() is some(turn) { @draw_arrival(pen, turn) }
   to_come = @game.puffs_to_come()
-  for booking in @game.bookings() { @draw_booking(pen, booking, is_idle: not to_come.has(booking)) }
+  for booking in @game.bookings() {
+    @draw_booking(pen, booking, is_idle: not to_come.has(booking))
+  }
 }
 
 fn Sheet.draw_highlights(self, pen: Pen) {

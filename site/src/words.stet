@@ -85,7 +85,7 @@ fn Plan.puffs(self) -> Int {
 }
 
 fn plan_ahead(game: Game) -> Plan? {
-  require game.bookings().is_empty()
+  proved require game.is_unbooked()
 
   // A second click on this turn's puff would take it back, so a hint never asks for one.
   claim if result?.moves.first() is some(move) {
@@ -123,18 +123,42 @@ fn plan_ahead(game: Game) -> Plan? {
   Plan { moves: try fresh, keeps_puff: false }
 }
 
-// The next puff after the last booking, if a few more would then win, and `rival` is no shorter.
+// For trains that aren't on course, the next puff after the last booking, if a few more would then
+// win and `rival` is no shorter.
 fn puff_after_bookings(game: Game, rival: Plan?) -> Move? {
+  // A click there is in reach, and moves or removes no puff that's been chosen.
+  claim if result is some(move) {
+    1 <= move.space <= game.puzzle.length
+      and game.turn() < move.turn < game.puzzle.last_turn
+      and every booking in game.puffs_to_come() { booking.turn < move.turn }
+  }
+
+  // The bookings are only given up if each win that goes on from them is too long, or is beaten.
+  claim every won: Game {
+    if result is none and game.puffs_to_come().last() is some(last) {
+      next = game.at(last.turn + 1)
+      if won.outcome() == :arrived
+          and not next.is_over()
+          and passes(won, game.puzzle, next.now.landed, next.turn()) {
+        more = puffs_from(won, next.turn())
+        more > most_puffs
+          or (rival is some(plan)
+            and plan.puffs()
+              < (if game.now.puff is none { 0 } else { 1 }) + game.puffs_to_come().size + more)
+      }
+    }
+  }
+
   booked = game.puffs_to_come()
-  var later = copy game
-  later.go_to((try booked.last()).turn + 1)
-  more = try best_plan(later)
+  last = try booked.last()
+  more = try best_plan(game.at(last.turn + 1))
   puffs = (if game.now.puff is none { 0 } else { 1 }) + booked.size + more.size
   if rival is some(plan) and plan.puffs() < puffs { return none }
-  more.first()
+  more.first() else panic("the trains are already on course")
 }
 
 const let_them_run = "Touch nothing more, and let them run."
+const clear_first = "Clear the plan. "
 const go_back = "No {most_puffs} puffs can save this. Go back a turn or two."
 
 // A first hint only says when to puff. A full one says where, too.
@@ -143,7 +167,7 @@ pub fn hint(game: Game, par: Int, is_full: Bool) -> Text {
 
   // A player who can still win at par is never sent back.
   claim every won: Game {
-    if result == go_back
+    if (result == go_back or result == clear_first + go_back)
         and not game.is_over()
         and won.outcome() == :arrived
         and passes(won, game.puzzle, game.now.landed, game.turn()) {
@@ -156,7 +180,7 @@ pub fn hint(game: Game, par: Int, is_full: Bool) -> Text {
   plan = plan_ahead(cleared)
   if puff_after_bookings(game, rival: plan) is some(move) { return point_out(move, is_full) }
   advice = hint_from(cleared, plan, par, is_full)
-  if game.bookings().is_empty() { advice } else { "Clear the plan. {advice}" }
+  if game.bookings().is_empty() { advice } else { clear_first + advice }
 }
 
 // The hint for a game with nothing booked.

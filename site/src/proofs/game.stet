@@ -14,6 +14,7 @@ proof fn stops_with_the_forecast(game: Game, hops: Size) {
   spec length = game.forecast().size
   claim left_alone(game, hops).turn() == game.turn() + min(hops, length)
     and identical(left_alone(game, hops).puzzle, game.puzzle)
+    and identical(left_alone(game, hops).plan, game.plan)
     and if hops >= length { identical(left_alone(game, hops), left_alone(game, length)) }
 
   decreases hops
@@ -29,9 +30,22 @@ proof fn ends_with_the_forecast(game: Game) {
   stops_with_the_forecast(game, hops)
 }
 
+pub proof fn same_puffs_same_rings(a: Game, b: Game, last: Int) {
+  require a.puzzle == b.puzzle, 0 <= last <= min(a.turn(), b.turn())
+  require every turn in 0..last { a.plan[turn] == b.plan[turn] }
+  claim every turn in 0..=last { a.on_turn(turn).landed == b.on_turn(turn).landed }
+  decreases last
+
+  if last > 0 { same_puffs_same_rings(a, b, last - 1) }
+}
+
 proof fn only_the_end_arrives(game: Game) {
-  claim if not game.puzzle.chimneys.rings.is_empty() and game.forecast().has(game.puzzle.chimneys) {
-    left_alone(game, game.forecast().size).outcome() == :arrived
+  claim every index, row in game.forecast() {
+    if not row.rings.is_empty()
+        and row == game.puzzle.chimneys
+        and game.choice(game.turn() + index + 1) is none {
+      left_alone(game, game.forecast().size).outcome() == :arrived
+    }
   }
 
   decreases game.puzzle.last_turn - game.turn()
