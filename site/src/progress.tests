@@ -275,3 +275,21 @@ test "Next puzzle takes a friend's link out of the address too" {
   tab.click(way_back)
   expect figures(tab) == ["0 of 2", "0", "0", "1"]
 }
+
+test "on any level, a booking is a move, which another tab finds and can run" {
+  set_time_limit(120s)
+  place = Place.all[each(0..Place.all.size)]
+  (tab, other) = (open_game(), open_game())
+  for each_tab in [tab, other] { go_to(each_tab, place) }
+  other.click("Hop")
+
+  // The middle of the diagram is on a later turn, but not the last.
+  box = tab.bounding_box(css("#diagram"))
+  tab.finger_down(css("#diagram"), box.width / 2.0, box.height / 2.0)
+  tab.finger_up()
+  other.reload()
+  expect other.name_of(css("#diagram")) == tab.name_of(css("#diagram"))
+  expect figures(other)[0].starts_with("0 of") and figures(other)[1..3] == ["0", "1"]
+  run_to_end(other)
+  expect figures(other)[1..3] == ["1", "0"]
+}

@@ -185,6 +185,9 @@ pub fn hint(game: Game, par: Int, is_full: Bool) -> Text {
 
 // The hint for a game with nothing booked.
 fn hint_from(game: Game, found: Plan?, par: Int, is_full: Bool) -> Text {
+  claim not result.starts_with(clear_first)
+  claim if result == go_back { found is none and dead_end(game, par) == go_back }
+
   if game.arrival() is not none { return let_them_run }
   plan = found else return dead_end(game, par)
   move = plan.moves.first() else return "Take this puff back, and let them run."
