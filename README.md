@@ -43,11 +43,11 @@ Where the brief is silent, these were chosen:
 - The puff that you chose last is the one that you last placed, moved or removed, in the sky or on the diagram. It stays chosen if going back makes it a booking, but not once it's idle, or after a reload.
 - A hint's shorter win is one with the plan cleared. It doesn't look for wins that keep just some of the bookings.
 - A link leaves out this turn's puff too, which is no part of the puzzle, and may have been a booking.
-- Par earns three stars, two puffs more earn two, and any other win earns one. (A wasted puff takes another to mend, so no win is just one over.) Par is the fewest puffs that win, except that a friend's puzzle which needs over three has the number that they used. That may not be the fewest, and a hint can't help there until three are left. (The search takes up to half a second, and each further puff would make it about a hundred times longer.)
+- Par earns three stars, two puffs more earn two, and any other win earns one. (A wasted puff takes another to mend, so no win is just one over.) Par is the fewest puffs that win, except that a friend's puzzle which needs over three has the number that they used. That may not be the fewest, and a hint can't help there until three are left. (A search takes up to half a second, and each further puff would make it about a hundred times longer.)
 
 ## The rules, and how they're checked
 
-These are **proved**, in site/src/row.stet, game.stet, planner.stet, words.stet, kept.stet and progress.stet, for every call that returns. (A space's number would overflow near 2^63, which no puzzle or link can approach.)
+These are **proved**, in site/src/row.stet, game.stet, planner.stet, words.stet, kept.stet, open_line.stet and progress.stet, for every call that returns. (A space's number would overflow near 2^63, which no puzzle or link can approach.)
 
 *The rings*
 
@@ -64,30 +64,41 @@ These are **proved**, in site/src/row.stet, game.stet, planner.stet, words.stet,
 - The puffs that are counted and marked are just those that were made.
 - Any two wins of a puzzle differ by an even number of puffs.
 
+*Bookings*
+
+- No turn has two puffs. Each puff that's made is the one that was chosen for its turn, and the number of rings changes from one turn to the next by just that puff.
+- Choosing a puff changes that turn's and no other's. It's accepted just when the space is in reach, and the turn hasn't passed and comes before the game's end. A booking can always be removed, even an idle one.
+- Left alone, a game makes every booking that isn't idle, and no other new puff. Those are the ones that Booked counts, once each.
+- A booking that's said to add a ring does add one, and any other disperses one. That leaves out the idle ones, which do neither.
+- Going to any turn and then returning gives the very same game, bookings and all.
+- Clearing the plan leaves nothing booked, and the turns so far and this turn's puff as they were.
+- Two games that have played the same turns make the same link, whatever is planned in them.
+
 *The forecast*
 
-- It has a row for each hop that will happen if nothing more is touched, and no others, and each is the row that that hop gives.
+- It has a row for each hop that will happen if nothing more is touched, and no others, and each is the row that that hop gives, with its booked puff.
 - The sentence for a game under way is "On course! The trains arrive on turn N" just when those hops will win it, and N is the turn on which they do. That's the forecast's last row, and the turn that's given for the gold outline.
-- When rings that aren't on course have drifted past the edge, the sentence says how many.
+- When rings that aren't on course have drifted past the edge by the last puff that will be made, the sentence says how many.
 
 *What's kept*
 
-- The text that's written for an unwon game of a puzzle reads back as that very game, with every turn and puff. The text for a won game reads back as a new one. No text gives a won game, or a game of another puzzle.
+- The text that's written for an unwon game of a puzzle reads back as that very game, with every turn, puff and booking. The text for a won game reads back as a new one. No text gives a won game, or a game of another puzzle.
 - Two puzzles that differ in their name, rings, chimneys, length or turns are never kept under the same key.
 - Recording a win leaves that level with the better of its old stars and the new, and lowers no level's.
 
 *Tracks and hints*
 
-- Rings that are left alone arrive after a given number of hops just when they match the row of the tracks that's that many hops from the end.
-- The planner's plan can be played from the start of the turn, and wins, and no way to play from there wins in fewer puffs. If it finds none, every way to win takes more than three.
-- When the trains are on course, a hint says to touch nothing more. Otherwise, the move that's picked for it is never a second click on this turn's puff. It only gives up that puff if every win that keeps it takes more puffs. A hint doesn't give up if three puffs would win, or that puff and three more.
+- With nothing booked, rings that are left alone arrive after a given number of hops just when they match the row of the tracks that's that many hops from the end.
+- The planner's plan can be played from the start of the turn, with nothing booked, and wins, and no way to play from there wins in fewer puffs. If it finds none, every way to win takes more than three.
+- When the trains are on course, a hint says to touch nothing more. Otherwise, with nothing booked, the move that's picked for it is never a second click on this turn's puff. It only gives up that puff if every win that keeps it takes more puffs. A hint doesn't give up if three puffs would win, or that puff and three more.
+- The puff that's picked to go on from the bookings is in reach, and comes after them all. They're only given up if every win that goes on from them takes over three more puffs, or more in all than the one that was found without them.
 - A hint never says to go back while the game can still be won at the par that it's told.
 
 The proofs stop at those values and those sentences. The rest is **only tested**:
 
-- That the canvases draw them. Page tests read the whole diagram back from its pixels while trains collide: each ring from the tunnel to the last space, its color, the ribbons, the puffs' marks, the tracks and the arrival's outline. They read the scene's rings too, and the order in which those land. On the open line and on a phone, they read just the diagram's rings. Of the numbers in its margins, they read just where they are and how many digits they have.
-- That clicks, slides, keys, Run, Undo and Redo make the right moves. Random play is compared with a plain model that shares no code with the game.
-- How many stars a win earns, and all the other words, including a hint's. A player who just obeys the hints wins every station at par, whatever puff they chose first.
+- That the canvases draw them. Page tests read the whole diagram back from its pixels while trains collide: each ring from the tunnel to the last space, its color, the ribbons, the marks of puffs and bookings, the tracks and the arrival's outline. They read the scene's rings too, and the order in which those land. On the open line and on a phone, they read just the diagram's rings. Of the numbers in its margins, they read just where they are and how many digits they have.
+- That clicks, slides, keys, Run, Clear plan, Undo and Redo make the right moves. Random play, with bookings, is compared with a plain model that shares no code with the game. Slides on the diagram, and which puff is named and nudged, are tested on examples.
+- How many stars a win earns, and all the other words, including a hint's. A player who just obeys the hints wins every station at par, whatever puff they chose first. So does one who books what they say, from a sample of first bookings.
 - That each station's par is the length of the planner's plan, which is checked for all twelve.
 - That specials and shared puzzles can be won, and are given the right par, on samples.
 - That the page saves the game at each move and at no other time, saves the stars, and reads both back. After each kind of move, on each kind of level, a second tab has to find the same game and forecast. The open line's game has a text of its own, which is only tested.

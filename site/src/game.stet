@@ -189,7 +189,9 @@ pub fn Game.puffs_to_come(self) -> List<Move> {
     result.has(move) == (@choice(move.turn) == move.space and @turn() < move.turn < @final_turn())
   }
 
-  claim every move in result { result.last() is some(last) and move.turn <= last.turn }
+  claim every later in 0..result.size {
+    every earlier in 0..later { result[earlier].turn < result[later].turn }
+  }
 
   final_turn = @final_turn()
   @bookings().filter(booking => booking.turn < final_turn)
