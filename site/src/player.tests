@@ -38,3 +38,16 @@ pub fn run_to_end(tab: BrowserTab) {
   tab.click("Run")
   wait(10s)
 }
+
+// Checks that what showed has come back. Which booking was chosen last isn't kept, so a line that
+// named one has to name none now.
+pub fn expect_kept(found: [Text], left: [Text]) {
+  expect found.size == left.size
+  for index, text in left {
+    if text.starts_with("Booked: ") {
+      expect not found[index].starts_with("Booked: ")
+    } else {
+      expect found[index] == text
+    }
+  }
+}

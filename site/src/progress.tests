@@ -1,7 +1,7 @@
 // Going from one level to another, and what the browser keeps of them.
 import random { Rng }
 import test_tabs { BrowserTab, css, wait }
-import ./player { figures, open_game, puff, report, rings, run_to_end, title, x_of }
+import ./player { expect_kept, figures, open_game, puff, report, rings, run_to_end, title, x_of }
 
 with test_tabs
 
@@ -149,7 +149,7 @@ test "after every move on any level, a tab that comes to it finds the same game 
   for change in changes {
     make_change(tab, change, edit rng)
     visitor.reload()
-    expect all_that_shows(visitor) == all_that_shows(tab)
+    expect_kept(all_that_shows(visitor), left: all_that_shows(tab))
   }
 }
 

@@ -1,6 +1,6 @@
 import random { Rng }
 import test_tabs { BrowserTab, css, wait }
-import ./player { open_game, puff, report, rings, run_to_end }
+import ./player { expect_kept, open_game, puff, report, rings, run_to_end }
 
 with test_tabs
 
@@ -60,7 +60,8 @@ fn tinker(tab: BrowserTab, edit rng: Rng) {
 
 // Goes back a turn at a time to the start, and says how the game stood on each.
 fn whole_game(tab: BrowserTab) -> List<Text> {
-  var turns = [rings(tab)] + report(tab) + tab.texts(css(".heading dd"))
+  var turns =
+    [rings(tab)] + report(tab) + tab.texts(css(".heading dd")) + [tab.name_of(css("#diagram"))]
   while tab.attribute(css("#diagram"), "aria-valuenow") != "0" {
     tab.press("b")
     turns += [rings(tab)] + report(tab)
@@ -90,7 +91,7 @@ test "however the open line is left, and whatever was done there, it's the same 
     }
 
     tab.click("Open line")
-    expect whole_game(tab) == before
+    expect_kept(whole_game(tab), left: before)
   }
 }
 
