@@ -16,11 +16,19 @@ The page is written in Stet, whose pages are experimental. It has only been trie
 - A hint says when to puff, and a second says where. It looks three puffs ahead. Once you've made the puff that it gave, or one as good, it goes on to the next. `?` lists the keys.
 - In the sky, Enter acts on the space that the mouse or the arrow keys are on. If the mouse has left, or is on the tunnel, that's this turn's puff, or else space 1.
 
+On the open line, and nowhere else, **Start from here** makes the present turn into turn 0.
+
+- The rings stay where they are, with this turn's puff in them, and become the start. That includes any in the tunnel or past the right edge. The earlier rows go, Puffs is 0, and there are fourteen turns to play again.
+- Each booking keeps its space and moves up with its row. The nudges go back to this turn's puff.
+- It works on any turn, even the last, and stops a Run. It's disabled on turn 0 until you've puffed.
+- Start over then returns to the new start, and Make a puzzle begins from it.
+- It's one step to Undo, which brings back the very game that you had, with its earlier turns and its bookings.
+
 You can plan ahead, on any puzzle and on the open line.
 
 - A click on a later row *books* that turn's puff. Another click in the row moves it, a click on it removes it, and it can be slid along the row. It adds a ring if its space is empty on that turn, and otherwise disperses one. When play reaches its turn, it becomes that turn's puff.
 - Nothing can be booked on the turn when the game will end, or later. A booking that an earlier arrival leaves there is *idle*: it's faint, and is never made or counted. It can be removed, and it wakes if that arrival goes.
-- Going back, by any means but Undo, keeps the later puffs as bookings. **Clear plan** removes every booking, and leaves this turn's puff. Start over, the presets and Shuffle remove them too. Each click, slide or clearing is one step to Undo.
+- Going back, by any means but Undo, keeps the later puffs as bookings. **Clear plan** removes every booking, and leaves this turn's puff. It's always in sight, even on a phone. Start over, the presets and Shuffle remove the bookings too. Each click, slide or clearing is one step to Undo.
 - The forecast and "On course!" include the bookings, and the other sentences describe the rings just after the last puff that will be made. **Puffs** counts those made, which the stars go by, and **Booked** those still to be made.
 - The line under the sentence names the puff that you chose last, and a phone's two arrows nudge it. Once it's gone or passed, they go back to this turn's.
 - Off course, a hint gives the next puff after the last booking, if up to three more would then win and it sees no shorter win. Otherwise it says "Clear the plan.", and then what it would say with none booked.
