@@ -233,6 +233,15 @@ pub spec fn Game.unplanned(self) -> Game {
   game
 }
 
+// The game in which this turn is turn 0. Its rings are the start, with this turn's puff in them,
+// and each booking moves up with its row.
+pub fn Game.started_here(self) -> Game {
+  plan = List.filled_by(@plan.size, turn => if turn > 0 { @choice(@turn() + turn) } else { none })
+  Game(Puzzle { ..@puzzle, start: @row() }, plan)
+}
+
+pub fn Game.can_start_here(self) -> Bool { @turn() > 0 or @now.puff is not none }
+
 // The game after this turn has ended. A puff that was booked for the next is then made.
 pub fn Game.hopped(self) -> Game {
   claim result.now.landed.rings.size == @row().rings.size

@@ -127,3 +127,11 @@ test "after any play, the puffs account for every ring, and can be played again"
     expect again == game
   }
 }
+
+test "starting here folds this turn's puff into the start, and moves the bookings up" {
+  var game = Game(Puzzle { ..pair_game().puzzle, chimneys: Row([]) }, plan: [7, none, 4, 1, 12])
+  game.go_to(2)
+  started = game.started_here()
+  expect started == Game(Puzzle { ..game.puzzle, start: Row([9]) }, plan: [none, 1, 12])
+  expect game.can_start_here() and not started.can_start_here()
+}

@@ -8,6 +8,10 @@ const deepest_space = -6
 const length = 52
 const last_turn = 14
 
+// Starting from a later turn can leave the start's rings ever further past the edge. No play gets
+// as far as this, and no game that starts here overflows.
+const farthest_space = 1 << 62
+
 pub table Pattern | title: Str | rings: List<Int> {
   sorting         | "Sorting"  | [-6, -5, -4, -3, 1, 2, 3, 8, 9, 14]
   express         | "Express"  | [-6, -5, -4, 4, 8, 12, 16, 20, 24, 28]
@@ -57,14 +61,15 @@ pub fn challenge(game: Game) -> Level {
   )
 }
 
+// A ring that starts past the edge can never be over a chimney, so no link has one.
 pub fn from_code(code: Str) -> Level? {
-  challenge(try replay(code)) catch _ { return none }
+  challenge(try replay(code, farthest: length)) catch _ { return none }
 }
 
 // The game on the open line that has this code.
-pub fn replay(code: Str) -> Game? {
+pub fn replay(code: Str, farthest: Int = farthest_space) -> Game? {
   [some(rings), some(puffs), some([turns])] = code.split('_').list().map(numbers) else return none
-  if rings.any(ring => not deepest_space <= ring <= length) { return none }
+  if rings.any(ring => not deepest_space <= ring <= farthest) { return none }
   if puffs.size % 2 != 0 or not 0 <= turns <= last_turn { return none }
 
   moves = List.filled_by(puffs.size / 2, i => Move { turn: puffs[2 * i], space: puffs[2 * i + 1] })

@@ -85,3 +85,23 @@ test "any game on the open line comes back from its code" (
   for (turn, space) in bookings { game.choose(Int(turn) % 16, Int(space) % 64) }
   expect replay(to_code(game)) == game
 }
+
+test "a game comes back from its code, wherever and however often it was started again" (
+  pattern: Pattern,
+  rounds: List<(u8, u8, u8)>,
+) {
+  set_time_limit(120s)
+  var game = Game(free_play(Row(pattern.rings)).puzzle)
+  for (turn, space, stop) in rounds[..min(rounds.size, 8)] {
+    game.choose(Int(turn) % 16, Int(space) % 64)
+    game = game.at(Int(stop) % 16).started_here()
+    expect replay(to_code(game)) == game
+  }
+}
+
+test "a start may be far past the edge, though not in a link, nor so far that a hop overflows" {
+  ring = each(53, 1_000_000, farthest_space)
+  expect replay("{ring}__14")?.now.landed == Row([ring + 14])
+  expect from_code("{ring}_0.5_3") is none
+  expect replay("9223372036854775807__3") is none
+}
