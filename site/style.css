@@ -213,6 +213,7 @@ button.primary { background: var(--gold); color: #241a05; font-weight: 650 }
 }
 
 .workshop { display: flex; flex-wrap: wrap; gap: 0.125rem }
+.workshop .buttons { margin: 0 }
 .toasts { --toasts-inset: auto 1rem 5rem auto }
 
 .help {

@@ -10,7 +10,7 @@ fn twopenny_bridge() -> Board {
 }
 
 // With no rings in it, the tunnel is drawn less deep.
-fn empty_line() -> Board { Board { ..open_line_board("Empty", width: 1280), first: -2 } }
+pub fn empty_line(width: Int = 1280) -> Board { Board { ..open_line_board("Empty", width), first: -2 } }
 
 // Coupling Halt, in a window that's narrow enough to have the nudges.
 fn narrow_halt(width: Int) -> Board {
@@ -20,12 +20,12 @@ fn narrow_halt(width: Int) -> Board {
   Board { tab, first: -2, last: 22, last_turn: 5, width: box.width, height: box.height }
 }
 
-fn book(board: Board, puffs: [(Int, Int)]) {
+pub fn book(board: Board, puffs: [(Int, Int)]) {
   for (turn, space) in puffs { board.click_diagram(turn, space) }
 }
 
 // What the forecast's spoken text gives for a turn.
-fn forecast(board: Board, turn: Int) -> Text? {
+pub fn forecast(board: Board, turn: Int) -> Text? {
   (try board.tab.name_of(css("#diagram")).cut_text(" Turn {turn}: ").1).cut('.').0
 }
 

@@ -80,6 +80,7 @@ view Rules() {
       "A faint one is idle, since the trains arrive first. "
       "Going back keeps your later puffs as bookings, and Clear plan removes them all."
     </p>
+    <p>"On the open line, " <b>"Start from here"</b> " makes the present turn into turn 0."</p>
     <p class="muted">"Mathematicians call this the box-ball system, and its trains solitons."</p>
   </div>
 }

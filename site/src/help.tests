@@ -25,3 +25,12 @@ test "the key and the help explain booking" {
   tab.click("How to play")
   expect tab.has_text(role(:dialog), "Click a later row to book a puff")
 }
+
+test "the help mentions Start from here" {
+  tab = open_game()
+  tab.click("How to play")
+  expect tab.has_text(
+    role(:dialog),
+    "On the open line, Start from here makes the present turn into turn 0.",
+  )
+}

@@ -219,18 +219,36 @@ pub fn run_or_pause() {
 
 pub fn undo_step() {
   settle()
-  if @history.undo(edit @game) { finish_move() }
+  later = copy @game
+  if not @history.undo(edit @game) { return }
+  forget_choice_if_renumbered(@game, later)
+  finish_move()
 }
 
 pub fn redo_step() {
   settle()
-  if @history.redo(edit @game) { finish_move() }
+  earlier = copy @game
+  if not @history.redo(edit @game) { return }
+  forget_choice_if_renumbered(earlier, @game)
+  finish_move()
+}
+
+// On the other side of Start from here, the same turn's number would name another booking.
+fn forget_choice_if_renumbered(earlier: Game, later: Game) {
+  if later == earlier.started_here() { @last_chosen = none }
 }
 
 pub fn clear_plan() {
   settle()
   cleared = @game.without_bookings()
   record(replace(edit @game, cleared))
+}
+
+pub fn start_from_here() {
+  settle()
+  @last_chosen = none
+  started = @game.started_here()
+  record(replace(edit @game, started))
 }
 
 pub fn start_over() { lay_out(@game.puzzle.start) }

@@ -35,9 +35,18 @@ pub view Workshop() {
       </button>
     }
     <button class="small ghost" on.click={shuffle()}>"Shuffle"</button>
-    <button class="small" on.click={make_puzzle()}>
-      <Icon name={icons.factory}/>"Make a puzzle"
-    </button>
+    <div class="buttons">
+      <button
+        class="small"
+        disabled={not play.game.can_start_here()}
+        on.click={play.start_from_here()}
+      >
+        <Icon name={icons.flag}/>"Start from here"
+      </button>
+      <button class="small" on.click={make_puzzle()}>
+        <Icon name={icons.factory}/>"Make a puzzle"
+      </button>
+    </div>
   </div>
   if @code is some(code) { <Invitation code={code} on.close={@code = none}/> }
 }

@@ -46,14 +46,15 @@ test "a look at another line doesn't wipe the open line" {
   expect rings(tab) == "11 to 12" and tab.texts(css(".heading dd")) == ["1 of 14", "2", "0"]
 }
 
-// Everything on the open line that can change its game, apart from a puff.
+// Everything on the open line that can change its game, apart from a puff and Start from here.
 const buttons: List<Text> = ["Plaid", "Shuffle", "Start over"]
 const keys: List<Text> = ["h", "h", "h", "r", "b", "ctrl+z", "ctrl+shift+z"]
 
 fn tinker(tab: BrowserTab, edit rng: Rng) {
-  match rng.below(8) {
+  match rng.below(9) {
     0 => tab.click(buttons[rng.below(buttons.size)])
     1..=3 => puff(tab, 1 + rng.below(52), last: 52)
+    8 => if tab.is_enabled("Start from here") { tab.click("Start from here") }
     else => tab.press(keys[rng.below(keys.size)])
   }
 }

@@ -1,0 +1,139 @@
+// Starting the open line from its present turn, from a player's side.
+import test_tabs { css, wait }
+import ./booking { book, empty_line, forecast }
+import ./player { figures, open_game, report, rings, run_to_end }
+import ./reader { Board, open_line_board }
+
+with test_tabs
+
+const start_here = "Start from here"
+
+test "the present turn becomes turn 0, which Start over returns to" {
+  board = Board { ..open_line_board("Sorting", width: 1280), first: -2 }
+  tab = board.tab
+  for button in ["Hop", "Hop", "Hop", start_here] { tab.click(button) }
+  expect figures(tab) == ["0 of 14", "0", "0"] and rings(tab) == "4 to 6, 10 to 11, 15, 18 to 21"
+  expect report(tab)[0] == "10 rings in 4 trains."
+  expect forecast(board, 1) == "7 to 9, 12 to 13, 16, 22 to 25"
+  expect board.small_rings(0)
+    == board.line_of([4, 5, 6, 10, 11, 15, 18, 19, 20, 21], is_solid: true)
+  expect board.small_rings(1)
+    == board.line_of([7, 8, 9, 12, 13, 16, 22, 23, 24, 25], is_solid: false)
+  for button in ["Hop", "Start over"] { tab.click(button) }
+  expect figures(tab) == ["0 of 14", "0", "0"] and rings(tab) == "4 to 6, 10 to 11, 15, 18 to 21"
+}
+
+test "a start can be built a puff at a time, and a puzzle begins from it" {
+  set_time_limit(120s)
+  board = empty_line()
+  tab = board.tab
+  for space in [3, 4, 5, 9] {
+    expect tab.is_disabled(start_here)
+    board.puff(space)
+    tab.click(start_here)
+  }
+
+  expect figures(tab) == ["0 of 14", "0", "0"] and rings(tab) == "3 to 5, 9"
+  expect tab.is_disabled(start_here) and forecast(board, 2) == "9, 11 to 13"
+
+  tab.click("Hop")
+  board.puff(11)
+  for button in ["Hop", "Hop", "Hop", "Make a puzzle"] { tab.click(button) }
+  expect tab.value("Link").ends_with("/?puzzle=3.4.5.9_1.11_4")
+  tab.visit("/?puzzle=3.4.5.9_1.11_4")
+  expect tab.name_of(css("#scene")) == "Rings: 3 to 5, 9. Chimneys: 11, 20 to 23."
+  expect figures(tab) == ["0 of 4", "0", "0", "1"]
+}
+
+test "the bookings move up with their rows, and it's one step to undo" {
+  set_time_limit(120s)
+  board = empty_line()
+  tab = board.tab
+  board.puff(1)
+  book(board, [(2, 10), (5, 20)])
+  for button in ["Hop", "Hop", start_here] { tab.click(button) }
+  expect figures(tab) == ["0 of 14", "0", "1"] and rings(tab) == "3, 10"
+  expect forecast(board, 3) == "6, 13, 20" and tab.is_disabled(start_here)
+  started = tab.name_of(css("#diagram"))
+
+  // The button that had the focus is disabled now, and the keys still work.
+  tab.press("ctrl+z")
+  expect figures(tab) == ["2 of 14", "2", "1"] and forecast(board, 5) == "6, 13, 20"
+  expect board.small_rings(1) == board.line_of([2], is_solid: true)
+  tab.click("Redo")
+  expect figures(tab) == ["0 of 14", "0", "1"] and rings(tab) == "3, 10"
+  expect tab.name_of(css("#diagram")) == started
+  tab.click("Undo")
+  board.click_number(0)
+  expect report(tab)[1] == "Added a ring at 1." and figures(tab) == ["0 of 14", "1", "2"]
+}
+
+test "play can carry on past the last turn" {
+  set_time_limit(120s)
+  board = empty_line()
+  tab = board.tab
+  board.puff(1)
+  run_to_end(tab)
+  expect figures(tab)[0] == "14 of 14" and tab.is_disabled("Hop")
+  tab.click(start_here)
+  expect figures(tab) == ["0 of 14", "0", "0"] and rings(tab) == "15"
+  expect forecast(board, 14) == "29"
+  tab.click("Hop")
+  expect rings(tab) == "16"
+}
+
+test "rings in the tunnel or past the edge are part of the start, even after a reload" {
+  set_time_limit(120s)
+  (turn, start, sentence) = each(
+    (1, "-2 to 0, 4 to 7, 10 to 11, 15", "10 rings in 4 trains."),
+    (14, "22, 30 to 31, 43 to 45, 62 to 65", "10 rings (4 out of sight) in 4 trains."),
+  )
+  board = open_line_board("Sorting", width: 1280)
+  tab = board.tab
+  board.click_number(turn)
+  tab.click(start_here)
+  tab.reload()
+  expect figures(tab)[0] == "0 of 14" and rings(tab) == start and report(tab)[0] == sentence
+}
+
+test "it stops a run" {
+  tab = open_game()
+  for button in ["Open line", "Run", start_here] { tab.click(button) }
+  wait(5s)
+  expect figures(tab)[0] == "0 of 14" and rings(tab) == "-2 to 0, 4 to 7, 10 to 11, 15"
+  expect tab.is_visible("Run")
+}
+
+test "the nudges go back to this turn's puff, and stay there if it's undone" {
+  set_time_limit(120s)
+  board = empty_line(width: 700)
+  tab = board.tab
+  unchosen = "Add or disperse one ring, or just hop."
+
+  // There's a booking for turn 3 on both sides of the step, but not the same one.
+  book(board, [(5, 20), (3, 10)])
+  for button in ["Hop", "Hop"] { tab.click(button) }
+  expect report(tab)[1] == "Booked: add a ring at 10 on turn 3."
+  tab.click(start_here)
+  expect report(tab)[1] == unchosen and tab.is_disabled("Move the puff left")
+  book(board, [(3, 22)])
+  tab.click("Undo")
+  expect report(tab)[1] == "Booked: add a ring at 20 on turn 3."
+  tab.click("Undo")
+  expect report(tab)[1] == unchosen and tab.is_disabled("Move the puff left")
+
+  // Picking a booking up and putting it back chooses it, and leaves Redo as it was.
+  board.slide_on_diagram([(3, 10), (3, 12), (3, 10)])
+  expect report(tab)[1] == "Booked: add a ring at 10 on turn 3."
+  tab.click("Redo")
+  expect figures(tab)[0] == "0 of 14" and report(tab)[1] == unchosen
+}
+
+test "only the open line has it" {
+  tab = open_game(each("/", "/?puzzle=_0.1_2"))
+  expect not tab.is_visible(start_here)
+  tab.click("Specials")
+  expect not tab.is_visible(start_here)
+  tab.click("Open line")
+  expect tab.is_visible(start_here)
+}
