@@ -102,6 +102,9 @@ button.primary { background: var(--gold); color: #241a05; font-weight: 650 }
   &.good strong { color: var(--gold) }
 }
 
+/* A phone's row of buttons is full, so Clear plan goes over the nudges, and into the bar's padding. */
+.plan-tools { display: grid; justify-items: center; margin-block: -0.5rem }
+
 .nudges { display: none }
 
 @media (width < 48rem) {
@@ -129,8 +132,7 @@ button.primary { background: var(--gold); color: #241a05; font-weight: 650 }
 
   span { display: flex; align-items: center; gap: 0.375rem }
   b { min-width: 1.1rem; padding-inline: 0.2rem; border-radius: 1rem; color: var(--night); font-size: 0.7rem; line-height: 1.1rem; text-align: center }
-  .buttons { gap: 1rem }
-  label { color: var(--foreground) }
+  label { margin-inline-start: auto; color: var(--foreground) }
   .dot { width: 0.8rem; height: 0.8rem; border: 2px solid; border-radius: 50% }
   .solid { background: currentColor }
   .booked { display: grid; place-content: center; width: 0.95rem; height: 0.95rem; border: 2px solid; color: var(--orange); font-style: normal; font-weight: 700 }
@@ -215,6 +217,11 @@ button.primary { background: var(--gold); color: #241a05; font-weight: 650 }
 .workshop { display: flex; flex-wrap: wrap; gap: 0.125rem }
 .workshop .buttons { margin: 0 }
 .toasts { --toasts-inset: auto 1rem 5rem auto }
+
+/* The bar is taller here, and a toast mustn't cover Clear plan. */
+@media (width < 48rem) {
+  .toasts { --toasts-inset: auto 1rem 9rem auto }
+}
 
 .help {
   width: min(50rem, 100vw - 2rem);

@@ -22,7 +22,12 @@ pub fn give_hint() {
 pub view Controls() {
   <div class="controls">
     <Report/>
-    <Nudges/>
+    <div class="plan-tools">
+      <button class="small" disabled={play.game.bookings().is_empty()} on.click={play.clear_plan()}>
+        "Clear plan"
+      </button>
+      <Nudges/>
+    </div>
     <div class="buttons">
       <Tool
         label="Undo"

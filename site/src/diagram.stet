@@ -114,13 +114,8 @@ pub view Diagram() {
       }
     </span>
     <span>"Click a later row to book a puff"</span>
-    <div class="buttons">
-      <button class="small" disabled={play.game.bookings().is_empty()} on.click={play.clear_plan()}>
-        "Clear plan"
-      </button>
-      if not play.game.puzzle.chimneys.rings.is_empty() {
-        <label><input type="checkbox" role="switch" checked={edit @shows_tracks}/>"Tracks"</label>
-      }
-    </div>
+    if not play.game.puzzle.chimneys.rings.is_empty() {
+      <label><input type="checkbox" role="switch" checked={edit @shows_tracks}/>"Tracks"</label>
+    }
   </div>
 }
