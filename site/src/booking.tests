@@ -10,7 +10,9 @@ fn twopenny_bridge() -> Board {
 }
 
 // With no rings in it, the tunnel is drawn less deep.
-pub fn empty_line(width: Int = 1280) -> Board { Board { ..open_line_board("Empty", width), first: -2 } }
+pub fn empty_line(width: Int = 1280) -> Board {
+  Board { ..open_line_board("Empty", width), first: -2 }
+}
 
 // Coupling Halt, in a window that's narrow enough to have the nudges.
 fn narrow_halt(width: Int) -> Board {

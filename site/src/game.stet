@@ -236,6 +236,11 @@ pub spec fn Game.unplanned(self) -> Game {
 // The game in which this turn is turn 0. Its rings are the start, with this turn's puff in them,
 // and each booking moves up with its row.
 pub fn Game.started_here(self) -> Game {
+  claim result.puzzle == (Puzzle { ..@puzzle, start: @row() })
+  claim result.turn() == 0 and result.now.puff is none and result.row() == @row()
+  claim every turn in 1..@puzzle.last_turn { result.choice(turn) == @choice(@turn() + turn) }
+  claim (result != self) == @can_start_here()
+
   plan = List.filled_by(@plan.size, turn => if turn > 0 { @choice(@turn() + turn) } else { none })
   Game(Puzzle { ..@puzzle, start: @row() }, plan)
 }
@@ -331,6 +336,23 @@ pub proof fn forecast_comes_true(game: Game, hops: Size) {
   decreases hops
 
   if hops > 0 { forecast_comes_true(game.hopped(), hops - 1) }
+}
+
+// With no chimneys, starting here spoils nothing that was to come. Each row of the forecast moves
+// up as it was, and there's a whole game's turns to play.
+pub proof fn starting_here_keeps_the_forecast(game: Game, hops: Size) {
+  require game.puzzle.chimneys.rings.is_empty()
+  require game.forecast() returns _,
+    game.started_here() returns _,
+    game.started_here().forecast() returns _
+
+  spec started = game.started_here()
+  claim started.forecast().size == game.puzzle.last_turn
+  claim if hops < game.forecast().size { started.forecast()[hops] == game.forecast()[hops] }
+
+  runs_to_the_last_turn(game)
+  runs_to_the_last_turn(started)
+  if hops < game.forecast().size { same_rings_same_forecast(game, started, hops) }
 }
 
 // The turn on which the trains arrive if nothing more is touched.

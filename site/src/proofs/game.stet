@@ -63,3 +63,24 @@ proof fn puffs_account_for_the_rings(game: Game, turn: Int) {
 
   if turn > 0 { puffs_account_for_the_rings(game, turn - 1) }
 }
+
+proof fn runs_to_the_last_turn(game: Game) {
+  require game.puzzle.chimneys.rings.is_empty()
+  claim game.forecast().size == game.puzzle.last_turn - game.turn()
+  decreases game.puzzle.last_turn - game.turn()
+
+  if not game.is_over() { runs_to_the_last_turn(game.hopped()) }
+}
+
+proof fn same_rings_same_forecast(a: Game, b: Game, hops: Size) {
+  require a.puzzle.chimneys.rings.is_empty(), b.puzzle.chimneys.rings.is_empty()
+  require a.row() == b.row(), hops < a.forecast().size, hops < b.forecast().size
+  require every turn in a.turn() + 1..=a.turn() + hops + 1 {
+    a.choice(turn) == b.choice(turn - a.turn() + b.turn())
+  }
+
+  claim a.forecast()[hops] == b.forecast()[hops]
+  decreases hops
+
+  if hops > 0 { same_rings_same_forecast(a.hopped(), b.hopped(), hops - 1) }
+}
