@@ -1,6 +1,8 @@
 // Starting the open line from its present turn, from a player's side.
+import random
 import test_tabs { css, wait }
 import ./booking { book, empty_line, forecast }
+import ./plain
 import ./player { figures, open_game, report, rings, run_to_end }
 import ./reader { Board, open_line_board }
 
@@ -136,4 +138,74 @@ test "only the open line has it" {
   expect not tab.is_visible(start_here)
   tab.click("Open line")
   expect tab.is_visible(start_here)
+}
+
+// The open line as README.md words it. `puffs` has each turn's space, whether it's made or booked.
+data Model { start: List<Int>, puffs: Map<Int, Int> = Map(), turn: Int = 0 }
+
+fn Model.rings_on(self, turn: Int) -> List<Int> {
+  landed = if turn == 0 { @start } else { plain.hop(@rings_on(turn - 1)) }
+  space = @puffs.get(turn) else return landed
+  if landed.has(space) { landed.filter(ring => ring != space) } else { (landed + [space]).sorted() }
+}
+
+fn Model.started_here(self) -> Model {
+  var moved_up = Map<Int, Int>()
+  for turn, space in @puffs {
+    if turn > @turn { moved_up[turn - @turn] = space }
+  }
+
+  Model { start: @rings_on(@turn), puffs: moved_up }
+}
+
+fn expect_shown(board: Board, model: Model) {
+  made = model.puffs.count((turn, _) => turn <= model.turn)
+  expect figures(board.tab) == ["{model.turn} of 14", "{made}", "{model.puffs.size - made}"]
+  expect rings(board.tab) == plain.in_words(model.rings_on(model.turn))
+  expect board.tab.is_disabled(start_here) == (model.turn == 0 and made == 0)
+  var spoken = "Diagram of every turn."
+  for turn in model.turn + 1..15 {
+    spoken += " Turn {turn}: {plain.in_words(model.rings_on(turn))}."
+  }
+
+  expect board.tab.name_of(css("#diagram")) == spoken
+}
+
+test "the page agrees with a model as random games are started again, undone and reloaded" {
+  set_time_limit(5m)
+  var rng = random.new(each(0..2))
+  board = empty_line()
+  tab = board.tab
+  var model = Model { start: [] }
+  for _ in 0..5 {
+    for _ in 0..5 {
+      (turn, space) = (rng.below(14), 1 + rng.below(52))
+      board.click_diagram(turn, space)
+      if model.puffs.get(turn) == space {
+        _ = model.puffs.swap_remove(turn)
+      } else {
+        model.puffs[turn] = space
+      }
+    }
+
+    model.turn = 1 + rng.below(14)
+    board.click_number(model.turn)
+    tab.click(start_here)
+    expect_shown(board, model.started_here())
+
+    tab.click("Undo")
+    expect_shown(board, model)
+    tab.click("Redo")
+    expect_shown(board, model.started_here())
+
+    // Going back to turn 0 shows that Undo brings back every earlier turn too.
+    tab.click("Undo")
+    board.click_number(0)
+    expect_shown(board, Model { ..model, turn: 0 })
+
+    for button in ["Undo", start_here] { tab.click(button) }
+    model = model.started_here()
+    tab.reload()
+    expect_shown(board, model)
+  }
 }
