@@ -28,7 +28,7 @@ You can plan ahead, on any puzzle and on the open line.
 
 - A click on a later row *books* that turn's puff. Another click in the row moves it, a click on it removes it, and it can be slid along the row. It adds a ring if its space is empty on that turn, and otherwise disperses one. When play reaches its turn, it becomes that turn's puff.
 - Nothing can be booked on the turn when the game will end, or later. A booking that an earlier arrival leaves there is *idle*: it's faint, and is never made or counted. It can be removed, and it wakes if that arrival goes.
-- Going back, by any means but Undo, keeps the later puffs as bookings. **Clear plan** removes every booking, and leaves this turn's puff. It's always in sight, even on a phone. Start over, the presets and Shuffle remove the bookings too. Each click, slide or clearing is one step to Undo.
+- Going back, by any means but Undo, keeps the later puffs as bookings. **Clear plan** removes every booking, and leaves this turn's puff. It's in the bar, so it stays in sight, even on a phone. Start over, the presets and Shuffle remove the bookings too. Each click, slide or clearing is one step to Undo.
 - The forecast and "On course!" include the bookings, and the other sentences describe the rings just after the last puff that will be made. **Puffs** counts those made, which the stars go by, and **Booked** those still to be made.
 - The line under the sentence names the puff that you chose last, and a phone's two arrows nudge it. Once it's gone or passed, they go back to this turn's.
 - Off course, a hint gives the next puff after the last booking, if up to three more would then win and it sees no shorter win. Otherwise it says "Clear the plan.", and then what it would say with none booked.
@@ -46,6 +46,8 @@ Where the brief is silent, these were chosen:
 
 - You win when a *hop* leaves a ring over every chimney and none anywhere else, on or before the puzzle's last turn.
 - The row has no ends. Rings in the tunnel, or past the right edge, still count and hop, but can't be touched.
+- A ring that's past the edge when you start from here stays in the game, so no puzzle can be made from that start. Undo, a preset or Shuffle is the way out.
+- Undoing or redoing Start from here sends the nudges back to this turn's puff too.
 - A friend's puzzle is on none of the lines, so no tab is selected while it shows.
 - An idle booking can't be slid or nudged, since that would book it anew. A press that slides off it leaves it where it was.
 - The puff that you chose last is the one that you last placed, moved or removed, in the sky or on the diagram. It stays chosen if going back makes it a booking, but not once it's idle, or after a reload.
@@ -55,7 +57,7 @@ Where the brief is silent, these were chosen:
 
 ## The rules, and how they're checked
 
-These are **proved**, in site/src/row.stet, game.stet, planner.stet, words.stet, kept.stet, open_line.stet and progress.stet, for every call that returns. (A space's number would overflow near 2^63, which no puzzle or link can approach.)
+These are **proved**, in site/src/row.stet, game.stet, planner.stet, words.stet, kept.stet, open_line.stet and progress.stet, for every call that returns. (A space's number would overflow near 2^63, which no puzzle, link or amount of play can approach.)
 
 *The rings*
 
@@ -82,6 +84,12 @@ These are **proved**, in site/src/row.stet, game.stet, planner.stet, words.stet,
 - Clearing the plan leaves nothing booked, and the turns so far and this turn's puff as they were.
 - Two games that have played the same turns make the same link, whatever is planned in them.
 
+*Start from here*
+
+- It gives turn 0, with no puff made, and the rings as they stood for its start. Each booking keeps its space and moves up by the turns that were played, and no other appears.
+- With no chimneys, as on the open line, every row of the forecast moves up as it was, and there's a whole game's turns to play.
+- It changes nothing just when it's turn 0 and there's no puff.
+
 *The forecast*
 
 - It has a row for each hop that will happen if nothing more is touched, and no others, and each is the row that that hop gives, with its booked puff.
@@ -106,12 +114,13 @@ The proofs stop at those values and those sentences. The rest is **only tested**
 
 - That the canvases draw them. Page tests read the whole diagram back from its pixels while trains collide: each ring from the tunnel to the last space, its color, the ribbons, the marks of puffs and bookings, the tracks and the arrival's outline. They read the scene's rings too, and the order in which those land. On the open line and on a phone, they read just the diagram's rings. Of the numbers in its margins, they read just where they are and how many digits they have.
 - That clicks, slides, keys, Run, Clear plan, Undo and Redo make the right moves. Random play, with bookings, is compared with a plain model that shares no code with the game. Slides on the diagram, and which puff is named and nudged, are tested on examples.
+- That the Start from here button does that, stops a Run, resets the nudges, and is one step to Undo, which brings back the very game. Random games on the open line are started again, undone, redone and reloaded beside a plain model.
 - How many stars a win earns, and all the other words, including a hint's. A player who just obeys the hints wins every station at par, whatever puff they chose first. So does one who books what they say, from a sample of first bookings.
 - That each station's par is the length of the planner's plan, which is checked for all twelve.
 - That specials and shared puzzles can be won, and are given the right par, on samples.
 - That the page saves the game at each move and at no other time, saves the stars, and reads both back. After each kind of move, on each kind of level, a second tab has to find the same game and forecast. The open line's game has a text of its own, which is only tested.
 - Where a tab, a link or a reload leads, and which specials are listed. That a reload stays put after Back has woken an earlier page was only tried by hand.
-- That the bar of buttons doesn't cover Next puzzle or Tracks when they take the focus.
+- That the bar of buttons doesn't cover Next puzzle or Tracks when they take the focus, and that Clear plan can be pressed without scrolling on a phone of 390 by 800, on each kind of level.
 - That trains come out of collisions whole but displaced, on examples.
 
 Tests check which notes are chosen for a hop, but not that they're played, and nobody has listened to them.
