@@ -350,8 +350,9 @@ pub proof fn starting_here_keeps_the_forecast(game: Game, hops: Size) {
   claim started.forecast().size == game.puzzle.last_turn
   claim if hops < game.forecast().size { started.forecast()[hops] == game.forecast()[hops] }
 
-  runs_to_the_last_turn(game)
+  // Neither game can end early, so the new forecast is at least as long as the old.
   runs_to_the_last_turn(started)
+  runs_to_the_last_turn(game)
   if hops < game.forecast().size { same_rings_same_forecast(game, started, hops) }
 }
 
