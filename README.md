@@ -70,7 +70,7 @@ These are **proved**, in site/src/row.stet, game.stet, planner.stet, words.stet,
 *A game*
 
 - It began from its puzzle's start, and each later turn began with the hop of the one before. No puff is out of reach, and nothing is played after the end. This holds of every game that the page can have, including those that Undo brings back.
-- It's won just when a hop has left a ring over every chimney and none anywhere else, if there are any chimneys. It's lost just when it reaches the last turn without that.
+- It's won just when a hop has left a ring over every chimney and none anywhere else. With no chimneys, it's never won. It's lost just when it reaches the last turn without a win.
 - The puffs that are counted and marked are just those that were made.
 - Any two wins of a puzzle differ by an even number of puffs.
 
@@ -82,43 +82,51 @@ These are **proved**, in site/src/row.stet, game.stet, planner.stet, words.stet,
 - A booking that's said to add a ring does add one, and any other disperses one. That leaves out the idle ones, which do neither.
 - Going to any turn and then returning gives the very same game, bookings and all.
 - Clearing the plan leaves nothing booked, and the turns so far and this turn's puff as they were.
-- Two games that have played the same turns make the same link, whatever is planned in them.
+- A link is the same whatever is booked. (It does hold the puffs of the turns that were played.)
 
 *Start from here*
 
-- It gives turn 0, with no puff made, and the rings as they stood for its start. Each booking keeps its space and moves up by the turns that were played, and no other appears.
+- It gives turn 0, with no puff made, and the rings stay where they are and become the start. Each booking keeps its space and moves up by the turns that were played, and no other appears.
 - With no chimneys, as on the open line, every row of the forecast moves up as it was, and there's a whole game's turns to play.
-- It changes nothing just when it's turn 0 and there's no puff.
+- It always changes the game, except on turn 0 with no puff.
 
 *The forecast*
 
 - It has a row for each hop that will happen if nothing more is touched, and no others, and each is the row that that hop gives, with its booked puff.
 - The sentence for a game under way is "On course! The trains arrive on turn N" just when those hops will win it, and N is the turn on which they do. That's the forecast's last row, and the turn that's given for the gold outline.
-- When rings that aren't on course have drifted past the edge by the last puff that will be made, the sentence says how many.
+- While a game is under way and not on course, the sentence says how many rings are past the edge. It counts them just after the last booking. With nothing booked it counts them as they stand now, and that part is only tested.
 
 *What's kept*
 
-- The text that's written for an unwon game of a puzzle reads back as that very game, with every turn, puff and booking. The text for a won game reads back as a new one. No text gives a won game, or a game of another puzzle.
+- On a station, a special or a friend's puzzle, what's saved of an unwon game reads back as that very game, with every turn, puff and booking. A won game reads back as a new one. Nothing, however damaged, reads back as a won game, or as a game of another puzzle.
 - Two puzzles that differ in their name, rings, chimneys, length or turns are never kept under the same key.
 - Recording a win leaves that level with the better of its old stars and the new, and lowers no level's.
 
 *Tracks and hints*
 
 - With nothing booked, rings that are left alone arrive after a given number of hops just when they match the row of the tracks that's that many hops from the end.
-- The planner's plan can be played from the start of the turn, with nothing booked, and wins, and no way to play from there wins in fewer puffs. If it finds none, every way to win takes more than three.
-- When the trains are on course, a hint says to touch nothing more. Otherwise, with nothing booked, the move that's picked for it is never a second click on this turn's puff. It only gives up that puff if every win that keeps it takes more puffs. A hint doesn't give up if three puffs would win, or that puff and three more.
-- The puff that's picked to go on from the bookings is in reach, and comes after them all. They're only given up if every win that goes on from them takes over three more puffs, or more in all than the one that was found without them.
-- A hint never says to go back while the game can still be won at the par that it's told.
+- The search behind hints and par finds a win with the fewest puffs, from the start of the turn and with nothing booked. If it finds none, every win takes more than three.
+- When the trains are on course, a hint says to touch nothing more.
+- A hint never says to go back while the game can still be won at par.
 
-The proofs stop at those values and those sentences. The rest is **only tested**:
+*How a hint picks its puff*
 
-- That the canvases draw them. Page tests read the whole diagram back from its pixels while trains collide: each ring from the tunnel to the last space, its color, the ribbons, the marks of puffs and bookings, the tracks and the arrival's outline. They read the scene's rings too, and the order in which those land. On the open line and on a phone, they read just the diagram's rings. Of the numbers in its margins, they read just where they are and how many digits they have.
+These are proved of the picking alone. That the puff leads to a win, and that the hint's words pass it on, are only tested.
+
+- With nothing booked, a way to go on is picked whenever three puffs would win, or this turn's puff and three more.
+- It's never a second click on this turn's puff. That puff is only given up if every win that keeps it takes more puffs.
+- A puff that goes on from the bookings is in reach, and comes after them all.
+- The bookings are only given up if going on from the last of them can't win in three more puffs, or takes more in all than the win that was found without them.
+
+The proofs stop at those rules. The rest is **only tested**:
+
+- That the canvases draw what the rules give. Page tests read the whole diagram back from its pixels while trains collide: each ring from the tunnel to the last space, its color, the ribbons, the marks of puffs and bookings, the tracks and the arrival's outline. They read the scene's rings too, and the order in which those land. On the open line and on a phone, they read just the diagram's rings. Of the numbers in its margins, they read just where they are and how many digits they have.
 - That clicks, slides, keys, Run, Clear plan, Undo and Redo make the right moves. Random play, with bookings, is compared with a plain model that shares no code with the game. Slides on the diagram, and which puff is named and nudged, are tested on examples.
-- That the Start from here button does that, stops a Run, resets the nudges, and is one step to Undo, which brings back the very game. Random games on the open line are started again, undone, redone and reloaded beside a plain model.
+- That the Start from here button follows its rules, stops a Run, resets the nudges, and is one step to Undo, which brings back the very game. Random games on the open line are started again, undone, redone and reloaded beside a plain model.
 - How many stars a win earns, and all the other words, including a hint's. A player who just obeys the hints wins every station at par, whatever puff they chose first. So does one who books what they say, from a sample of first bookings.
-- That each station's par is the length of the planner's plan, which is checked for all twelve.
-- That specials and shared puzzles can be won, and are given the right par, on samples.
-- That the page saves the game at each move and at no other time, saves the stars, and reads both back. After each kind of move, on each kind of level, a second tab has to find the same game and forecast. The open line's game has a text of its own, which is only tested.
+- That each station's par is the number of puffs that the search finds, which is checked for all twelve.
+- That a link opens the puzzle that was made, and that specials and shared puzzles can be won and are given the right par, on samples.
+- That the page saves the game at each move and at no other time, saves the stars, and reads both back. After each kind of move, on each kind of level, a second tab has to find the same game and forecast. The open line's game is saved in another form, and that it reads back is only tested.
 - Where a tab, a link or a reload leads, and which specials are listed. That a reload stays put after Back has woken an earlier page was only tried by hand.
 - That the bar of buttons doesn't cover Next puzzle or Tracks when they take the focus, and that Clear plan can be pressed without scrolling on a phone of 390 by 800, on each kind of level.
 - That trains come out of collisions whole but displaced, on examples.
