@@ -24,3 +24,37 @@ README.md allows each of these, but they could hurt a player.
 - **A second tab can wipe a start that was built by hand.** Have two tabs on the open line, and build a start in one. Hop once in the other, and reload the first. The start is gone, with no warning and no Undo, since the later move is kept.
 - **On a long puzzle, a hint says to clear a plan that's right.** At `?puzzle=_0.1.1.5.2.9.3.13.4.17.5.21_7`, puff 1 and book space 5 on turn 1, as the setter did. The hint is "Clear the plan. This takes over 3 puffs, which is further than a hint can see." Four more bookings would have won at par.
 - **During a Run, a click on the diagram's present row is lost if a hop comes while the button is down.** By the release it's an earlier row, so the game goes back to it, and makes no puff. Choose Empty, puff 3, Run, and click space 20 of row 1 about half a second later.
+
+## 2027-01-09, second review, at 54ffd06
+
+I looked where the first review didn't, in Chromium, driving the built page through its DevTools protocol. Touch screens and display settings were emulated. The code hasn't changed, so what's above still stands, and isn't repeated.
+
+- Display: high contrast, reduced motion, phones on their sides, a tablet, and a reset of the browser's graphics.
+- Input: double clicks, held keys, shortcuts after the focus has moved, drags that end off a canvas, two mouse buttons at once, help opened during a slide, and touch scrolls during a Run.
+- Storage: blocked altogether, stars cut short, stars won in two tabs or before going Back, and 400 specials won.
+- Links with tracking parameters, escapes or a stray last character, and Copy link and Try it.
+- 60 random friends' puzzles of up to three puffs, made by a model of my own. After one random puff or booking, obeying the hints won each at par.
+- Specials 61 to 999, each of which the game's own search wins at its par.
+- Sound. A hop starts a note for each ring, and none when muted. Rendered offline, the notes of 52 rings don't clip. I didn't listen.
+
+I found nothing wrong in the rules. Both bugs are in what's shown, and neither loses a game.
+
+### Bugs
+
+1. **In high contrast, the stars are wrong, and in a light theme the diagram can't be read.**
+   - Input: turn on forced colors, as Windows' contrast themes do. In DevTools that's Rendering, "Emulate CSS media feature forced-colors". At Coupling Halt, puff 1, hop, puff 20, hop, puff 21, and hop three times. Then open Muddle Junction.
+   - Right: the result shows two stars of three, since three puffs is two over par. A station that hasn't been played shows none earned. The diagram shows its rings and numbers, which the forecast and the hints depend on.
+   - Seen: the result shows three identical solid stars, though its label for screen readers says "2 of 3 stars". Stations that were never played show three solid stars too, in both light and dark themes. In the light theme the diagram is drawn on white: its dots and the numbers of all spaces but the chimneys' vanish, and a lone ring, such as the one at 11 in Muddle Junction, can barely be seen.
+
+2. **After the browser resets its graphics, the diagram stays blank.**
+   - Input: with a canvas that the GPU draws, puff 1 at Coupling Halt, move the mouse off the board, and have the GPU process restart, as a driver's reset does. I ran Chromium with `--enable-gpu --use-angle=swiftshader --enable-unsafe-swiftshader --ignore-gpu-blocklist --enable-gpu-rasterization`, and sent `Browser.crashGpuProcess`. Both canvases got `contextlost`, and then `contextrestored`.
+   - Right: both pictures come back. SPEC.md says that the forecast always shows what will happen.
+   - Seen: the sky came back, but eight seconds later the diagram had no rings, rows or numbers, while the bar said "On course!". It was still blank after Hint. The next Hop brought it back.
+
+### For the owner to decide
+
+- **A double click on Next puzzle can book a puff in the next puzzle.** In a window of 1024 by 700, win Coupling Halt and double-click Next puzzle. Little Uncoupling opens with "Booked: add a ring at 1 on turn 4." A double tap does the same on a phone of 390 by 800, after winning `?puzzle=_0.3_1`, and so does a double click on the help's All aboard at 1280 by 800. Undo takes it back.
+- **A look at another line makes a slip on the open line final.** Build a start by hand, press Shuffle, go to Specials and come back. Undo is disabled, and the start is gone, with no reload and no warning.
+- **On a long puzzle, a hint doesn't say that the game is lost.** At `?puzzle=_0.1.1.5.2.9.3.13.4.17.5.21_7`, puff 52 and hop. The ring is past the edge, so no win is left. The hint is "This takes over 3 puffs, which is further than a hint can see.", and not to go back.
+- **A phone on its side is cramped.** At 844 by 390 there are no nudges, though a space on the open line is 13 pixels wide. At 667 by 375 and 740 by 360, the bar takes over a third of the screen, and no ring is in sight until you scroll.
+- **A touch scroll that begins on the sky stops a Run,** though it leaves no puff. One that begins on the diagram doesn't stop it.
