@@ -1,5 +1,5 @@
 // That the page fits an upright phone with a touch screen, which makes its buttons larger.
-import test_tabs { BoundingBox, BrowserTab, css, open_blank_tab }
+import test_tabs { BoundingBox, BrowserTab, css, open_blank_tab, wait }
 import ./player { report, title }
 import ./reader { Board }
 
@@ -53,4 +53,73 @@ test "on a small phone, the whole bar is in sight on every kind of level, and so
   expect phone.shows(last_station) and not last_station.overlaps(tab.bounding_box(css(".controls")))
   tab.tap("The Night Mail, 0 stars")
   expect title(tab) == "The Night Mail"
+}
+
+// The least that a button should measure each way, to be pressed by a finger.
+const fingertip = 44.0
+
+// Every button has to be within the screen's width. Those of the bar have to be in sight too, with
+// room for a finger, and with nothing over them.
+fn Phone.expect_usable(self) {
+  @expect_fit()
+  everywhere = @tab.bounding_boxes(css("button, .line-map b"))
+  expect everywhere.filter(box => box.x < 0.0 or box.x + box.width > F64(@width)) == []
+  expect not @tab.overflows_horizontally(css(".controls, .controls button"))
+
+  buttons = @tab.bounding_boxes(css(".controls button"))
+  neighbors = buttons + @tab.bounding_boxes(css(".report, .toast"))
+  for button in buttons {
+    expect button.width >= fingertip and button.height >= fingertip
+    expect neighbors.filter(other => other.overlaps(button)) == [button]
+  }
+}
+
+// The states in which the bar, or what's above it, needs the most room, and a text that each shows.
+table Crowd     | text: Str {
+  longest_words | "Clear the plan. Take this puff back. Look closely at turn 2."
+  running       | "Pause"
+  won           | "Next puzzle"
+  toast         | "Puff a ring and hop first."
+  specials      | "Friend's puzzle"
+}
+
+fn crowd_the_page(tab: BrowserTab, crowd: Crowd) {
+  match crowd {
+    :longest_words => {
+      tab.click("Little Uncoupling, 0 stars")
+      box = tab.bounding_box(css("#diagram"))
+      board = Board { tab, first: -2, last: 22, last_turn: 5, width: box.width, height: box.height }
+      for (turn, space) in [(0, 22), (3, 12), (4, 16)] { board.click_diagram(turn, space) }
+      tab.click("Hint")
+      expect report(tab)[0] == "The right number of rings (1 out of sight), but not on course."
+    }
+    :running => for button in ["Open line", "Run"] { tab.click(button) }
+    :won => {
+      for key in ["enter", "h", "h", "h", "h", "h"] { tab.press_in(css("#scene"), key) }
+      wait(2s)
+    }
+    :toast => {
+      for button in ["Open line", "Make a puzzle"] { tab.click(button) }
+      wait(1s)
+    }
+    :specials => {
+      tab.visit(long_puzzle)
+      tab.click("Specials")
+    }
+  }
+}
+
+test "on an upright phone of any width, the bar is usable however crowded the page is" {
+  set_time_limit(5m)
+  crowd = Crowd.all[each(0..Crowd.all.size)]
+  tab = open_phone("/", 320, 568).tab
+  crowd_the_page(tab, crowd)
+
+  // These include each side of every width at which the style sheet changes the layout.
+  for width in [320, 340, 359, 360, 375, 390, 407, 408, 430, 480, 560, 640, 700, 767] {
+    height = max(width, 568)
+    tab.resize(width, height)
+    Phone { tab, width, height }.expect_usable()
+    expect tab.has_text(css("body"), crowd.text)
+  }
 }
