@@ -15,6 +15,7 @@ The page is written in Stet, whose pages are experimental. It has only been trie
 - The **Main line** has twelve puzzles, and **Specials** makes more without end. Any special that you've won can be played again, for more stars. The **Open line** is for free play, and turns a game into a puzzle with a link to send.
 - A hint says when to puff, and a second says where. It looks three puffs ahead. Once you've made the puff that it gave, or one as good, it goes on to the next. `?` lists the keys.
 - In the sky, Enter acts on the space that the mouse or the arrow keys are on. If the mouse has left, or is on the tunnel, that's this turn's puff, or else space 1.
+- On an upright touch phone from 320 by 568 up, the page doesn't scroll sideways, and every button of the bar is in sight and at least 44 pixels each way.
 
 On the open line, and nowhere else, **Start from here** makes the present turn into turn 0.
 
@@ -129,6 +130,7 @@ The proofs stop at those rules. The rest is **only tested**:
 - That the page saves the game at each move and at no other time, saves the stars, and reads both back. After each kind of move, on each kind of level, a second tab has to find the same game and forecast. The open line's game is saved in another form, and that it reads back is only tested.
 - Where a tab, a link or a reload leads, and which specials are listed. That a reload stays put after Back has woken an earlier page was only tried by hand.
 - That the bar of buttons doesn't cover Next puzzle or Tracks when they take the focus, and that Clear plan can be pressed without scrolling on a phone of 390 by 800, on each kind of level.
+- That the bar fits a touch phone, at fourteen widths from 320 to 767, with its longest words, a Run, a result or a toast showing. The phones are emulated.
 - That trains come out of collisions whole but displaced, on examples.
 
 Tests check which notes are chosen for a hop, but not that they're played, and nobody has listened to them.

@@ -105,12 +105,27 @@ button.primary { background: var(--gold); color: #241a05; font-weight: 650 }
 /* A phone's row of buttons is full, so Clear plan goes over the nudges, and into the bar's padding. */
 .plan-tools { display: grid; justify-items: center; margin-block: -0.5rem }
 
+@media (pointer: coarse) {
+  .plan-tools button { min-height: 2.75rem }
+}
+
 .nudges { display: none }
 
 @media (width < 48rem) {
   .nudges { display: flex }
-  .report { min-height: 4rem; font-size: 0.85rem; line-height: 1.25 }
+  .plan-tools { align-self: end }
+  .report { flex-basis: 12rem; min-height: 4rem; font-size: 0.85rem; line-height: 1.25 }
   .report strong { font-size: 0.92rem }
+}
+
+/* The icons stay a finger wide, so Run and Hop share what's left of the row. */
+@media (width < 25.5rem) {
+  .controls .buttons { width: 100%; gap: 0 }
+  .controls :is(.run, .primary) { flex: 1; min-width: 0; margin-inline-start: 0.25rem; padding-inline: 0 }
+}
+
+@media (width < 22.5rem) {
+  .run svg { display: none }
 }
 
 #diagram {
@@ -167,8 +182,8 @@ button.primary { background: var(--gold); color: #241a05; font-weight: 650 }
   b {
     display: grid;
     place-content: center;
-    width: 1.65rem;
-    height: 1.65rem;
+    width: min(1.65rem, 100%);
+    aspect-ratio: 1;
     border: 2px solid var(--rule);
     border-radius: 50%;
     background: var(--slate);
@@ -220,7 +235,7 @@ button.primary { background: var(--gold); color: #241a05; font-weight: 650 }
 
 /* The bar is taller here, and a toast mustn't cover Clear plan. */
 @media (width < 48rem) {
-  .toasts { --toasts-inset: auto 1rem 9rem auto }
+  .toasts { --toasts-inset: auto 1rem 9.5rem auto }
 }
 
 .help {
