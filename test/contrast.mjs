@@ -36,8 +36,24 @@ async function shapes(tab, selector) {
 const earned = (count) => [1, 2, 3].map((star) => (star <= count ? "solid" : "hollow"));
 const station = (number) => `.line-map button:nth-child(${number})`;
 
+// Every set of stars on the page has to look like what its label says.
+async function expectStarsAsLabeled(tab, where, sets) {
+  const labels = await tab.run(() => [...document.querySelectorAll(".stars")].map((stars) => stars.ariaLabel));
+  assert.equal(labels.length, sets, `${where}: the sets of stars`);
+  assert.deepEqual(await shapes(tab, ".stars i"), labels.flatMap((label) => earned(parseInt(label))), `${where}: the stars`);
+}
+
+// The diagram, and each entry of its key, has to be the very picture that it is with no theme.
+const usualPictures = {};
+async function expectBoardAsUsual(tab, theme, game) {
+  const pictures = [];
+  for (const box of await tab.boxes("#diagram, .key > span")) pictures.push(await tab.picture(box));
+  if (theme === "usual") usualPictures[game] = pictures;
+  const changed = [...pictures.keys()].filter((index) => pictures[index] !== usualPictures[game][index]);
+  assert.deepEqual(changed, [], `${theme}: the pictures of ${game} that aren't as usual`);
+}
+
 await withChromium([], async (openTab) => {
-  const diagrams = {};
   for (const [theme, media] of Object.entries(themes)) {
     const tab = await openTab();
     await tab.visit("/", media);
@@ -50,8 +66,26 @@ await withChromium([], async (openTab) => {
       assert.deepEqual(await shapes(tab, `${place} .stars i`), earned(count), `${theme}: the stars of ${place}`);
     }
 
+    // On course, with the tracks, two rings added and one dispersed.
+    for (const key of "bbb") await tab.press(key);
+    await tab.click(".key input");
+    await expectBoardAsUsual(tab, theme, "Coupling Halt");
+
     await tab.click(station(5));
-    diagrams[theme] = await tab.picture((await tab.boxes("#diagram"))[0]);
-    assert.ok(diagrams[theme] === diagrams.usual, `${theme}: Muddle Junction's diagram isn't as usual`);
+    await expectBoardAsUsual(tab, theme, "Muddle Junction");
+    await expectStarsAsLabeled(tab, `${theme}, the main line`, 12);
+    assert.deepEqual(await shapes(tab, ".key .dot"), ["solid", "hollow"], `${theme}: So far and Forecast`);
+
+    // The list's chosen special is on another color, and so is the one that the keys are on.
+    const stars = { "Special No. 1": 1, "Special No. 2": 2, "Special No. 3": 3 };
+    await tab.run((stars) => localStorage.setItem("progress", JSON.stringify({ stars })), stars);
+    await tab.visit("/", media);
+    await tab.click("[role=tab]:nth-of-type(2)");
+    for (const option of [2, 1]) {
+      await tab.click(".specials-map > button");
+      await tab.press("ArrowUp");
+      await expectStarsAsLabeled(tab, `${theme}, the specials`, 5);
+      await tab.click(`[role=option]:nth-of-type(${option})`);
+    }
   }
 });

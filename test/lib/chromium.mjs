@@ -38,10 +38,10 @@ export async function withChromium(flags, check) {
   const server = createServer(serve).listen(0, "127.0.0.1");
   const profile = await mkdtemp(join(tmpdir(), "steam-rings-"));
 
-  // Chromium can't have a sandbox of its own as root. It only ever loads this site.
-  const sandbox = process.getuid() === 0 ? ["--no-sandbox"] : [];
+  // This is the setting that Stet's own page tests go by.
+  const sandbox = process.env.STET_NO_BROWSER_SANDBOX === "1" ? ["--no-sandbox"] : [];
   const chromium = spawn(
-    process.env.CHROME_PATH ?? "chromium",
+    process.env.CHROME ?? process.env.CHROME_PATH ?? "chromium",
     ["--headless", "--remote-debugging-pipe", `--user-data-dir=${profile}`, ...sandbox, ...flags],
     { stdio: ["ignore", "ignore", "ignore", "pipe", "pipe"] },
   );
@@ -89,7 +89,10 @@ class Tab {
 
   // Waits until the page has drawn what was just done.
   async settle() {
-    await this.run(async () => { for (let i = 0; i < 3; i++) await new Promise(requestAnimationFrame); });
+    await this.run(async () => {
+      for (let frame = 0; frame < 3; frame++) await new Promise(requestAnimationFrame);
+      await Promise.allSettled(document.getAnimations().map((animation) => animation.finished));
+    });
   }
 
   // The whole page fits the window, and its scenery keeps still, so two pictures can be compared.
@@ -118,6 +121,11 @@ class Tab {
   async click(selector) {
     const [box] = await this.boxes(selector);
     await this.clickAt(box.x + box.width / 2, box.y + box.height / 2);
+  }
+
+  async press(key) {
+    for (const type of ["keyDown", "keyUp"]) await this.send("Input.dispatchKeyEvent", { type, key });
+    await this.settle();
   }
 
   // Puffs at Coupling Halt, which shows spaces -2 to 22.
