@@ -4,8 +4,8 @@ A puzzle on a 2D canvas. Steam rings hop out of a tunnel, and long trains of the
 
 The page is written in Stet, whose pages are experimental. It has only been tried in Chromium.
 
-    stet run --watch    # serves the page, and needs Node 22.15 or later
-    stet test           # the page tests need Chromium
+    stet run --watch     # serves the page, and needs Node 22.15 or later
+    stet test --scripts  # the page tests, and the scripts in test/, need Chromium
     stet prove
 
 ## Playing
@@ -16,6 +16,7 @@ The page is written in Stet, whose pages are experimental. It has only been trie
 - A hint says when to puff, and a second says where. It looks three puffs ahead. Once you've made the puff that it gave, or one as good, it goes on to the next. `?` lists the keys.
 - In the sky, Enter acts on the space that the mouse or the arrow keys are on. If the mouse has left, or is on the tunnel, that's this turn's puff, or else space 1.
 - On an upright touch phone from 320 by 568 up, the page doesn't scroll sideways, and every button of the bar is in sight and at least 44 pixels each way.
+- An earned star is solid, and an unearned one is hollow. In a contrast theme, the sky, the diagram and its key keep their usual colors, and the rest of the page takes the theme's.
 
 On the open line, and nowhere else, **Start from here** makes the present turn into turn 0.
 
@@ -131,6 +132,7 @@ The proofs stop at those rules. The rest is **only tested**:
 - Where a tab, a link or a reload leads, and which specials are listed. That a reload stays put after Back has woken an earlier page was only tried by hand.
 - That the bar of buttons doesn't cover Next puzzle or Tracks when they take the focus, and that Clear plan can be pressed without scrolling on a phone of 390 by 800, on each kind of level.
 - That the bar fits a touch phone, at fourteen widths from 320 to 767, with its longest words, a Run, a result or a toast showing. The phones are emulated.
+- That every star can be read by its shape, and that the diagram and its key are the same picture as usual, in a light and a dark contrast theme. test/contrast.mjs emulates those.
 - That trains come out of collisions whole but displaced, on examples.
 
 Tests check which notes are chosen for a hop, but not that they're played, and nobody has listened to them.
@@ -145,5 +147,7 @@ Tests check which notes are chosen for a hop, but not that they're played, and n
 | Drawing | paint, columns, stage, landscape, town, engine, steam, sheet |
 | Views | app, scene, diagram, heading, controls, arrival, workshop, help |
 | The page tests' helpers | player (steps), reader (pixels), plain (the model's rules) |
+
+The scripts in test/ look at the built page, for what a page test's tab can't imitate. test/lib/chromium.mjs drives the browser for them.
 
 It uses Stet's look, icons, tabs, menus, dialog, toasts, tooltips, shortcuts and extra/undo. The map of stations is plain buttons and not tabs, since an arrow key on a tab would leave the puzzle, and lose its Undo. extra/zoomable is left out, since it pans on a drag, and here a drag moves the puff.

@@ -197,7 +197,7 @@ button.primary { background: var(--gold); color: #241a05; font-weight: 650 }
 .specials-map { display: flex; flex-wrap: wrap; align-items: center; gap: 0.25rem 0.5rem }
 
 .stars {
-  color: #45456f;
+  color: var(--muted-foreground);
   white-space: nowrap;
 
   i { font-style: normal }
@@ -246,4 +246,14 @@ button.primary { background: var(--gold); color: #241a05; font-weight: 650 }
   p { margin-block: 0 0.75rem }
   b { color: var(--gold) }
   dl { margin-block: 0 1rem }
+}
+
+@media (forced-colors: active) {
+  /* The diagram is painted for the board's dark ground, and its key has to match it. */
+  .board { forced-color-adjust: none }
+  .arrival { forced-color-adjust: auto }
+
+  /* The look leaves what's chosen in the page's own colors, which may not show on the theme's. */
+  .stars, .stars .earned { color: inherit }
+  .line-map [aria-current="step"] { background: Highlight }
 }

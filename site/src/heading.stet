@@ -86,6 +86,8 @@ pub view SpecialsMap() {
 
 pub view Stars(count: Int) {
   <span class="stars" role="img" aria-label="{count} of 3 stars">
-    for star in 1..=3 { <i class.earned={star <= count}>"★"</i> }
+    for star in 1..=3 {
+      if star <= count { <i class="earned">"★"</i> } else { <i>"☆"</i> }
+    }
   </span>
 }
