@@ -44,6 +44,20 @@ test "a hint doesn't send a player back who is making the setter's own moves" {
   expect report(tab)[1] == "This takes over 3 puffs, which is further than a hint can see."
 }
 
+// The setter's own first moves, with four still to find.
+test "a hint that can't see far enough leaves the plan alone, and goes on from it once it can" {
+  tab = open_game("/?puzzle=_0.1.1.5.2.9.3.13.4.17.5.21_7")
+  box = tab.bounding_box(css("#diagram"))
+  board = Board { tab, first: -2, last: 52, last_turn: 7, width: box.width, height: box.height }
+  board.puff(1)
+  board.click_diagram(1, 5)
+  tab.click("Hint")
+  expect report(tab)[1] == "This takes over 3 puffs, which is further than a hint can see."
+  board.click_diagram(2, 9)
+  for _ in 0..2 { tab.click("Hint") }
+  expect report(tab)[1] == "On turn 3, click space 13."
+}
+
 test "a ring that drifts out of the picture is still counted" {
   tab = open_game()
   puff(tab, 22)
