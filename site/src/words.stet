@@ -161,9 +161,22 @@ const let_them_run = "Touch nothing more, and let them run."
 const clear_first = "Clear the plan. "
 const go_back = "No {most_puffs} puffs can save this. Go back a turn or two."
 
+spec fn says_what_to_do(advice: Str) -> Bool {
+  advice.starts_with("Touch nothing more")
+    or advice.starts_with("Take this puff back")
+    or advice.starts_with("Look closely at turn ")
+    or advice.starts_with("On turn ")
+    or advice.ends_with("Go back a turn or two.")
+}
+
 // A first hint only says when to puff. A full one says where, too.
 pub fn hint(game: Game, par: Int, is_full: Bool) -> Text {
   claim if game.arrival() is not none { result == "Touch nothing more, and let them run." }
+
+  // A player is never told to clear the plan, and then left with nothing in its place.
+  claim if result.starts_with("Clear the plan") {
+    result.strip_prefix("Clear the plan. ") is some(rest) and says_what_to_do(rest)
+  }
 
   // A player who can still win at par is never sent back.
   claim every won: Game {
