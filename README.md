@@ -33,7 +33,7 @@ You can plan ahead, on any puzzle and on the open line.
 - Going back, by any means but Undo, keeps the later puffs as bookings. **Clear plan** removes every booking, and leaves this turn's puff. It's in the bar, so it stays in sight, even on a phone. Start over, the presets and Shuffle remove the bookings too. Each click, slide or clearing is one step to Undo.
 - The forecast and "On course!" include the bookings, and the other sentences describe the rings just after the last puff that will be made. **Puffs** counts those made, which the stars go by, and **Booked** those still to be made.
 - The line under the sentence names the puff that you chose last, and a phone's two arrows nudge it. Once it's gone or passed, they go back to this turn's.
-- Off course, a hint gives the next puff after the last booking, if up to three more would then win and it sees no shorter win. Otherwise it says "Clear the plan.", and then what it would say with none booked.
+- Off course, a hint gives the next puff after the last booking, if up to three more would then win and it sees no shorter win. Otherwise it says "Clear the plan.", and then what it would say with none booked. But if that's "This takes over 3 puffs, which is further than a hint can see.", it says just that, and doesn't judge the plan. So on a long puzzle a hint can't tell a right plan from a wrong one, until three more puffs would win.
 - Make a puzzle uses only the turns played, and its link gives no booking away.
 
 The browser keeps your best stars, whether sound is on, and a game with its bookings for each station, special and friend's puzzle, and for the open line. It doesn't keep Undo.
@@ -110,6 +110,7 @@ These are **proved**, in site/src/row.stet, game.stet, planner.stet, words.stet,
 - The search behind hints and par finds a win with the fewest puffs, from the start of the turn and with nothing booked. If it finds none, every win takes more than three.
 - When the trains are on course, a hint says to touch nothing more.
 - A hint never says to go back while the game can still be won at par.
+- A hint only says "Clear the plan." when it goes on to say what to do instead: which turn to puff on, to take a puff back, to let the rings run, or to go back.
 
 *How a hint picks its puff*
 

@@ -160,6 +160,7 @@ fn puff_after_bookings(game: Game, rival: Plan?) -> Move? {
 const let_them_run = "Touch nothing more, and let them run."
 const clear_first = "Clear the plan. "
 const go_back = "No {most_puffs} puffs can save this. Go back a turn or two."
+const too_far = "This takes over {most_puffs} puffs, which is further than a hint can see."
 
 spec fn says_what_to_do(advice: Str) -> Bool {
   advice.starts_with("Touch nothing more")
@@ -193,12 +194,15 @@ pub fn hint(game: Game, par: Int, is_full: Bool) -> Text {
   plan = plan_ahead(cleared)
   if puff_after_bookings(game, rival: plan) is some(move) { return point_out(move, is_full) }
   advice = hint_from(cleared, plan, par, is_full)
-  if game.bookings().is_empty() { advice } else { clear_first + advice }
+
+  // A hint that can't see far enough can't tell whether the plan is wrong.
+  if game.bookings().is_empty() or advice == too_far { advice } else { clear_first + advice }
 }
 
 // The hint for a game with nothing booked.
 fn hint_from(game: Game, found: Plan?, par: Int, is_full: Bool) -> Text {
-  claim not result.starts_with(clear_first)
+  claim not result.starts_with("Clear the plan")
+  claim result == too_far or says_what_to_do(result)
   claim if result == go_back { found is none and dead_end(game, par) == go_back }
 
   if game.arrival() is not none { return let_them_run }
@@ -225,9 +229,5 @@ fn point_out(move: Move, is_full: Bool) -> Text {
 fn dead_end(game: Game, par: Int) -> Text {
   puffs_left = par - game.past.count(turn => turn.puff is not none)
   turns_left = game.puzzle.last_turn - game.turn()
-  if min(puffs_left, turns_left) > most_puffs {
-    return "This takes over {most_puffs} puffs, which is further than a hint can see."
-  }
-
-  go_back
+  if min(puffs_left, turns_left) > most_puffs { too_far } else { go_back }
 }

@@ -31,13 +31,13 @@ test "a player who does just what the hints say wins at par, whatever puff they 
 test "a game isn't called lost if three puffs after the chosen one would win it" {
   var game =
     Game(Puzzle { start: Row([]), chimneys: Row([5, 13, 22, 31]), length: 32, last_turn: 5 })
-  too_far = "This takes over 3 puffs, which is further than a hint can see."
+  admission = "This takes over 3 puffs, which is further than a hint can see."
   game = game.hopped()
-  expect hint(game, par: 4, is_full: true) == too_far
+  expect hint(game, par: 4, is_full: true) == admission
   game.set_puff(1)
   expect hint(game, par: 4, is_full: true) == "On turn 2, click space 10."
   game.set_puff(32)
-  expect hint(game, par: 4, is_full: true) == too_far
+  expect hint(game, par: 4, is_full: true) == admission
 }
 
 test "a player is sent back once a long puzzle's par, or its turns, have run short" {
@@ -116,5 +116,13 @@ test "bookings let a hint see the end of a long puzzle" {
   expect hint(planned(long, [(0, 1), (1, 10)]), par: 5, is_full: true)
     == "On turn 2, click space 20."
   expect hint(planned(long, [(1, 10)]), par: 5, is_full: true)
-    == "Clear the plan. This takes over 3 puffs, which is further than a hint can see."
+    == "This takes over 3 puffs, which is further than a hint can see."
+}
+
+test "on a long puzzle, a hint still says to clear the plan when it has something else to say" {
+  long = Puzzle { start: Row([]), chimneys: Row([6, 14, 23, 32, 41]), length: 42, last_turn: 5 }
+  expect hint(planned(long, [(0, 1), (1, 10), (4, 2)]).at(1), par: 5, is_full: true)
+    == "Clear the plan. On turn 2, click space 20."
+  expect hint(planned(long, [(4, 2)]).at(2), par: 5, is_full: true)
+    == "Clear the plan. No 3 puffs can save this. Go back a turn or two."
 }
