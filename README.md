@@ -17,6 +17,7 @@ The page is written in Stet, whose pages are experimental. It has only been trie
 - In the sky, Enter acts on the space that the mouse or the arrow keys are on. If the mouse has left, or is on the tunnel, that's this turn's puff, or else space 1.
 - On an upright touch phone from 320 by 568 up, the page doesn't scroll sideways, and every button of the bar is in sight and at least 44 pixels each way.
 - An earned star is solid, and an unearned one is hollow. In a contrast theme, the sky, the diagram and its key keep their usual colors, and the rest of the page takes the theme's.
+- After the browser resets its graphics, the sky and the diagram come back by themselves.
 
 On the open line, and nowhere else, **Start from here** makes the present turn into turn 0.
 
@@ -134,6 +135,7 @@ The proofs stop at those rules. The rest is **only tested**:
 - That the bar of buttons doesn't cover Next puzzle or Tracks when they take the focus, and that Clear plan can be pressed without scrolling on a phone of 390 by 800, on each kind of level.
 - That the bar fits a touch phone, at fourteen widths from 320 to 767, with its longest words, a Run, a result or a toast showing. The phones are emulated.
 - That every star can be read by its shape, and that the diagram and its key are the same picture as usual, in a light and a dark contrast theme. test/contrast.mjs emulates those.
+- That each canvas is as it was after a reset of the graphics. test/graphics_reset.mjs restarts Chromium's GPU process.
 - That trains come out of collisions whole but displaced, on examples.
 
 Tests check which notes are chosen for a hop, but not that they're played, and nobody has listened to them.

@@ -15,9 +15,12 @@ data Press { pointer: Int, turn: Int, space: Int?, is_slide: Bool = false }
 
 var press: Press? = none
 
+// What's on the canvas. That's none at first, and after the browser has reset its graphics.
+var drawn: Sheet? = none
+
 fn keep_drawn(canvas: HTMLCanvasElement) {
   pen = canvas.get_context("2d") else return
-  var drawn: Sheet? = none
+  canvas.on_contextrestored(_ => @drawn = none)
   loop {
     _ = await Window.next_frame()
     latest = Sheet {
@@ -29,8 +32,9 @@ fn keep_drawn(canvas: HTMLCanvasElement) {
       shows_tracks: @shows_tracks,
     }
 
-    if drawn != latest { latest.draw(pen) }
-    drawn = latest
+    if @drawn == latest { continue }
+    latest.draw(pen)
+    @drawn = latest
   }
 }
 
