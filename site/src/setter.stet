@@ -12,6 +12,11 @@ pub table Unsuitable | reason: Str {
 
 // The chimneys go where the rings last landed.
 pub fn set_level(played: Game, name: Str, brief: Str) -> Level {
+  // Any other reason would send the player on with a start that no play can mend.
+  spec is_hopeless = any ring in played.puzzle.start.rings { ring > played.puzzle.length }
+  claim is_hopeless
+    == (fails Unsuitable(why) and why.reason.starts_with("This start has a ring past the edge"))
+
   chimneys = played.now.landed
   if played.turn() == 0 { fail Unsuitable.too_easy }
   if chimneys.rings.is_empty() { fail Unsuitable.no_rings }
@@ -24,4 +29,15 @@ pub fn set_level(played: Game, name: Str, brief: Str) -> Level {
   par = best_plan(Game(puzzle))?.size else puffs_played
   if par == 0 { fail Unsuitable.too_easy }
   Level { name, brief, par, puzzle, line: none }
+}
+
+// A start that's given up on really can't make a puzzle: whatever is played, every turn has a ring
+// past the edge.
+pub proof fn no_way_back_into_sight(game: Game, turn: Size) {
+  require turn <= game.turn()
+  require any ring in game.puzzle.start.rings { ring > game.puzzle.length }
+  claim any ring in game.on_turn(turn).landed.rings { ring > game.puzzle.length }
+  decreases turn
+
+  if turn > 0 { no_way_back_into_sight(game, turn - 1) }
 }
