@@ -49,7 +49,7 @@ Where the brief is silent, these were chosen:
 
 - You win when a *hop* leaves a ring over every chimney and none anywhere else, on or before the puzzle's last turn.
 - The row has no ends. Rings in the tunnel, or past the right edge, still count and hop, but can't be touched.
-- A ring that's past the edge when you start from here stays in the game, so no puzzle can be made from that start. Undo, a preset or Shuffle is the way out.
+- A ring that's past the edge when you start from here stays in the game, so no puzzle can be made from that start. Make a puzzle says so, on any turn and ahead of any other reason. Undo, a preset or Shuffle is the way out.
 - Undoing or redoing Start from here sends the nudges back to this turn's puff too.
 - A friend's puzzle is on none of the lines, so no tab is selected while it shows.
 - An idle booking can't be slid or nudged, since that would book it anew. A press that slides off it leaves it where it was.
@@ -60,7 +60,7 @@ Where the brief is silent, these were chosen:
 
 ## The rules, and how they're checked
 
-These are **proved**, in site/src/row.stet, game.stet, planner.stet, words.stet, kept.stet, open_line.stet and progress.stet, for every call that returns. (A space's number would overflow near 2^63, which no puzzle, link or amount of play can approach.)
+These are **proved**, in site/src/row.stet, game.stet, planner.stet, words.stet, setter.stet, kept.stet, open_line.stet and progress.stet, for every call that returns. (A space's number would overflow near 2^63, which no puzzle, link or amount of play can approach.)
 
 *The rings*
 
@@ -92,6 +92,7 @@ These are **proved**, in site/src/row.stet, game.stet, planner.stet, words.stet,
 - It gives turn 0, with no puff made, and the rings stay where they are and become the start. Each booking keeps its space and moves up by the turns that were played, and no other appears.
 - With no chimneys, as on the open line, every row of the forecast moves up as it was, and there's a whole game's turns to play.
 - It always changes the game, except on turn 0 with no puff.
+- A puzzle is refused for its start just when that has a ring past the edge, and then for no other reason. Whatever is played from such a start, every turn has a ring past the edge. That the button shows the reason is only tested.
 
 *The forecast*
 

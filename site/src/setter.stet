@@ -5,6 +5,7 @@ import ./planner { best_plan }
 import ./stations { Level }
 
 pub table Unsuitable | reason: Str {
+  starts_past_edge   | "This start has a ring past the edge, so it can't make a puzzle. Undo if you can, or choose a preset or Shuffle."
   too_easy           | "Puff a ring and hop first. A puzzle shouldn't solve itself."
   no_rings           | "There are no rings to put chimneys under."
   out_of_sight       | "Pick a turn when every ring is out of the tunnel, and still in sight."
@@ -16,6 +17,10 @@ pub fn set_level(played: Game, name: Str, brief: Str) -> Level {
   spec is_hopeless = any ring in played.puzzle.start.rings { ring > played.puzzle.length }
   claim is_hopeless
     == (fails Unsuitable(why) and why.reason.starts_with("This start has a ring past the edge"))
+
+  if played.puzzle.start.rings.any(ring => ring > played.puzzle.length) {
+    fail Unsuitable.starts_past_edge
+  }
 
   chimneys = played.now.landed
   if played.turn() == 0 { fail Unsuitable.too_easy }
