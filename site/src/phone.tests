@@ -115,7 +115,7 @@ test "on an upright phone of any width, the bar is usable however crowded the pa
   tab = open_phone("/", 320, 568).tab
   crowd_the_page(tab, crowd)
 
-  // These include each side of every width at which the style sheet changes the layout.
+  // These include each side of 360 and 408, where the style sheet changes the row of buttons.
   for width in [320, 340, 359, 360, 375, 390, 407, 408, 430, 480, 560, 640, 700, 767] {
     height = max(width, 568)
     tab.resize(width, height)
