@@ -1,6 +1,6 @@
 import test_tabs { BrowserTab, css, open_blank_tab, wait }
+import ./board { Board }
 import ./player { figures, open_game, puff, report }
-import ./reader { Board }
 
 with test_tabs
 
@@ -47,8 +47,7 @@ test "a hint doesn't send a player back who is making the setter's own moves" {
 // The setter's own first moves, with four still to find.
 test "a hint that can't see far enough leaves the plan alone, and goes on from it once it can" {
   tab = open_game("/?puzzle=_0.1.1.5.2.9.3.13.4.17.5.21_7")
-  box = tab.bounding_box(css("#diagram"))
-  board = Board { tab, first: -2, last: 52, last_turn: 7, width: box.width, height: box.height }
+  board = Board(tab, :seven_turn_link)
   board.puff(1)
   board.click_diagram(1, 5)
   tab.click("Hint")
@@ -151,8 +150,7 @@ test "on a phone, Clear plan is in sight while a hint says to press it" {
   tab = open_phone("/", has_touch_screen: each(true, false))
   tab.click("The Night Mail, 0 stars")
   expect not tab.is_visible("Start from here")
-  box = tab.bounding_box(css("#diagram"))
-  board = Board { tab, first: -4, last: 32, last_turn: 7, width: box.width, height: box.height }
+  board = Board(tab, :night_mail)
   board.click_diagram(1, 10)
   expect report(tab)[1] == "Booked: add a ring at 10 on turn 1."
   clear_plan_without_scrolling(tab)

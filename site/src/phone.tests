@@ -1,7 +1,7 @@
 // That the page fits an upright phone with a touch screen, which makes its buttons larger.
 import test_tabs { BoundingBox, BrowserTab, css, open_blank_tab, wait }
+import ./board { Board }
 import ./player { report, title }
-import ./reader { Board }
 
 with test_tabs
 
@@ -42,8 +42,7 @@ test "on a small phone, the whole bar is in sight on every kind of level, and so
     phone.expect_fit()
   }
 
-  box = tab.bounding_box(css("#diagram"))
-  board = Board { tab, first: -2, last: 22, last_turn: 5, width: box.width, height: box.height }
+  board = Board(tab, :coupling_halt)
   board.click_diagram(1, 10)
   tab.tap("Hint")
   expect report(tab)[1] == "Clear the plan. Look closely at turn 0. Ask again to learn where."
@@ -87,9 +86,7 @@ fn crowd_the_page(tab: BrowserTab, crowd: Crowd) {
   match crowd {
     :longest_words => {
       tab.click("Little Uncoupling, 0 stars")
-      box = tab.bounding_box(css("#diagram"))
-      board = Board { tab, first: -2, last: 22, last_turn: 5, width: box.width, height: box.height }
-      for (turn, space) in [(0, 22), (3, 12), (4, 16)] { board.click_diagram(turn, space) }
+      Board(tab, :little_uncoupling).book([(0, 22), (3, 12), (4, 16)])
       tab.click("Hint")
       expect report(tab)[0] == "The right number of rings (1 out of sight), but not on course."
     }

@@ -1,15 +1,15 @@
 // Plays Overtaking Cross through the page, beside a plain model of the rules in README.md.
 import random { Rng }
 import test_tabs { css, role }
+import ./board { open_station }
 import ./plain
 import ./player { report }
-import ./reader { open_board }
+import ./reader
 
 with test_tabs
 
 const start: List<Int> = [-2, -1, 0]
 const chimneys: List<Int> = [14, 21, 22, 23]
-const last_space = 24
 const last_turn = 7
 
 // A game is just the puff of each turn so far, with this turn's last, and the bookings by turn.
@@ -133,7 +133,7 @@ fn random_step(edit rng: Rng) -> Step {
 }
 
 fn check_play(steps: [Step]) {
-  board = open_board("Overtaking Cross", first: -2, last: last_space, last_turn)
+  board = open_station(:overtaking_cross)
   tab = board.tab
   var model = Model {}, undone = List<Model>(), done = List<Model>(), stars = 0
   for step in steps {
@@ -145,7 +145,7 @@ fn check_play(steps: [Step]) {
       }
       :slide(spots) => {
         path = spots.map(spot => spot.space)
-        board.slide(path)
+        board.slide_in_sky(path)
         model.slide(path)
       }
       :hop => {
@@ -207,12 +207,12 @@ fn check_play(steps: [Step]) {
 
   // Pixels are slow to read, so the canvases are only read at the end.
   rows = model.rows()
-  expect board.sky() == board.line_of(rows[model.turn()], is_solid: true)
-  for turn, line in board.rings() {
-    expect line == board.line_of(rows.get(turn) else [], is_solid: turn <= model.turn())
+  expect reader.sky(board) == reader.line_of(board, rows[model.turn()], is_solid: true)
+  for turn, line in reader.rings(board) {
+    expect line == reader.line_of(board, rows.get(turn) else [], is_solid: turn <= model.turn())
   }
 
-  expect board.bookings() == model.booking_marks()
+  expect reader.bookings(board) == model.booking_marks()
 }
 
 // A session takes seconds, so there are a few long ones, and not the hundreds that a parameter

@@ -1,14 +1,15 @@
 import test_tabs { css, wait }
+import ./board { Board, open_sorting, open_station }
 import ./plain
 import ./player { report }
-import ./reader { Board, open_board, open_line_board, symbol }
+import ./reader { symbol }
 
 with test_tabs
 
 // Three hops into Muddle Junction, whose trains of 3, 2 and 1 start with the longest in the tunnel.
 // A ring was added at 23 on turn 0, and the one at 6 was dispersed on turn 1.
 fn muddle() -> Board {
-  board = open_board("Muddle Junction", first: -2, last: 28, last_turn: 7)
+  board = open_station(:muddle_junction)
   board.puff(23)
   board.tab.click("Hop")
   board.puff(6)
@@ -20,7 +21,7 @@ fn muddle() -> Board {
 test "every ring of a collision is drawn, from the tunnel to the last space" {
   set_time_limit(120s)
   board = muddle()
-  expect board.rings() == [
+  expect reader.rings(board) == [
     "333...22.....1...........1.....",
     "...333...1....1...........1....",
     "......333.1....1...........1...",
@@ -34,9 +35,9 @@ test "every ring of a collision is drawn, from the tunnel to the last space" {
 
 test "a train that's partly out of sight keeps its color, and the longest trains share one" {
   set_time_limit(120s)
-  board = open_board("Picket Fence", first: -3, last: 26, last_turn: 8)
+  board = open_station(:picket_fence)
   board.puff(2)
-  expect board.rings()[..5] == [
+  expect reader.rings(board)[..5] == [
     "666666..22....................",
     "......bb..ffffff..............",
     "........bb......ffffff........",
@@ -49,7 +50,7 @@ test "each puff is marked on its own turn, as added or as dispersed" {
   set_time_limit(120s)
   board = muddle()
   board.puff(11)
-  expect board.marks() == [
+  expect reader.marks(board) == [
     ".........................+.....",
     "........-......................",
     "...............................",
@@ -61,12 +62,12 @@ test "each puff is marked on its own turn, as added or as dispersed" {
   ]
 }
 
-// What `Board.ribbons_at` should see, when a row's rings are this many thirds through their hop. A
+// What `reader.ribbons_at` should see, when a row's rings are this many thirds through their hop. A
 // ribbon is a little narrower than a space, so it covers three characters.
 fn ribbons_of(board: Board, rings: [Int], thirds: Int, is_past: Bool) -> Text {
   landings = plain.hop(rings)
   var line = ""
-  for third in 3 * board.first..=3 * board.last {
+  for third in 3 * board.layout.first..=3 * board.layout.last {
     var length = 0
     for index, ring in rings {
       middle = 3 * ring + thirds * (landings[index] - ring)
@@ -96,7 +97,7 @@ test "each ribbon leads from a ring to its own landing, in its train's color" {
   for turn, rings in rows {
     // The present turn's row is tinted, so its ribbons are read further down.
     thirds = if turn == 3 { 2 } else { 1 }
-    expect board.ribbons_at(F64(turn) + F64(thirds) / 3.0)
+    expect reader.ribbons_at(board, F64(turn) + F64(thirds) / 3.0)
       == ribbons_of(board, rings, thirds, is_past: turn < 3)
   }
 }
@@ -104,11 +105,11 @@ test "each ribbon leads from a ring to its own landing, in its train's color" {
 test "the tracks lead back through a collision and into the tunnel, whatever has been played" {
   set_time_limit(120s)
   board = muddle()
-  expect board.tracks() == List.filled(8, "")
+  expect reader.tracks(board) == List.filled(8, "")
   board.tab.click("Tracks")
 
   // On turn 0, two rings of the longest train would be deeper in the tunnel than is drawn.
-  expect board.tracks() == [
+  expect reader.tracks(board) == [
     "-2--2 4-5 8-9",
     "-1-1 6-7 10-11",
     "2-4 8-9 12-13",
@@ -122,14 +123,14 @@ test "the tracks lead back through a collision and into the tunnel, whatever has
 
 test "an early arrival is announced and outlined on its own turn, and then happens on it" {
   set_time_limit(120s)
-  board = open_board("Shunter's End", first: -2, last: 28, last_turn: 7)
+  board = open_station(:shunters_end)
   board.puff(1)
   board.tab.click("Hop")
   board.tab.click("Hop")
-  expect board.arrivals() == List.filled(8, "") and board.tab.count(css(".report.good")) == 0
+  expect reader.arrivals(board) == List.filled(8, "") and board.tab.count(css(".report.good")) == 0
 
   board.puff(10)
-  expect board.rings()[2..] == [
+  expect reader.rings(board)[2..] == [
     "........22...333...............",
     "..........bb....ccc............",
     "............bb.....ccc.........",
@@ -141,7 +142,7 @@ test "an early arrival is announced and outlined on its own turn, and then happe
   for _ in 2..6 {
     expect report(board.tab)[0] == "On course! The trains arrive on turn 6."
     expect board.tab.count(css(".report.good")) == 1
-    expect board.arrivals() == ["", "", "", "", "", "", "14-15 23-25", ""]
+    expect reader.arrivals(board) == ["", "", "", "", "", "", "14-15 23-25", ""]
     board.tab.click("Hop")
   }
 
@@ -150,13 +151,13 @@ test "an early arrival is announced and outlined on its own turn, and then happe
 
 test "the scene shows each row of a collision as the forecast drew it" {
   set_time_limit(120s)
-  board = open_board("Muddle Junction", first: -2, last: 28, last_turn: 7)
+  board = open_station(:muddle_junction)
   board.puff(21)
-  forecast = board.rings()
+  forecast = reader.rings(board)
   var rings: List<Int> = [-2, -1, 0, 4, 5, 11, 21]
   for turn in 0..=7 {
-    expect forecast[turn] == board.line_of(rings, is_solid: turn == 0)
-    expect board.sky() == board.line_of(rings, is_solid: true)
+    expect forecast[turn] == reader.line_of(board, rings, is_solid: turn == 0)
+    expect reader.sky(board) == reader.line_of(board, rings, is_solid: true)
     board.tab.press("h")
     rings = plain.hop(rings)
   }
@@ -164,7 +165,7 @@ test "the scene shows each row of a collision as the forecast drew it" {
 
 test "the chimneys' columns are gold" {
   set_time_limit(120s)
-  expect muddle().gold_columns() == [14, 15, 18, 19, 25, 26, 27]
+  expect reader.gold_columns(muddle()) == [14, 15, 18, 19, 25, 26, 27]
 }
 
 test "in a collision, the rings are seen to land one at a time, from the rear" {
@@ -178,8 +179,9 @@ test "in a collision, the rings are seen to land one at a time, from the rear" {
   var landed = List<Int>()
   for _ in 0..30 {
     wait(33ms)
-    fresh =
-      [8, 12, 13, 15, 16, 27].filter(space => not landed.has(space) and board.has_ring_at(space))
+    fresh = [8, 12, 13, 15, 16, 27].filter(
+      space => not landed.has(space) and reader.has_ring_at(board, space)
+    )
     expect fresh.size <= 1
     landed += fresh
   }
@@ -189,25 +191,25 @@ test "in a collision, the rings are seen to land one at a time, from the rear" {
 
 test "the open line is drawn to its last turn, on a desktop and on a phone" {
   set_time_limit(120s)
-  board = open_line_board("Sorting", width: each(1280, 360))
+  board = open_sorting(width: each(1280, 360))
   for _ in 0..2 { board.tab.click("Hop") }
   var rings: List<Int> = [-6, -5, -4, -3, 1, 2, 3, 8, 9, 14]
   for turn in 0..=14 {
-    expect board.small_rings(turn) == board.line_of(rings, is_solid: turn <= 2)
+    expect reader.small_rings(board, turn) == reader.line_of(board, rings, is_solid: turn <= 2)
     rings = plain.hop(rings)
   }
 }
 
 test "the margins' numbers gain their second digit at space 10 and at turn 10" {
   set_time_limit(120s)
-  wide = open_board("Coupling Halt", first: -2, last: 22, last_turn: 5)
+  wide = open_station(:coupling_halt)
   wait(400ms)
-  expect [0, 1, 9, 10, 22].map(space => wide.digits_over(space)) == [0, 1, 1, 2, 2]
+  expect [0, 1, 9, 10, 22].map(space => reader.digits_over(wide, space)) == [0, 1, 1, 2, 2]
   wide.tab.close()
 
   // Where the spaces are narrow, every fifth has a number.
-  narrow = open_line_board("Sorting", width: 1280)
+  narrow = open_sorting()
   wait(400ms)
-  expect [4, 5, 9, 10, 11, 50].map(space => narrow.digits_over(space)) == [0, 1, 0, 2, 0, 2]
-  expect [0, 9, 10, 14].map(turn => narrow.digits_beside(turn)) == [1, 1, 2, 2]
+  expect [4, 5, 9, 10, 11, 50].map(space => reader.digits_over(narrow, space)) == [0, 1, 0, 2, 0, 2]
+  expect [0, 9, 10, 14].map(turn => reader.digits_beside(narrow, turn)) == [1, 1, 2, 2]
 }

@@ -1,33 +1,34 @@
 // Starting the open line from its present turn, from a player's side.
 import random
 import test_tabs { BrowserTab, css, wait }
-import ./booking { book, empty_line, forecast }
+import ./board { Board, open_empty_line, open_sorting }
+import ./booking { forecast }
 import ./plain
 import ./player { figures, open_game, report, rings, run_to_end }
-import ./reader { Board, open_line_board }
+import ./reader
 
 with test_tabs
 
 const start_here = "Start from here"
 
 test "the present turn becomes turn 0, which Start over returns to" {
-  board = Board { ..open_line_board("Sorting", width: 1280), first: -2 }
-  tab = board.tab
+  tab = open_sorting().tab
   for button in ["Hop", "Hop", "Hop", start_here] { tab.click(button) }
+  board = Board(tab, :open_line)
   expect figures(tab) == ["0 of 14", "0", "0"] and rings(tab) == "4 to 6, 10 to 11, 15, 18 to 21"
   expect report(tab)[0] == "10 rings in 4 trains."
   expect forecast(board, 1) == "7 to 9, 12 to 13, 16, 22 to 25"
-  expect board.small_rings(0)
-    == board.line_of([4, 5, 6, 10, 11, 15, 18, 19, 20, 21], is_solid: true)
-  expect board.small_rings(1)
-    == board.line_of([7, 8, 9, 12, 13, 16, 22, 23, 24, 25], is_solid: false)
+  expect reader.small_rings(board, 0)
+    == reader.line_of(board, [4, 5, 6, 10, 11, 15, 18, 19, 20, 21], is_solid: true)
+  expect reader.small_rings(board, 1)
+    == reader.line_of(board, [7, 8, 9, 12, 13, 16, 22, 23, 24, 25], is_solid: false)
   for button in ["Hop", "Start over"] { tab.click(button) }
   expect figures(tab) == ["0 of 14", "0", "0"] and rings(tab) == "4 to 6, 10 to 11, 15, 18 to 21"
 }
 
 test "a start can be built a puff at a time, and a puzzle begins from it" {
   set_time_limit(120s)
-  board = empty_line()
+  board = open_empty_line()
   tab = board.tab
   for space in [3, 4, 5, 9] {
     expect tab.is_disabled(start_here)
@@ -49,10 +50,10 @@ test "a start can be built a puff at a time, and a puzzle begins from it" {
 
 test "the bookings move up with their rows, and it's one step to undo" {
   set_time_limit(120s)
-  board = empty_line()
+  board = open_empty_line()
   tab = board.tab
   board.puff(1)
-  book(board, [(2, 10), (5, 20)])
+  board.book([(2, 10), (5, 20)])
   for button in ["Hop", "Hop", start_here] { tab.click(button) }
   expect figures(tab) == ["0 of 14", "0", "1"] and rings(tab) == "3, 10"
   expect forecast(board, 3) == "6, 13, 20" and tab.is_disabled(start_here)
@@ -61,7 +62,7 @@ test "the bookings move up with their rows, and it's one step to undo" {
   // The button that had the focus is disabled now, and the keys still work.
   tab.press("ctrl+z")
   expect figures(tab) == ["2 of 14", "2", "1"] and forecast(board, 5) == "6, 13, 20"
-  expect board.small_rings(1) == board.line_of([2], is_solid: true)
+  expect reader.small_rings(board, 1) == reader.line_of(board, [2], is_solid: true)
   tab.click("Redo")
   expect figures(tab) == ["0 of 14", "0", "1"] and rings(tab) == "3, 10"
   expect tab.name_of(css("#diagram")) == started
@@ -72,7 +73,7 @@ test "the bookings move up with their rows, and it's one step to undo" {
 
 test "play can carry on past the last turn" {
   set_time_limit(120s)
-  board = empty_line()
+  board = open_empty_line()
   tab = board.tab
   board.puff(1)
   run_to_end(tab)
@@ -90,7 +91,7 @@ test "rings in the tunnel or past the edge are part of the start, even after a r
     (1, "-2 to 0, 4 to 7, 10 to 11, 15", "10 rings in 4 trains."),
     (14, "22, 30 to 31, 43 to 45, 62 to 65", "10 rings (4 out of sight) in 4 trains."),
   )
-  board = open_line_board("Sorting", width: 1280)
+  board = open_sorting()
   tab = board.tab
   board.click_number(turn)
   tab.click(start_here)
@@ -109,10 +110,11 @@ fn refusal(tab: BrowserTab) -> List<Text> {
 test "a start with a ring past the edge says that it can't make a puzzle, and how to get out" {
   set_time_limit(120s)
   past_the_edge = "This start has a ring past the edge, so it can't make a puzzle. Undo if you can, or choose a preset or Shuffle."
-  board = Board { ..open_line_board("Sorting", width: 1280), first: -2 }
-  tab = board.tab
-  board.click_number(14)
+  sorting = open_sorting()
+  tab = sorting.tab
+  sorting.click_number(14)
   tab.click(start_here)
+  board = Board(tab, :open_line)
   expect refusal(tab) == [past_the_edge]
   board.puff(10)
   tab.click("Hop")
@@ -128,7 +130,7 @@ test "a start with a ring past the edge says that it can't make a puzzle, and ho
 
 test "a ring that started in sight, and has left it since, still asks for another turn" {
   set_time_limit(120s)
-  board = empty_line()
+  board = open_empty_line()
   tab = board.tab
   board.puff(52)
   for button in [start_here, "Hop"] { tab.click(button) }
@@ -146,17 +148,17 @@ test "it stops a run" {
 
 test "the nudges go back to this turn's puff, and stay there if it's undone" {
   set_time_limit(120s)
-  board = empty_line(width: 700)
+  board = open_empty_line(width: 700)
   tab = board.tab
   unchosen = "Add or disperse one ring, or just hop."
 
   // There's a booking for turn 3 on both sides of the step, but not the same one.
-  book(board, [(5, 20), (3, 10)])
+  board.book([(5, 20), (3, 10)])
   for button in ["Hop", "Hop"] { tab.click(button) }
   expect report(tab)[1] == "Booked: add a ring at 10 on turn 3."
   tab.click(start_here)
   expect report(tab)[1] == unchosen and tab.is_disabled("Move the puff left")
-  book(board, [(3, 22)])
+  board.book([(3, 22)])
   tab.click("Undo")
   expect report(tab)[1] == "Booked: add a ring at 20 on turn 3."
   tab.click("Undo")
@@ -212,7 +214,7 @@ fn expect_shown(board: Board, model: Model) {
 test "the page agrees with a model as random games are started again, undone and reloaded" {
   set_time_limit(5m)
   var rng = random.new(each(0..2))
-  board = empty_line()
+  board = open_empty_line()
   tab = board.tab
   var model = Model { start: [] }
   for _ in 0..5 {
