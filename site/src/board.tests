@@ -104,6 +104,12 @@ fn Board.slide(self, canvas: Str, points: [(F64, F64)]) {
 // Clicks a space in the sky.
 pub fn Board.puff(self, space: Int) { @click("#scene", @x(space), sky_y) }
 
+pub fn Board.point_at_sky(self, space: Int) { @tab.point_at(css("#scene"), @x(space), sky_y) }
+
+pub fn Board.touch_sky(self, space: Int, finger: Int = 1) {
+  @tab.finger_down(css("#scene"), @x(space), sky_y, finger: finger)
+}
+
 pub fn Board.slide_in_sky(self, path: [Int]) {
   @slide("#scene", path.map(space => (@x(space), sky_y)))
 }

@@ -45,12 +45,20 @@ pub fn line_of(board: Board, rings: [Int], is_solid: Bool) -> Text {
   line
 }
 
+fn ring(board: Board, turn: Int, space: Int) -> Text {
+  rim = pixel(board, turn, space, 8.0, 0.0)
+  index = key_colors.find(rim) else return "."
+  symbol(index + 1, is_solid: pixel(board, turn, space, 3.5, 3.5) == rim)
+}
+
 pub fn rings(board: Board) -> List<Text> {
-  each_line(board, (turn, space) => {
-    rim = pixel(board, turn, space, 8.0, 0.0)
-    index = key_colors.find(rim) else return "."
-    symbol(index + 1, is_solid: pixel(board, turn, space, 3.5, 3.5) == rim)
-  })
+  each_line(board, (turn, space) => ring(board, turn, space))
+}
+
+// One line of `rings`, which is quicker to read.
+pub fn rings_on(board: Board, turn: Int) -> Text {
+  wait(400ms)
+  board.spaces().map(space => ring(board, turn, space)).join("")
 }
 
 // One turn's rings, where they're too small for their colors to be exact.

@@ -1,10 +1,43 @@
 import test_tabs { css, wait }
 import ./board { Board, open_sorting, open_station }
 import ./plain
-import ./player { report }
+import ./player { open_game, report }
 import ./reader { symbol }
 
 with test_tabs
+
+test "each hollow row of the forecast is where the rings then land, and it fills in" {
+  set_time_limit(120s)
+  board = Board(open_game(), :coupling_halt)
+  board.puff(4)
+  for turn in 1..=5 {
+    expected = [2 + 3 * turn, 3 + 3 * turn, 4 + 3 * turn]
+    expect reader.rings_on(board, turn) == reader.line_of(board, expected, is_solid: false)
+    board.tab.click("Hop")
+    expect reader.rings_on(board, turn) == reader.line_of(board, expected, is_solid: true)
+    expect player.rings(board.tab) == "{expected[0]} to {expected[2]}"
+  }
+}
+
+test "a puff changes the forecast and not the past, and pointing changes neither" {
+  board = Board(open_game(), :coupling_halt)
+  board.tab.click("Hop")
+  board.point_at_sky(6)
+  expect reader.rings_on(board, 2) == "........bb..............."
+  board.puff(8)
+  expect reader.rings_on(board, 0) == "....22..................."
+  expect reader.rings_on(board, 5) == "............a...bb......."
+  expect board.tab.name_of(css("#diagram"))
+    == "Diagram of every turn. Turn 2: 6 to 7, 9. Turn 3: 8, 10 to 11. Turn 4: 9, 12 to 13. Turn 5: 10, 14 to 15."
+}
+
+test "a winning puff shows in its own row, and the row where the trains arrive is outlined" {
+  board = Board(open_game(), :coupling_halt)
+  board.tab.click("Hop")
+  board.puff(6)
+  expect reader.rings_on(board, 1) == "......333................"
+  expect reader.arrivals(board) == ["", "", "", "", "", "16-18"]
+}
 
 // Three hops into Muddle Junction, whose trains of 3, 2 and 1 start with the longest in the tunnel.
 // A ring was added at 23 on turn 0, and the one at 6 was dispersed on turn 1.
