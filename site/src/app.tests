@@ -1,46 +1,48 @@
-import test_tabs { BrowserTab, TestColor, css, wait }
-import ./player { figures, open_game, pink, puff, report, rings, teal, x_of }
+import test_tabs { TestColor, css, wait }
+import ./board { Board }
+import ./player { figures, open_game, pink, report, rings, teal }
 
 with test_tabs
 
 // The spaces where the scene has the bottom of a ring in this color. The rings have to be still.
-fn painted(tab: BrowserTab, color: TestColor, level: F64 = 0.5) -> List<Int> {
+fn painted(board: Board, color: TestColor, level: F64 = 0.5) -> List<Int> {
   wait(400ms)
-  y = tab.bounding_box(css("#scene")).height * level
-  List
-    .filled_by(22, i => i + 1)
-    .filter(space => tab.color_at(css("#scene"), x_of(tab, space), y) == color)
+  y = board.tab.bounding_box(css("#scene")).height * level
+  board.spaces().filter(space => board.tab.color_at(css("#scene"), board.x(space), y) == color)
 }
 
 test "the scene draws each ring in its train's color, and lights the chimneys under them" {
   tab = open_game()
+  board = Board(tab, :coupling_halt)
   tab.set_reduced_motion(true)
-  expect painted(tab, teal) == [2, 3]
-  puff(tab, 4)
+  expect painted(board, teal) == [2, 3]
+  board.puff(4)
   tab.click("Hop")
-  puff(tab, 17)
-  expect painted(tab, pink) == [5, 6, 7]
-  expect painted(tab, TestColor { r: 208, g: 154, b: 74, a: 255 }, level: 0.575) == [16, 18]
+  board.puff(17)
+  expect painted(board, pink) == [5, 6, 7]
+  expect painted(board, TestColor { r: 208, g: 154, b: 74, a: 255 }, level: 0.575) == [16, 18]
 }
 
 test "a click adds or disperses a ring, and only one a turn" {
   tab = open_game()
-  puff(tab, 9)
+  board = Board(tab, :coupling_halt)
+  board.puff(9)
   expect rings(tab) == "2 to 3, 9"
   expect report(tab) == ["The right number of rings, but not on course.", "Added a ring at 9."]
-  puff(tab, 2)
+  board.puff(2)
   expect rings(tab) == "3"
   expect report(tab) == ["Not on course: 1 ring for 3 chimneys.", "Dispersed the ring at 2."]
-  puff(tab, 2)
-  puff(tab, 0)
+  board.puff(2)
+  board.puff(0)
   expect rings(tab) == "2 to 3"
 }
 
 test "a slide moves the puff, and is one step to undo" {
   tab = open_game()
-  tab.point_at(css("#scene"), x_of(tab, 9), 80.0)
+  board = Board(tab, :coupling_halt)
+  board.point_at_sky(9)
   tab.pointer_down()
-  for space in [7, 1, -1] { tab.point_at(css("#scene"), x_of(tab, space), 80.0) }
+  for space in [7, 1, -1] { board.point_at_sky(space) }
   tab.pointer_up()
   expect rings(tab) == "1 to 3"
   tab.click("Undo")
@@ -51,16 +53,18 @@ test "a slide moves the puff, and is one step to undo" {
 
 test "a puff that's been placed can be picked up and slid" {
   tab = open_game()
-  puff(tab, 9)
+  board = Board(tab, :coupling_halt)
+  board.puff(9)
   tab.pointer_down()
-  tab.point_at(css("#scene"), x_of(tab, 12), 80.0)
+  board.point_at_sky(12)
   tab.pointer_up()
   expect rings(tab) == "2 to 3, 12"
 }
 
 test "a touch that's interrupted changes nothing" {
   tab = open_game()
-  tab.finger_down(css("#scene"), x_of(tab, 9), 80.0)
+  board = Board(tab, :coupling_halt)
+  board.touch_sky(9)
   expect rings(tab) == "2 to 3, 9"
   tab.cancel_touch()
   expect rings(tab) == "2 to 3" and tab.is_disabled("Undo")
@@ -68,10 +72,11 @@ test "a touch that's interrupted changes nothing" {
 
 test "a hop in the middle of a slide ends it" {
   tab = open_game()
-  tab.point_at(css("#scene"), x_of(tab, 9), 80.0)
+  board = Board(tab, :coupling_halt)
+  board.point_at_sky(9)
   tab.pointer_down()
   tab.press("space")
-  tab.point_at(css("#scene"), x_of(tab, 14), 80.0)
+  board.point_at_sky(14)
   tab.pointer_up()
   expect rings(tab) == "4 to 5, 10"
 }
@@ -85,10 +90,11 @@ test "the keyboard can play, and hurried hops each count once" {
 
 test "Enter still acts once the mouse has crossed the sky and left" {
   tab = open_game()
+  board = Board(tab, :coupling_halt)
   tab.focus(css("#scene"))
   for key in ["right", "enter"] { tab.press(key) }
   expect rings(tab) == "3"
-  tab.point_at(css("#scene"), x_of(tab, 9), 80.0)
+  board.point_at_sky(9)
   tab.hover("Hop")
   tab.press("enter")
   expect rings(tab) == "2 to 3" and figures(tab) == ["0 of 5", "0", "0", "1"]
@@ -96,7 +102,8 @@ test "Enter still acts once the mouse has crossed the sky and left" {
 
 test "Run goes on until the trains arrive" {
   tab = open_game()
-  puff(tab, 1)
+  board = Board(tab, :coupling_halt)
+  board.puff(1)
   expect report(tab)[0] == "On course! The trains arrive on turn 5."
   tab.click("Run")
   wait(5s)
@@ -105,12 +112,13 @@ test "Run goes on until the trains arrive" {
 
 test "a run stops at Pause, at a puff, and at the last turn" {
   tab = open_game()
+  board = Board(tab, :coupling_halt)
   tab.click("Run")
   tab.click("Pause")
   wait(2s)
   expect rings(tab) == "4 to 5"
   tab.click("Run")
-  puff(tab, 22)
+  board.puff(22)
   wait(2s)
   expect rings(tab) == "6 to 7, 22"
   tab.click("Run")
@@ -131,8 +139,9 @@ test "the page stays muted after a reload" {
 
 test "a pinch leaves no puff behind" {
   tab = open_game()
-  tab.finger_down(css("#scene"), x_of(tab, 9), 80.0)
-  tab.finger_down(css("#scene"), x_of(tab, 14), 80.0, finger: 2)
+  board = Board(tab, :coupling_halt)
+  board.touch_sky(9)
+  board.touch_sky(14, finger: 2)
   tab.cancel_touch()
   expect rings(tab) == "2 to 3"
 }
@@ -140,7 +149,7 @@ test "a pinch leaves no puff behind" {
 test "the page fits a phone, where a puff that missed can be nudged" {
   tab = open_game()
   tab.resize(360, 740)
-  puff(tab, 5)
+  Board(tab, :coupling_halt).puff(5)
   tab.click("Move the puff left")
   expect rings(tab) == "2 to 4"
   for line in ["Open line", "Specials", "Main line"] {
@@ -156,29 +165,30 @@ test "random clicks and keys never break the page" {
 
 test "the scene shows a puff before it has hopped" {
   tab = open_game()
+  board = Board(tab, :coupling_halt)
   tab.set_reduced_motion(true)
-  puff(tab, 4)
-  expect painted(tab, pink) == [2, 3, 4]
+  board.puff(4)
+  expect painted(board, pink) == [2, 3, 4]
 }
 
 // The spaces where the sky, just beside the middle, is bright with steam.
-fn steamy(tab: BrowserTab) -> List<Int> {
+fn steamy(board: Board) -> List<Int> {
+  tab = board.tab
   y = tab.bounding_box(css("#scene")).height * 0.42
-  [2, 3, 4, 5, 9, 10].filter(
-    space => tab.color_at(css("#scene"), x_of(tab, space) + 13.0, y).g > 180
-  )
+  [2, 3, 4, 5, 9, 10].filter(space => tab.color_at(css("#scene"), board.x(space) + 13.0, y).g > 180)
 }
 
 test "the rearmost ring is seen to leave first" {
   tab = open_game()
+  board = Board(tab, :coupling_halt)
   tab.set_frame_rate(60)
-  puff(tab, 9)
+  board.puff(9)
   tab.click("Hop")
   wait(200ms)
-  early = steamy(tab)
+  early = steamy(board)
   expect not early.has(2) and early.has(9) and not early.has(10)
   wait(1s)
-  expect steamy(tab) == [4, 5, 10]
+  expect steamy(board) == [4, 5, 10]
 }
 
 test "a run stops at each way of going back, so no ring hops unasked afterward" {
@@ -194,44 +204,43 @@ test "a run stops at each way of going back, so no ring hops unasked afterward" 
 }
 
 // The sign over a space in the sky: "+", "-" or nothing.
-fn sign_over(tab: BrowserTab, space: Int) -> Text {
+fn sign_over(board: Board, space: Int) -> Text {
+  tab = board.tab
   wait(400ms)
-  (x, y) = (x_of(tab, space), tab.bounding_box(css("#scene")).height * 0.312 - 14.0)
+  (x, y) = (board.x(space), tab.bounding_box(css("#scene")).height * 0.312 - 14.0)
   if tab.color_at(css("#scene"), x + 4.0, y + 4.0).r < 255 { return "" }
   if tab.color_at(css("#scene"), x, y + 3.0).r < 128 { "+" } else { "-" }
 }
 
 test "the sign over a puff says whether it adds a ring or disperses one" {
   tab = open_game()
-  puff(tab, 9)
+  board = Board(tab, :coupling_halt)
+  board.puff(9)
   tab.hover("Hop")
-  expect [2, 9].map(space => sign_over(tab, space)) == ["", "+"]
-  puff(tab, 2)
+  expect [2, 9].map(space => sign_over(board, space)) == ["", "+"]
+  board.puff(2)
   tab.hover("Hop")
-  expect [2, 9].map(space => sign_over(tab, space)) == ["-", ""]
+  expect [2, 9].map(space => sign_over(board, space)) == ["-", ""]
 }
 
 type Way = mouse | finger | keyboard | diagram | nudge
 
 // Adds a ring at 9, on the first turn.
-fn puff_by(tab: BrowserTab, way: Way) {
+fn puff_by(board: Board, way: Way) {
+  tab = board.tab
   match way {
-    :mouse => puff(tab, 9)
+    :mouse => board.puff(9)
     :finger => {
-      tab.finger_down(css("#scene"), x_of(tab, 9), 80.0)
+      board.touch_sky(9)
       tab.finger_up()
     }
     :keyboard => {
       for _ in 1..9 { tab.press_in(css("#scene"), "right") }
       tab.press("enter")
     }
-    :diagram => {
-      tab.point_at(css("#diagram"), x_of(tab, 9), 30.0)
-      tab.pointer_down()
-      tab.pointer_up()
-    }
+    :diagram => board.click_diagram(0, 9)
     :nudge => {
-      puff(tab, 8)
+      board.puff(8)
       tab.click("Move the puff right")
     }
   }
@@ -243,11 +252,12 @@ fn sky_after_a_hop(way: Way) -> List<TestColor> {
   tab.resize(700, 900)
   tab.set_reduced_motion(true)
   tab.click("Start over")
-  puff_by(tab, way)
+  board = Board(tab, :coupling_halt)
+  puff_by(board, way)
   tab.click("Hop")
   wait(400ms)
   expect rings(tab) == "4 to 5, 10"
-  xs = List.filled_by(22, i => x_of(tab, i + 1))
+  xs = List.filled_by(22, i => board.x(i + 1))
   sky = xs.flat_map(x => List.filled_by(9, i => tab.color_at(css("#scene"), x, 10.0 * F64(i))))
   tab.close()
   sky

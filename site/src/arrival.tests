@@ -1,7 +1,8 @@
 import test_tabs { BrowserTab, TestColor, css, open_blank_tab, wait }
+import ./board { Board }
 import ./game { Game }
 import ./planner { best_plan }
-import ./player { figures, open_game, puff, rings, run_to_end }
+import ./player { figures, open_game, rings, run_to_end }
 import ./specials { special }
 import ./stations { Level }
 
@@ -10,7 +11,7 @@ with test_tabs
 test "a win at par earns three stars, which last, and leads to the next station" {
   tab = open_game()
   expect figures(tab) == ["0 of 5", "0", "0", "1"]
-  puff(tab, 1)
+  Board(tab, :coupling_halt).puff(1)
   run_to_end(tab)
   expect figures(tab) == ["5 of 5", "1", "0", "1"] and tab.count(css(".arrival .earned")) == 3
   tab.click("Next puzzle")
@@ -21,10 +22,11 @@ test "a win at par earns three stars, which last, and leads to the next station"
 
 test "a stray ring that comes and goes costs one star" {
   tab = open_game()
+  board = Board(tab, :coupling_halt)
 
   // The pair is a train of three from turn 0, and the stray ring hops from 20 to 21.
   for space in [1, 20, 21] {
-    puff(tab, space)
+    board.puff(space)
     tab.click("Hop")
   }
 
@@ -36,11 +38,12 @@ test "a stray ring that comes and goes costs one star" {
 test "a wasteful win earns one star, and doesn't replace a better one" {
   (saved, label) = each((0, "Coupling Halt, 1 star"), (2, "Coupling Halt, 2 stars"))
   tab = open_game()
+  board = Board(tab, :coupling_halt)
   tab.store(:local, "progress", `{"stars":{"Coupling Halt":` + "{saved}}}")
 
   // This time the stray ring comes and goes twice.
   for space in [1, 20, 21, 20, 21] {
-    puff(tab, space)
+    board.puff(space)
     tab.click("Hop")
   }
 
@@ -79,7 +82,7 @@ fn is_train_out(tab: BrowserTab) -> Bool {
 
 test "the night train sets off after a win, and is back in the tunnel after Undo" {
   tab = open_game()
-  puff(tab, 1)
+  Board(tab, :coupling_halt).puff(1)
   for _ in 0..5 { tab.click("Hop") }
   wait(3s)
   expect is_train_out(tab)
@@ -88,16 +91,14 @@ test "the night train sets off after a win, and is back in the tunnel after Undo
   expect not is_train_out(tab)
 }
 
-fn win(tab: BrowserTab, level: Level, first_space: Int) {
+fn win(board: Board, level: Level) {
   plan = best_plan(Game(level.puzzle)) else panic("{level.name} has no plan")
   for turn in 0..Game(level.puzzle).played_out(plan).turn() {
     for move in plan {
-      if move.turn == turn {
-        puff(tab, move.space, first: first_space, last: level.puzzle.length)
-      }
+      if move.turn == turn { board.puff(move.space) }
     }
 
-    tab.click("Hop")
+    board.tab.click("Hop")
   }
 
   wait(2s)
@@ -106,9 +107,9 @@ fn win(tab: BrowserTab, level: Level, first_space: Int) {
 test "the last station leads to the specials, and each special to the next" {
   tab = open_game()
   tab.click("The Night Mail, 0 stars")
-  win(tab, stations[11], first_space: -4)
+  win(Board(tab, :night_mail), stations[11])
   tab.click("Next puzzle")
-  win(tab, special(1), first_space: -3)
+  win(Board(tab, :first_special), special(1))
   tab.click("Next puzzle")
   expect tab.texts(css("h2")) == ["Special No. 2"]
   tab.click("Main line")
@@ -118,7 +119,7 @@ test "the last station leads to the specials, and each special to the next" {
 test "on a phone, a win's way on isn't hidden under the buttons" {
   tab = open_game()
   tab.resize(390, 664)
-  puff(tab, 1)
+  Board(tab, :coupling_halt).puff(1)
   run_to_end(tab)
   expect not tab.bounding_box("Next puzzle").overlaps(tab.bounding_box(css(".controls")))
 }

@@ -234,7 +234,7 @@ test "the nudges and the line under the sentence follow the puff that was chosen
   // Neither Undo, nor a click that changes nothing, nor a scroll chooses another.
   tab.click("Undo")
   board.book([(5, 9), (3, 0)])
-  tab.finger_down(css("#scene"), 300.0, 80.0)
+  board.touch_sky(8)
   tab.cancel_touch()
   expect report(tab)[1] == "Booked: add a ring at 8 on turn 2."
 

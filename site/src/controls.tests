@@ -1,25 +1,26 @@
 import test_tabs { BrowserTab, css, open_blank_tab, wait }
 import ./board { Board }
-import ./player { figures, open_game, puff, report }
+import ./player { figures, open_game, report }
 
 with test_tabs
 
 test "a hint says when, then where, and following it puts the trains on course" {
   tab = open_game()
   tab.click("Little Uncoupling, 0 stars")
-  puff(tab, 9)
+  board = Board(tab, :little_uncoupling)
+  board.puff(9)
   tab.click("Hint")
   expect report(tab)[1] == "Take this puff back. Look closely at turn 2. Ask again to learn where."
-  puff(tab, 9)
+  board.puff(9)
   expect report(tab)[1] == "Add or disperse one ring, or just hop."
   for button in ["Hop", "Hop", "Hint", "Hint"] { tab.click(button) }
   expect report(tab)[1] == "On turn 2, click space 7."
-  puff(tab, 7)
+  board.puff(7)
   tab.click("Hint")
   expect report(tab)
     == ["On course! The trains arrive on turn 5.", "Touch nothing more, and let them run."]
   tab.click("Hop")
-  puff(tab, 1)
+  board.puff(1)
   tab.click("Hint")
   expect report(tab)[1] == "Take this puff back, and let them run."
 }
@@ -39,7 +40,7 @@ test "a hint admits when a puzzle is too long for it" {
 
 test "a hint doesn't send a player back who is making the setter's own moves" {
   tab = open_game("/?puzzle=_0.1.1.10.2.20.3.30.4.40_5")
-  puff(tab, 1, last: 52)
+  Board(tab, :five_turn_link).puff(1)
   for button in ["Hop", "Hint"] { tab.click(button) }
   expect report(tab)[1] == "This takes over 3 puffs, which is further than a hint can see."
 }
@@ -59,15 +60,17 @@ test "a hint that can't see far enough leaves the plan alone, and goes on from i
 
 test "a ring that drifts out of the picture is still counted" {
   tab = open_game()
-  puff(tab, 22)
+  board = Board(tab, :coupling_halt)
+  board.puff(22)
   tab.click("Hop")
-  puff(tab, 22)
+  board.puff(22)
   expect report(tab)[0] == "Not on course: 4 rings (1 out of sight) for 3 chimneys."
 }
 
 test "the right number of rings says how many of them are out of sight" {
   tab = open_game()
-  puff(tab, 22)
+  board = Board(tab, :coupling_halt)
+  board.puff(22)
   expect report(tab)[0] == "The right number of rings, but not on course."
   tab.click("Hop")
   expect report(tab)[0] == "The right number of rings (1 out of sight), but not on course."
@@ -77,7 +80,7 @@ test "once a hint has been followed, the next goes on to the next puff" {
   tab = open_game()
   for button in ["Twopenny Bridge, 0 stars", "Hint", "Hint"] { tab.click(button) }
   expect report(tab)[1] == "On turn 0, click space 1."
-  puff(tab, 1, last: 26)
+  Board(tab, :twopenny_bridge).puff(1)
   tab.click("Hint")
   expect report(tab)[1] == "Look closely at turn 3. Ask again to learn where."
   tab.click("Hint")
@@ -89,7 +92,7 @@ test "a hint goes on from a puff that's as good as its own" {
   tab.click("Twopenny Bridge, 0 stars")
 
   // The planner would begin at 1, but this wins in two puffs as well.
-  puff(tab, 4, last: 26)
+  Board(tab, :twopenny_bridge).puff(4)
   for _ in 0..2 { tab.click("Hint") }
   expect report(tab)[1] == "On turn 2, click space 7."
 }

@@ -1,5 +1,6 @@
 import test_tabs { BrowserTab, css, open_blank_tab, role }
-import ./player { figures, open_game, puff, run_to_end, title }
+import ./board { Board }
+import ./player { figures, open_game, run_to_end, title }
 
 with test_tabs
 
@@ -23,9 +24,10 @@ fn choose(tab: BrowserTab, option: Str) {
 
 // Makes these puffs on the first turns of Special No. 1, and lets the trains run.
 fn play_first_special(tab: BrowserTab, spaces: [Int]) {
+  board = Board(tab, :first_special)
   for index, space in spaces {
     if index > 0 { tab.click("Hop") }
-    puff(tab, space, first: -3, last: 30)
+    board.puff(space)
   }
 
   run_to_end(tab)

@@ -10,18 +10,6 @@ pub fn open_game(address: Str = "/") -> BrowserTab {
   tab
 }
 
-// The middle of a space, across the board. Unless they're given, its ends are the first station's.
-pub fn x_of(tab: BrowserTab, space: Int, first: Int = -2, last: Int = 22) -> F64 {
-  width = tab.bounding_box(css("#scene")).width
-  26.0 + (width - 32.0) * (F64(space - first) + 0.5) / F64(last - first + 1)
-}
-
-pub fn puff(tab: BrowserTab, space: Int, first: Int = -2, last: Int = 22) {
-  tab.point_at(css("#scene"), x_of(tab, space, first, last), 80.0)
-  tab.pointer_down()
-  tab.pointer_up()
-}
-
 // The rings that the scene says it shows, as in "2 to 3, 9".
 pub fn rings(tab: BrowserTab) -> Text {
   tab.name_of(css("#scene")).cut('.').0.replace("Rings: ", "")

@@ -1,7 +1,8 @@
 // Going from one level to another, and what the browser keeps of them.
 import random { Rng }
 import test_tabs { BrowserTab, css, wait }
-import ./player { expect_kept, figures, open_game, puff, report, rings, run_to_end, title, x_of }
+import ./board { Board, Layout }
+import ./player { expect_kept, figures, open_game, report, rings, run_to_end, title }
 
 with test_tabs
 
@@ -16,17 +17,17 @@ test "the Specials tab leads from a friend's puzzle to the first special" {
 }
 
 // A level of each kind. The station isn't the one that its line would open.
-table Place | name: Str           | tab: Str? {
-  station   | "Twopenny Bridge"   | "Main line"
-  special   | "Special No. 1"     | "Specials"
-  open      | "The open line"     | "Open line"
-  friends   | "A private charter" | none
+table Place | layout: Layout   | tab: Str? {
+  station   | :twopenny_bridge | "Main line"
+  special   | :first_special   | "Specials"
+  open      | :sorting         | "Open line"
+  friends   | :five_turn_link  | none
 }
 
 fn go_to(tab: BrowserTab, place: Place) {
   if place.tab is some(line) { tab.click(line) } else { tab.visit(friends_link) }
   if place == :station { tab.click("Twopenny Bridge, 0 stars") }
-  expect title(tab) == place.name
+  expect title(tab) == place.layout.title
 }
 
 test "from any level, a line's tab shows one of that line's own" {
@@ -39,21 +40,22 @@ test "from any level, a line's tab shows one of that line's own" {
   tab = open_game()
   go_to(tab, place)
   if each(true, false) { tab.click(line) } else { tab.press_in(line, "enter") }
-  expect title(tab) == (if place.tab == line { place.name } else { first })
+  expect title(tab) == (if place.tab == line { place.layout.title } else { first })
 }
 
 test "a puzzle comes back with this turn's puff, which can still be moved" {
   tab = open_game()
   go_to(tab, :station)
-  puff(tab, 4, last: 26)
+  board = Board(tab, :twopenny_bridge)
+  board.puff(4)
   tab.click("Hop")
-  puff(tab, 10, last: 26)
+  board.puff(10)
   for button in ["Coupling Halt, 0 stars", "Specials", "Open line"] { tab.click(button) }
   go_to(tab, :station)
   tab.reload()
   expect title(tab) == "Twopenny Bridge"
   expect figures(tab) == ["1 of 7", "2", "0", "2"] and rings(tab) == "1 to 2, 6 to 7, 10"
-  puff(tab, 12, last: 26)
+  board.puff(12)
   expect figures(tab) == ["1 of 7", "2", "0", "2"] and rings(tab) == "1 to 2, 6 to 7, 12"
 }
 
@@ -69,7 +71,7 @@ test "a game that ran out of turns comes back as it was, and one that was won op
   expect figures(tab) == ["5 of 5", "0", "0", "1"] and rings(tab) == "12 to 13"
   expect report(tab)[0] == "That was the last turn."
   tab.click("Start over")
-  puff(tab, 1)
+  Board(tab, :coupling_halt).puff(1)
   run_to_end(tab)
   leave_and_come_back(tab, stars: 3)
   expect figures(tab) == ["0 of 5", "0", "0", "1"] and rings(tab) == "2 to 3"
@@ -79,8 +81,8 @@ test "a game that ran out of turns comes back as it was, and one that was won op
 test "tabs on different puzzles each keep their own" {
   (first, second) = (open_game(), open_game())
   go_to(first, :station)
-  puff(first, 4, last: 26)
-  puff(second, 22)
+  Board(first, :twopenny_bridge).puff(4)
+  Board(second, :coupling_halt).puff(22)
   for tab in [first, second] { tab.click("Hop") }
   third = open_game()
   expect rings(third) == "4 to 5, 23"
@@ -98,7 +100,7 @@ test "of two tabs on one level the later move is kept, whatever else the other d
   for _ in 0..3 { later.click("Hop") }
 
   // None of these is a move: a touch that turns into a scroll, an idle Redo, and leaving.
-  stale.finger_down(css("#scene"), x_of(stale, 9), 80.0)
+  Board(stale, place.layout).touch_sky(9)
   stale.cancel_touch()
   stale.press("ctrl+shift+z")
   expect figures(stale)[0].starts_with("1 of")
@@ -109,21 +111,17 @@ test "of two tabs on one level the later move is kept, whatever else the other d
 
 type Change = puff | hop | run | back | diagram | book | clear_plan | undo | redo | start_over
 
-// The spaces are only roughly aimed at, since any will do.
-fn make_change(tab: BrowserTab, change: Change, edit rng: Rng) {
+fn make_change(board: Board, change: Change, edit rng: Rng) {
+  (tab, layout) = (board.tab, board.layout)
   match change {
-    :puff => puff(tab, 1 + rng.below(22))
+    :puff => board.puff(1 + rng.below(layout.last))
     :hop => tab.press("h")
     :run => for _ in 0..2 { tab.press("r") }
     :back => for key in ["h", "b"] { tab.press(key) }
-    :diagram => {
-      tab.point_at(css("#diagram"), x_of(tab, 1 + rng.below(22)), F64(30 + rng.below(200)))
-      tab.pointer_down()
-      tab.pointer_up()
-    }
+    :diagram => board.click_diagram(rng.below(layout.last_turn + 1), 1 + rng.below(layout.last))
     :book => for key in ["h", "enter", "b"] { tab.press_in(css("#scene"), key) }
     :clear_plan => {
-      make_change(tab, :book, edit rng)
+      make_change(board, :book, edit rng)
       if not tab.is_disabled("Clear plan") { tab.click("Clear plan") }
     }
     :undo => for key in ["h", "ctrl+z"] { tab.press(key) }
@@ -146,8 +144,9 @@ test "after every move on any level, a tab that comes to it finds the same game 
   for each_tab in [tab, visitor] { go_to(each_tab, place) }
   var changes: List<Change> = Change.all[..] + Change.all + [Change.puff, Change.puff]
   rng.shuffle(edit changes)
+  board = Board(tab, place.layout)
   for change in changes {
-    make_change(tab, change, edit rng)
+    make_change(board, change, edit rng)
     visitor.reload()
     expect_kept(all_that_shows(visitor), left: all_that_shows(tab))
   }
@@ -204,13 +203,13 @@ test "a reload stays on any level, whatever came before it and whatever another 
     go_to(other, if place == :open { :station } else { :open })
     expect tab.address() == (if place == :friends { friends_link } else { "/" })
     tab.reload()
-    expect title(tab) == place.name
+    expect title(tab) == place.layout.title
   }
 }
 
 test "a reload stays on a station that has just been won, however the page was opened" {
   tab = open_game(each("/", "/?puzzle=1_0"))
-  puff(tab, 1)
+  Board(tab, :coupling_halt).puff(1)
   run_to_end(tab)
   tab.reload()
   expect title(tab) == "Coupling Halt" and figures(tab) == ["0 of 5", "0", "0", "1"]
@@ -233,8 +232,9 @@ test "a place that can't be read opens the main line" {
 
 test "Specials leads back to a friend's puzzle, and each friend's has its own game" {
   tab = open_game(friends_link)
+  board = Board(tab, :five_turn_link)
   for space in [1, 10] {
-    puff(tab, space, last: 52)
+    board.puff(space)
     tab.click("Hop")
   }
 
@@ -268,7 +268,7 @@ test "the way back is to the friend's puzzle that was opened last, in any tab" {
 
 test "Next puzzle takes a friend's link out of the address too" {
   tab = open_game("/?puzzle=_0.1_2")
-  puff(tab, 1, last: 52)
+  Board(tab, :two_turn_link).puff(1)
   run_to_end(tab)
   tab.click("Next puzzle")
   expect title(tab) == "Special No. 1" and tab.address() == "/"
@@ -283,9 +283,7 @@ test "on any level, a booking is a move, which another tab finds and can run" {
   for each_tab in [tab, other] { go_to(each_tab, place) }
   other.click("Hop")
 
-  // The middle of the diagram is on a later turn, but not the last.
-  box = tab.bounding_box(css("#diagram"))
-  tab.finger_down(css("#diagram"), box.width / 2.0, box.height / 2.0)
+  Board(tab, place.layout).touch_diagram(3, 14)
   tab.finger_up()
   other.reload()
   expect other.name_of(css("#diagram")) == tab.name_of(css("#diagram"))

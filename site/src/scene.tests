@@ -1,23 +1,25 @@
 import test_tabs { BrowserTab, css }
-import ./player { open_game, report, x_of }
+import ./board { Board }
+import ./player { open_game, report }
 
 with test_tabs
 
 // What can happen to the sky without its losing the focus.
 type Step = left | right | mouse_over | mouse_in_tunnel | mouse_across | tap | hop | undo
 
-fn take_step(tab: BrowserTab, step: Step) {
+fn take_step(board: Board, step: Step) {
+  tab = board.tab
   match step {
     :left => tab.press("left")
     :right => tab.press("right")
-    :mouse_over => tab.point_at(css("#scene"), x_of(tab, 15), 80.0)
-    :mouse_in_tunnel => tab.point_at(css("#scene"), x_of(tab, -1), 80.0)
+    :mouse_over => board.point_at_sky(15)
+    :mouse_in_tunnel => board.point_at_sky(-1)
     :mouse_across => {
-      take_step(tab, :mouse_over)
+      take_step(board, :mouse_over)
       tab.hover("Hop")
     }
     :tap => {
-      tab.finger_down(css("#scene"), x_of(tab, 9), 80.0)
+      board.touch_sky(9)
       tab.finger_up()
     }
     :hop => tab.press("space")
@@ -34,10 +36,11 @@ test "whatever the mouse, a finger and the keys have done, Enter acts on the sky
   set_time_limit(5m)
   first = Step.all[each(0..Step.all.size)]
   tab = open_game()
+  board = Board(tab, :coupling_halt)
   for last in Step.all {
     tab.click("Start over")
     tab.focus(css("#scene"))
-    for step in [first, last] { take_step(tab, step) }
+    for step in [first, last] { take_step(board, step) }
     before = this_turns_puff(tab)
     space = tab.attribute(css("#scene"), "aria-valuenow")?.to_int() else panic("no space")
     if last == :mouse_over { expect space == 15 }

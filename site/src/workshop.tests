@@ -1,6 +1,7 @@
 import random { Rng }
 import test_tabs { BrowserTab, css, wait }
-import ./player { expect_kept, open_game, puff, report, rings, run_to_end }
+import ./board { Board }
+import ./player { expect_kept, open_game, report, rings, run_to_end }
 
 with test_tabs
 
@@ -8,18 +9,20 @@ test "a puzzle made on the open line can be sent, and won" {
   tab = open_game()
   tab.click("Open line")
   tab.click("Empty")
-  puff(tab, 10, last: 52)
+  board = Board(tab, :open_line)
+  board.puff(10)
   tab.click("Hop")
-  puff(tab, 12, last: 52)
+  board.puff(12)
   expect report(tab)[0] == "2 rings in 1 train."
   for button in ["Hop", "Make a puzzle", "Copy link"] { tab.click(button) }
   expect tab.copied() == tab.value("Link") and tab.value("Link").ends_with("/?puzzle=_0.10.1.12_2")
 
   tab.visit("/?puzzle=_0.10.1.12_2")
   expect tab.name_of(css("#scene")) == "Rings: none. Chimneys: 13 to 14."
-  puff(tab, 11, last: 52)
+  friends = Board(tab, :two_turn_link)
+  friends.puff(11)
   tab.click("Hop")
-  puff(tab, 11, last: 52)
+  friends.puff(11)
   run_to_end(tab)
   expect tab.is_visible("2 puffs, for a par of 2.")
 }
@@ -39,9 +42,10 @@ test "a game that makes no puzzle says why, and a new pattern can be undone" {
 test "a look at another line doesn't wipe the open line" {
   tab = open_game()
   for button in ["Open line", "Empty"] { tab.click(button) }
-  puff(tab, 10, last: 52)
+  board = Board(tab, :open_line)
+  board.puff(10)
   tab.click("Hop")
-  puff(tab, 12, last: 52)
+  board.puff(12)
   for button in ["Specials", "Open line"] { tab.click(button) }
   expect rings(tab) == "11 to 12" and tab.texts(css(".heading dd")) == ["1 of 14", "2", "0"]
 }
@@ -50,10 +54,12 @@ test "a look at another line doesn't wipe the open line" {
 const buttons: List<Text> = ["Plaid", "Shuffle", "Start over"]
 const keys: List<Text> = ["h", "h", "h", "r", "b", "ctrl+z", "ctrl+shift+z"]
 
-fn tinker(tab: BrowserTab, edit rng: Rng) {
+// The start keeps changing, so a puff may land a few spaces from where it's aimed. Any will do.
+fn tinker(board: Board, edit rng: Rng) {
+  tab = board.tab
   match rng.below(9) {
     0 => tab.click(buttons[rng.below(buttons.size)])
-    1..=3 => puff(tab, 1 + rng.below(52), last: 52)
+    1..=3 => board.puff(1 + rng.below(52))
     8 => if tab.is_enabled("Start from here") { tab.click("Start from here") }
     else => tab.press(keys[rng.below(keys.size)])
   }
@@ -79,8 +85,9 @@ test "however the open line is left, and whatever was done there, it's the same 
   var rng = random.new(Int(absence))
   tab = open_game()
   tab.click("Open line")
+  board = Board(tab, :open_line)
   for _ in 0..4 {
-    for _ in 0..8 { tinker(tab, edit rng) }
+    for _ in 0..8 { tinker(board, edit rng) }
     turn = tab.attribute(css("#diagram"), "aria-valuenow")?.to_int() else panic("no turn")
     before = whole_game(tab)
     for _ in 0..turn { tab.press("ctrl+z") }
