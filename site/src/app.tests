@@ -1,6 +1,7 @@
 import test_tabs { TestColor, css, wait }
 import ./board { Board }
-import ./player { figures, open_game, pink, report, rings, teal }
+import ./player { figures, open_game, report, rings }
+import ./reader { pink, teal }
 
 with test_tabs
 

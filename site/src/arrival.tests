@@ -2,7 +2,7 @@ import test_tabs { BrowserTab, TestColor, css, open_blank_tab, wait }
 import ./board { Board }
 import ./game { Game }
 import ./planner { best_plan }
-import ./player { figures, open_game, rings, run_to_end }
+import ./player { figures, open_game, rings, run_to_end, title }
 import ./specials { special }
 import ./stations { Level }
 
@@ -17,7 +17,7 @@ test "a win at par earns three stars, which last, and leads to the next station"
   tab.click("Next puzzle")
   expect rings(tab) == "-1 to 2" and tab.is_disabled("Undo")
   tab.reload()
-  expect tab.texts(css("h2")) == ["Little Uncoupling"] and tab.is_visible("Coupling Halt, 3 stars")
+  expect title(tab) == "Little Uncoupling" and tab.is_visible("Coupling Halt, 3 stars")
 }
 
 test "a stray ring that comes and goes costs one star" {
@@ -70,7 +70,7 @@ test "progress that can't be read starts the line afresh" {
   tab = open_blank_tab()
   tab.store(:local, "progress", "not JSON")
   tab.visit("/")
-  expect tab.texts(css("h2")) == ["Coupling Halt"]
+  expect title(tab) == "Coupling Halt"
 }
 
 // Whether a carriage's side shows anywhere on the near half of the viaduct.
@@ -111,9 +111,9 @@ test "the last station leads to the specials, and each special to the next" {
   tab.click("Next puzzle")
   win(Board(tab, :first_special), special(1))
   tab.click("Next puzzle")
-  expect tab.texts(css("h2")) == ["Special No. 2"]
+  expect title(tab) == "Special No. 2"
   tab.click("Main line")
-  expect tab.texts(css("h2")) == ["Coupling Halt"] and tab.is_visible("The Night Mail, 3 stars")
+  expect title(tab) == "Coupling Halt" and tab.is_visible("The Night Mail, 3 stars")
 }
 
 test "on a phone, a win's way on isn't hidden under the buttons" {

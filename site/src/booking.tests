@@ -1,7 +1,7 @@
 // Planning puffs ahead on the diagram, from a player's side.
 import test_tabs { css, wait }
 import ./board { Board, open_empty_line, open_station }
-import ./player { figures, open_game, report, rings, run_to_end }
+import ./player { figures, forecast_for, open_game, report, rings, run_to_end }
 import ./reader
 
 with test_tabs
@@ -13,11 +13,6 @@ fn narrow_halt(width: Int) -> Board {
   Board(tab, :coupling_halt)
 }
 
-// What the forecast's spoken text gives for a turn.
-pub fn forecast(board: Board, turn: Int) -> Text? {
-  (try board.tab.name_of(css("#diagram")).cut_text(" Turn {turn}: ").1).cut('.').0
-}
-
 fn on_course(turn: Int) -> Text { "On course! The trains arrive on turn {turn}." }
 
 test "a whole plan can be laid out, and then run" {
@@ -27,8 +22,8 @@ test "a whole plan can be laid out, and then run" {
   board.book([(1, 10), (4, 8)])
   expect figures(tab) == ["0 of 7", "0", "2", "3"]
   expect report(tab)[0] == "Not on course: 8 rings for 9 chimneys."
-  expect forecast(board, 4) == "6 to 8, 11 to 12, 16 to 18"
-  expect forecast(board, 7) == "13 to 14, 19 to 21, 25 to 27"
+  expect forecast_for(tab, 4) == "6 to 8, 11 to 12, 16 to 18"
+  expect forecast_for(tab, 7) == "13 to 14, 19 to 21, 25 to 27"
   board.book([(5, 22)])
   expect report(tab)[0] == on_course(7) and reader.arrivals(board)[7] == "13-14 19-21 27-30"
   tab.click("Hop")
@@ -44,12 +39,12 @@ test "an earlier change can flip a booking's sign" {
   set_time_limit(120s)
   board = open_station(:twopenny_bridge)
   board.book([(2, 7)])
-  expect reader.bookings(board) == ["2/7-"] and forecast(board, 2) == "3 to 4"
+  expect reader.bookings(board) == ["2/7-"] and forecast_for(board.tab, 2) == "3 to 4"
   board.puff(4)
-  expect reader.bookings(board) == ["2/7+"] and forecast(board, 2) == "3 to 4, 7 to 9"
+  expect reader.bookings(board) == ["2/7+"] and forecast_for(board.tab, 2) == "3 to 4, 7 to 9"
   expect report(board.tab)[0] == on_course(7)
   board.puff(7)
-  expect reader.bookings(board) == ["2/7-"] and forecast(board, 7) == "12, 15 to 16"
+  expect reader.bookings(board) == ["2/7-"] and forecast_for(board.tab, 7) == "12, 15 to 16"
   board.book([(2, 8)])
   expect figures(board.tab)[2] == "1" and report(board.tab)[0] == on_course(7)
   board.tab.click("Undo")
@@ -62,12 +57,12 @@ test "a booking is idle while an earlier arrival leaves it no turn" {
   tab = board.tab
   board.book([(6, 2), (3, 14), (5, 19)])
   planned: List<Text> = ["3/14+", "5/19-", "6/2+ idle"]
-  expect report(tab)[0] == on_course(6) and forecast(board, 6) == "14 to 15, 23 to 25"
+  expect report(tab)[0] == on_course(6) and forecast_for(tab, 6) == "14 to 15, 23 to 25"
   expect reader.bookings(board) == planned and figures(tab)[2] == "2"
   board.book([(6, 9), (7, 9)])
   expect reader.bookings(board) == planned and figures(tab) == ["0 of 7", "0", "2", "2"]
   board.book([(5, 19)])
-  expect figures(tab)[2] == "2" and forecast(board, 7) == "3, 16 to 17, 27 to 30"
+  expect figures(tab)[2] == "2" and forecast_for(tab, 7) == "3, 16 to 17, 27 to 30"
   expect reader.bookings(board) == ["3/14+", "6/2+"]
   tab.click("Undo")
   run_to_end(tab)
@@ -99,7 +94,7 @@ test "going back keeps the later puffs as bookings, until the plan is cleared" {
   expect rings(tab) == "-1 to 0, 5 to 6" and figures(tab) == ["0 of 7", "1", "1", "2"]
   expect report(tab)[0] == on_course(7)
   tab.click("Clear plan")
-  expect figures(tab) == ["0 of 7", "1", "0", "2"] and forecast(board, 7) == "13 to 14, 19 to 20"
+  expect figures(tab) == ["0 of 7", "1", "0", "2"] and forecast_for(tab, 7) == "13 to 14, 19 to 20"
   expect report(tab)[0] == "Not on course: 4 rings for 5 chimneys."
   tab.click("Undo")
   expect reader.bookings(board) == ["3/10+"]
@@ -123,7 +118,7 @@ test "the open line's plan is kept, and is no part of a puzzle that's made there
   for _ in 0..2 { tab.click("Hop") }
   tab.reload()
   expect rings(tab) == "3, 11" and figures(tab) == ["2 of 14", "2", "1"]
-  expect forecast(board, 4) == "5, 13, 20" and report(tab)[0] == "3 rings in 3 trains."
+  expect forecast_for(tab, 4) == "5, 13, 20" and report(tab)[0] == "3 rings in 3 trains."
   tab.click("Make a puzzle")
   expect tab.value("Link").ends_with("/?puzzle=_0.1.1.10_2")
   tab.visit("/?puzzle=_0.1.1.10_2")
@@ -180,12 +175,12 @@ test "a finger's slide shows as it goes, and changes nothing if it turns into a 
   board.move_finger(2, 7)
   board.touch_diagram(4, 20, finger: 2)
   board.move_finger(4, 22, finger: 2)
-  expect forecast(board, 2) == "3 to 4" and figures(tab)[2] == "1"
+  expect forecast_for(tab, 2) == "3 to 4" and figures(tab)[2] == "1"
   tab.cancel_touch()
   expect figures(tab)[2] == "0" and tab.is_disabled("Undo")
   board.touch_diagram(2, 7)
   tab.finger_up()
-  expect forecast(board, 2) == "3 to 4"
+  expect forecast_for(tab, 2) == "3 to 4"
 }
 
 test "a run goes on through a scroll on the diagram, but stops at a booking" {

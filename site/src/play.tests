@@ -3,7 +3,7 @@ import random { Rng }
 import test_tabs { css, role }
 import ./board { open_station }
 import ./plain
-import ./player { report }
+import ./player { figures, forecast, report }
 import ./reader
 
 with test_tabs
@@ -28,14 +28,7 @@ fn Model.rows(self) -> List<List<Int>> {
   var rows = List<List<Int>>(), rings = copy start
   for turn in 0..=last_turn {
     if turn > 0 and rings == chimneys { return rows + [rings] }
-    if @puff_on(turn) is some(space) {
-      rings = if rings.has(space) {
-        rings.filter(ring => ring != space)
-      } else {
-        (rings + [space]).sorted()
-      }
-    }
-
+    if @puff_on(turn) is some(space) { rings = plain.puffed(rings, space) }
     rows.push(rings)
     rings = plain.hop(rings)
   }
@@ -189,13 +182,8 @@ fn check_play(steps: [Step]) {
     has_won = model.is_over() and model.is_on_course()
     if has_won { stars = max(stars, max(3 - model.puff_count() / 2, 1)) }
     expect player.rings(tab) == plain.in_words(rows[model.turn()])
-    var forecast = "Diagram of every turn."
-    for turn in model.turn() + 1..rows.size {
-      forecast += " Turn {turn}: {plain.in_words(rows[turn])}."
-    }
-
-    expect tab.name_of(css("#diagram")) == forecast
-    expect tab.texts(css(".heading dd"))
+    expect forecast(tab) == plain.forecast(rows, model.turn())
+    expect figures(tab)
       == ["{model.turn()} of 7", "{model.puff_count()}", "{model.booked_count()}", "1"]
     expect (report(tab)[0] == "On course! The trains arrive on turn {rows.size - 1}.")
       == (model.is_on_course() and not has_won)

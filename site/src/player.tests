@@ -1,8 +1,6 @@
-// Steps and questions that the page tests share.
-import test_tabs { BrowserTab, TestColor, css, open_tab, wait }
-
-pub const teal = TestColor { r: 94, g: 226, b: 208, a: 255 }
-pub const pink = TestColor { r: 255, g: 138, b: 160, a: 255 }
+// Steps and questions that the page tests share, apart from those on the canvases, which are in
+// board.tests and reader.tests.
+import test_tabs { BrowserTab, css, open_tab, wait }
 
 pub fn open_game(address: Str = "/") -> BrowserTab {
   tab = open_tab(address)
@@ -17,7 +15,19 @@ pub fn rings(tab: BrowserTab) -> Text {
 
 pub fn report(tab: BrowserTab) -> List<Text> { tab.texts(css(".report > *")) }
 
-pub fn title(tab: BrowserTab) -> Text { tab.texts(css(".heading h2"))[0] }
+// The forecast, as a screen reader is given it.
+pub fn forecast(tab: BrowserTab) -> Text { tab.name_of(css("#diagram")) }
+
+// The rings that the forecast gives for one turn.
+pub fn forecast_for(tab: BrowserTab, turn: Int) -> Text? {
+  (try forecast(tab).cut_text(" Turn {turn}: ").1).cut('.').0
+}
+
+// The level's name. A dialog has a title too, so this also checks that none is open.
+pub fn title(tab: BrowserTab) -> Text {
+  expect tab.count(css("h2")) == 1
+  tab.texts(css(".heading h2"))[0]
+}
 
 // The turn, the puffs made, those booked, and the par.
 pub fn figures(tab: BrowserTab) -> List<Text> { tab.texts(css(".heading dd")) }

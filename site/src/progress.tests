@@ -2,7 +2,7 @@
 import random { Rng }
 import test_tabs { BrowserTab, css, wait }
 import ./board { Board, Layout }
-import ./player { expect_kept, figures, open_game, report, rings, run_to_end, title }
+import ./player { expect_kept, figures, forecast, open_game, report, rings, run_to_end, title }
 
 with test_tabs
 
@@ -131,9 +131,7 @@ fn make_change(board: Board, change: Change, edit rng: Rng) {
 }
 
 fn all_that_shows(tab: BrowserTab) -> List<Text> {
-  figures(tab)
-    + report(tab)
-    + [title(tab), tab.name_of(css("#scene")), tab.name_of(css("#diagram"))]
+  figures(tab) + report(tab) + [title(tab), tab.name_of(css("#scene")), forecast(tab)]
 }
 
 test "after every move on any level, a tab that comes to it finds the same game and forecast" {
@@ -286,7 +284,7 @@ test "on any level, a booking is a move, which another tab finds and can run" {
   Board(tab, place.layout).touch_diagram(3, 14)
   tab.finger_up()
   other.reload()
-  expect other.name_of(css("#diagram")) == tab.name_of(css("#diagram"))
+  expect forecast(other) == forecast(tab)
   expect figures(other)[0].starts_with("0 of") and figures(other)[1..3] == ["0", "1"]
   run_to_end(other)
   expect figures(other)[1..3] == ["1", "0"]

@@ -4,7 +4,9 @@
 import test_tabs { TestColor, css, wait }
 import ./board { Board, margin_x }
 import ./plain
-import ./player { pink, teal }
+
+pub const teal = TestColor { r: 94, g: 226, b: 208, a: 255 }
+pub const pink = TestColor { r: 255, g: 138, b: 160, a: 255 }
 
 // The colors of trains of 1, 2 and so on, up to those of 6 or more.
 const key_colors: List<TestColor> = [

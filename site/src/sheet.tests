@@ -1,7 +1,7 @@
 import test_tabs { css, wait }
 import ./board { Board, open_sorting, open_station }
 import ./plain
-import ./player { open_game, report }
+import ./player { forecast, open_game, report }
 import ./reader { symbol }
 
 with test_tabs
@@ -27,7 +27,7 @@ test "a puff changes the forecast and not the past, and pointing changes neither
   board.puff(8)
   expect reader.rings_on(board, 0) == "....22..................."
   expect reader.rings_on(board, 5) == "............a...bb......."
-  expect board.tab.name_of(css("#diagram"))
+  expect forecast(board.tab)
     == "Diagram of every turn. Turn 2: 6 to 7, 9. Turn 3: 8, 10 to 11. Turn 4: 9, 12 to 13. Turn 5: 10, 14 to 15."
 }
 
@@ -186,10 +186,10 @@ test "the scene shows each row of a collision as the forecast drew it" {
   set_time_limit(120s)
   board = open_station(:muddle_junction)
   board.puff(21)
-  forecast = reader.rings(board)
+  drawn = reader.rings(board)
   var rings: List<Int> = [-2, -1, 0, 4, 5, 11, 21]
   for turn in 0..=7 {
-    expect forecast[turn] == reader.line_of(board, rings, is_solid: turn == 0)
+    expect drawn[turn] == reader.line_of(board, rings, is_solid: turn == 0)
     expect reader.sky(board) == reader.line_of(board, rings, is_solid: true)
     board.tab.press("h")
     rings = plain.hop(rings)

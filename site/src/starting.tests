@@ -2,9 +2,8 @@
 import random
 import test_tabs { BrowserTab, css, wait }
 import ./board { Board, open_empty_line, open_sorting }
-import ./booking { forecast }
 import ./plain
-import ./player { figures, open_game, report, rings, run_to_end }
+import ./player { figures, forecast, forecast_for, open_game, report, rings, run_to_end }
 import ./reader
 
 with test_tabs
@@ -17,7 +16,7 @@ test "the present turn becomes turn 0, which Start over returns to" {
   board = Board(tab, :open_line)
   expect figures(tab) == ["0 of 14", "0", "0"] and rings(tab) == "4 to 6, 10 to 11, 15, 18 to 21"
   expect report(tab)[0] == "10 rings in 4 trains."
-  expect forecast(board, 1) == "7 to 9, 12 to 13, 16, 22 to 25"
+  expect forecast_for(tab, 1) == "7 to 9, 12 to 13, 16, 22 to 25"
   expect reader.small_rings(board, 0)
     == reader.line_of(board, [4, 5, 6, 10, 11, 15, 18, 19, 20, 21], is_solid: true)
   expect reader.small_rings(board, 1)
@@ -37,7 +36,7 @@ test "a start can be built a puff at a time, and a puzzle begins from it" {
   }
 
   expect figures(tab) == ["0 of 14", "0", "0"] and rings(tab) == "3 to 5, 9"
-  expect tab.is_disabled(start_here) and forecast(board, 2) == "9, 11 to 13"
+  expect tab.is_disabled(start_here) and forecast_for(tab, 2) == "9, 11 to 13"
 
   tab.click("Hop")
   board.puff(11)
@@ -56,16 +55,16 @@ test "the bookings move up with their rows, and it's one step to undo" {
   board.book([(2, 10), (5, 20)])
   for button in ["Hop", "Hop", start_here] { tab.click(button) }
   expect figures(tab) == ["0 of 14", "0", "1"] and rings(tab) == "3, 10"
-  expect forecast(board, 3) == "6, 13, 20" and tab.is_disabled(start_here)
-  started = tab.name_of(css("#diagram"))
+  expect forecast_for(tab, 3) == "6, 13, 20" and tab.is_disabled(start_here)
+  started = forecast(tab)
 
   // The button that had the focus is disabled now, and the keys still work.
   tab.press("ctrl+z")
-  expect figures(tab) == ["2 of 14", "2", "1"] and forecast(board, 5) == "6, 13, 20"
+  expect figures(tab) == ["2 of 14", "2", "1"] and forecast_for(tab, 5) == "6, 13, 20"
   expect reader.small_rings(board, 1) == reader.line_of(board, [2], is_solid: true)
   tab.click("Redo")
   expect figures(tab) == ["0 of 14", "0", "1"] and rings(tab) == "3, 10"
-  expect tab.name_of(css("#diagram")) == started
+  expect forecast(tab) == started
   tab.click("Undo")
   board.click_number(0)
   expect report(tab)[1] == "Added a ring at 1." and figures(tab) == ["0 of 14", "1", "2"]
@@ -80,7 +79,7 @@ test "play can carry on past the last turn" {
   expect figures(tab)[0] == "14 of 14" and tab.is_disabled("Hop")
   tab.click(start_here)
   expect figures(tab) == ["0 of 14", "0", "0"] and rings(tab) == "15"
-  expect forecast(board, 14) == "29"
+  expect forecast_for(tab, 14) == "29"
   tab.click("Hop")
   expect rings(tab) == "16"
 }
@@ -185,8 +184,7 @@ data Model { start: List<Int>, puffs: Map<Int, Int> = Map(), turn: Int = 0 }
 
 fn Model.rings_on(self, turn: Int) -> List<Int> {
   landed = if turn == 0 { @start } else { plain.hop(@rings_on(turn - 1)) }
-  space = @puffs.get(turn) else return landed
-  if landed.has(space) { landed.filter(ring => ring != space) } else { (landed + [space]).sorted() }
+  if @puffs.get(turn) is some(space) { plain.puffed(landed, space) } else { landed }
 }
 
 fn Model.started_here(self) -> Model {
@@ -203,12 +201,8 @@ fn expect_shown(board: Board, model: Model) {
   expect figures(board.tab) == ["{model.turn} of 14", "{made}", "{model.puffs.size - made}"]
   expect rings(board.tab) == plain.in_words(model.rings_on(model.turn))
   expect board.tab.is_disabled(start_here) == (model.turn == 0 and made == 0)
-  var spoken = "Diagram of every turn."
-  for turn in model.turn + 1..15 {
-    spoken += " Turn {turn}: {plain.in_words(model.rings_on(turn))}."
-  }
-
-  expect board.tab.name_of(css("#diagram")) == spoken
+  rows = List.filled_by(15, turn => model.rings_on(turn))
+  expect forecast(board.tab) == plain.forecast(rows, model.turn)
 }
 
 test "the page agrees with a model as random games are started again, undone and reloaded" {

@@ -1,7 +1,7 @@
 import random { Rng }
 import test_tabs { BrowserTab, css, wait }
 import ./board { Board }
-import ./player { expect_kept, open_game, report, rings, run_to_end }
+import ./player { expect_kept, figures, forecast, open_game, report, rings, run_to_end }
 
 with test_tabs
 
@@ -34,7 +34,7 @@ test "a game that makes no puzzle says why, and a new pattern can be undone" {
   expect tab.is_visible("Pick a turn when every ring is out of the tunnel, and still in sight.")
   expect rings(tab) == "-2 to 0, 4 to 7, 10 to 11, 15"
   tab.click("Shuffle")
-  expect tab.texts(css(".heading dd")) == ["0 of 14", "0", "0"]
+  expect figures(tab) == ["0 of 14", "0", "0"]
   tab.click("Undo")
   expect rings(tab) == "-2 to 0, 4 to 7, 10 to 11, 15"
 }
@@ -47,7 +47,7 @@ test "a look at another line doesn't wipe the open line" {
   tab.click("Hop")
   board.puff(12)
   for button in ["Specials", "Open line"] { tab.click(button) }
-  expect rings(tab) == "11 to 12" and tab.texts(css(".heading dd")) == ["1 of 14", "2", "0"]
+  expect rings(tab) == "11 to 12" and figures(tab) == ["1 of 14", "2", "0"]
 }
 
 // Everything on the open line that can change its game, apart from a puff and Start from here.
@@ -67,8 +67,7 @@ fn tinker(board: Board, edit rng: Rng) {
 
 // Goes back a turn at a time to the start, and says how the game stood on each.
 fn whole_game(tab: BrowserTab) -> List<Text> {
-  var turns =
-    [rings(tab)] + report(tab) + tab.texts(css(".heading dd")) + [tab.name_of(css("#diagram"))]
+  var turns = [rings(tab)] + report(tab) + figures(tab) + [forecast(tab)]
   while tab.attribute(css("#diagram"), "aria-valuenow") != "0" {
     tab.press("b")
     turns += [rings(tab)] + report(tab)
