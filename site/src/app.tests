@@ -147,18 +147,6 @@ test "a pinch leaves no puff behind" {
   expect rings(tab) == "2 to 3"
 }
 
-test "the page fits a phone, where a puff that missed can be nudged" {
-  tab = open_game()
-  tab.resize(360, 740)
-  Board(tab, :coupling_halt).puff(5)
-  tab.click("Move the puff left")
-  expect rings(tab) == "2 to 4"
-  for line in ["Open line", "Specials", "Main line"] {
-    tab.click(line)
-    expect not tab.overflows_horizontally(css("html"))
-  }
-}
-
 test "random clicks and keys never break the page" {
   set_time_limit(120s)
   open_game().run_random_steps(60)

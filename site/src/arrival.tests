@@ -115,11 +115,3 @@ test "the last station leads to the specials, and each special to the next" {
   tab.click("Main line")
   expect title(tab) == "Coupling Halt" and tab.is_visible("The Night Mail, 3 stars")
 }
-
-test "on a phone, a win's way on isn't hidden under the buttons" {
-  tab = open_game()
-  tab.resize(390, 664)
-  Board(tab, :coupling_halt).puff(1)
-  run_to_end(tab)
-  expect not tab.bounding_box("Next puzzle").overlaps(tab.bounding_box(css(".controls")))
-}

@@ -1,4 +1,4 @@
-import test_tabs { BrowserTab, css, open_blank_tab, wait }
+import test_tabs { BrowserTab, css }
 import ./board { Board }
 import ./player { figures, open_game, report }
 
@@ -122,58 +122,4 @@ test "the bar's own buttons take the focus without scrolling the sky away" {
   tab.focus("Hop")
   tab.press("shift+tab")
   expect tab.is_focused("Run") and tab.bounding_box(css("#scene")) == sky
-}
-
-fn open_phone(address: Str, has_touch_screen: Bool) -> BrowserTab {
-  tab = open_blank_tab()
-  if has_touch_screen { tab.add_touch_screen() }
-  tab.resize(390, 800)
-  tab.visit(address)
-  tab.set_frame_rate(5)
-  tab
-}
-
-// A test's click would scroll to the button, so this first checks that it needn't.
-fn clear_plan_without_scrolling(tab: BrowserTab) {
-  tab.scroll_by(css("#scene"), 0.0, -1000.0)
-  (button, masthead) = (tab.bounding_box("Clear plan"), tab.bounding_box(css(".masthead")))
-  expect masthead.y >= 0.0 and figures(tab)[2] == "1"
-  expect button.x >= 0.0 and button.x + button.width <= 390.0
-  expect button.y >= 0.0 and button.y + button.height <= 800.0
-  for corner in [0.15, 0.85] {
-    tab.point_at("Clear plan", button.width * corner, button.height * corner)
-  }
-
-  tab.pointer_down()
-  tab.pointer_up()
-  expect figures(tab)[2] == "0" and tab.bounding_box(css(".masthead")) == masthead
-}
-
-test "on a phone, Clear plan is in sight while a hint says to press it" {
-  tab = open_phone("/", has_touch_screen: each(true, false))
-  tab.click("The Night Mail, 0 stars")
-  expect not tab.is_visible("Start from here")
-  board = Board(tab, :night_mail)
-  board.click_diagram(1, 10)
-  expect report(tab)[1] == "Booked: add a ring at 10 on turn 1."
-  clear_plan_without_scrolling(tab)
-  board.click_diagram(1, 25)
-  tab.click("Hint")
-  expect report(tab)[1].starts_with("Clear the plan.")
-  clear_plan_without_scrolling(tab)
-}
-
-test "on a phone, Clear plan is in sight on every kind of level, and no toast covers it" {
-  set_time_limit(120s)
-  line = each<Str?>("Main line", "Specials", "Open line", none)
-  tab = open_phone("/?puzzle=_0.1.1.10.2.20.3.30_4", has_touch_screen: each(true, false))
-  if line is some(name) { tab.click(name) }
-  for key in ["h", "enter", "b"] { tab.press_in(css("#scene"), key) }
-  if line == "Open line" {
-    tab.click("Make a puzzle")
-    wait(1s)
-    expect not tab.bounding_box(css(".toast")).overlaps(tab.bounding_box("Clear plan"))
-  }
-
-  clear_plan_without_scrolling(tab)
 }

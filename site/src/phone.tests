@@ -1,7 +1,7 @@
-// That the page fits an upright phone with a touch screen, which makes its buttons larger.
+// That the page fits an upright phone.
 import test_tabs { BoundingBox, BrowserTab, css, open_blank_tab, wait }
 import ./board { Board }
-import ./player { report, title }
+import ./player { figures, report, rings, run_to_end, title }
 
 with test_tabs
 
@@ -9,9 +9,10 @@ data Phone { tab: BrowserTab, width: Int, height: Int }
 
 const long_puzzle = "/?puzzle=_0.1.1.5.2.9.3.13.4.17.5.21_7"
 
-fn open_phone(address: Str, width: Int, height: Int) -> Phone {
+// A touch screen makes the buttons larger.
+fn open_phone(address: Str, width: Int, height: Int, has_touch_screen: Bool = true) -> Phone {
   tab = open_blank_tab()
-  tab.add_touch_screen()
+  if has_touch_screen { tab.add_touch_screen() }
   tab.resize(width, height)
   tab.visit(address)
   tab.set_frame_rate(5)
@@ -29,6 +30,24 @@ fn Phone.expect_fit(self) {
   expect not @tab.overflows_horizontally(css("html"))
   buttons = @tab.bounding_boxes(css(".controls button"))
   expect buttons.size == 9 and buttons.filter(box => not @shows(box)) == []
+}
+
+test "the page fits a phone, where a puff that missed can be nudged" {
+  tab = open_phone("/", 360, 740, has_touch_screen: false).tab
+  Board(tab, :coupling_halt).puff(5)
+  tab.click("Move the puff left")
+  expect rings(tab) == "2 to 4"
+  for line in ["Open line", "Specials", "Main line"] {
+    tab.click(line)
+    expect not tab.overflows_horizontally(css("html"))
+  }
+}
+
+test "on a phone, a win's way on isn't hidden under the buttons" {
+  tab = open_phone("/", 390, 664, has_touch_screen: false).tab
+  Board(tab, :coupling_halt).puff(1)
+  run_to_end(tab)
+  expect not tab.bounding_box("Next puzzle").overlaps(tab.bounding_box(css(".controls")))
 }
 
 test "on a small phone, the whole bar is in sight on every kind of level, and so is station 12" {
@@ -52,6 +71,52 @@ test "on a small phone, the whole bar is in sight on every kind of level, and so
   expect phone.shows(last_station) and not last_station.overlaps(tab.bounding_box(css(".controls")))
   tab.tap("The Night Mail, 0 stars")
   expect title(tab) == "The Night Mail"
+}
+
+// A test's click would scroll to the button, so this first checks that it needn't.
+fn Phone.clear_plan_without_scrolling(self) {
+  @tab.scroll_by(css("#scene"), 0.0, -1000.0)
+  (button, masthead) = (@tab.bounding_box("Clear plan"), @tab.bounding_box(css(".masthead")))
+  expect masthead.y >= 0.0 and @shows(button) and figures(@tab)[2] == "1"
+  for corner in [0.15, 0.85] {
+    @tab.point_at("Clear plan", button.width * corner, button.height * corner)
+  }
+
+  @tab.pointer_down()
+  @tab.pointer_up()
+  expect figures(@tab)[2] == "0" and @tab.bounding_box(css(".masthead")) == masthead
+}
+
+test "on a phone, Clear plan is in sight while a hint says to press it" {
+  phone = open_phone("/", 390, 800, has_touch_screen: each(true, false))
+  tab = phone.tab
+  tab.click("The Night Mail, 0 stars")
+  expect not tab.is_visible("Start from here")
+  board = Board(tab, :night_mail)
+  board.click_diagram(1, 10)
+  expect report(tab)[1] == "Booked: add a ring at 10 on turn 1."
+  phone.clear_plan_without_scrolling()
+  board.click_diagram(1, 25)
+  tab.click("Hint")
+  expect report(tab)[1].starts_with("Clear the plan.")
+  phone.clear_plan_without_scrolling()
+}
+
+test "on a phone, Clear plan is in sight on every kind of level, and no toast covers it" {
+  set_time_limit(120s)
+  line = each<Str?>("Main line", "Specials", "Open line", none)
+  phone =
+    open_phone("/?puzzle=_0.1.1.10.2.20.3.30_4", 390, 800, has_touch_screen: each(true, false))
+  tab = phone.tab
+  if line is some(name) { tab.click(name) }
+  for key in ["h", "enter", "b"] { tab.press_in(css("#scene"), key) }
+  if line == "Open line" {
+    tab.click("Make a puzzle")
+    wait(1s)
+    expect not tab.bounding_box(css(".toast")).overlaps(tab.bounding_box("Clear plan"))
+  }
+
+  phone.clear_plan_without_scrolling()
 }
 
 // The least that a button should measure each way, to be pressed by a finger.
