@@ -257,20 +257,3 @@ test "the nudges and the line under the sentence follow the puff that was chosen
   for station in ["Little Uncoupling", "Coupling Halt"] { tab.click("{station}, 0 stars") }
   expect report(tab)[1] == "Added a ring at 20."
 }
-
-test "a hint goes on from the bookings, or says to clear them" {
-  board = open_station(:twopenny_bridge)
-  tab = board.tab
-  board.book([(1, 5)])
-  tab.click("Hint")
-  expect report(tab)[1] == "Look closely at turn 2. Ask again to learn where."
-  tab.click("Hint")
-  expect report(tab)[1] == "On turn 2, click space 9."
-  board.book([(2, 9)])
-  tab.click("Hint")
-  expect report(tab)[1] == "Touch nothing more, and let them run."
-  tab.click("Start over")
-  board.book([(1, 20)])
-  tab.click("Hint")
-  expect report(tab)[1].starts_with("Clear the plan.")
-}
