@@ -1,8 +1,51 @@
-import test_tabs { BrowserTab, css }
+// The bar under the board: Run, the sentence, and the room that the bar takes.
+import test_tabs { BrowserTab, css, wait }
 import ./board { Board }
-import ./player { figures, open_game, report }
+import ./player { figures, open_game, report, rings }
 
 with test_tabs
+
+test "Run goes on until the trains arrive" {
+  tab = open_game()
+  board = Board(tab, :coupling_halt)
+  board.puff(1)
+  expect report(tab)[0] == "On course! The trains arrive on turn 5."
+  tab.click("Run")
+  wait(5s)
+  expect rings(tab) == "16 to 18" and report(tab)[0] == "All trains arrived together!"
+}
+
+test "a run stops at Pause, at a puff, and at the last turn" {
+  tab = open_game()
+  board = Board(tab, :coupling_halt)
+  tab.click("Run")
+  tab.click("Pause")
+  wait(2s)
+  expect rings(tab) == "4 to 5"
+  tab.click("Run")
+  board.puff(22)
+  wait(2s)
+  expect rings(tab) == "6 to 7, 22"
+  tab.click("Run")
+  wait(4s)
+
+  // The ring that left the picture is still in the row.
+  expect rings(tab) == "12 to 13, 25" and report(tab)[0] == "That was the last turn."
+  tab.click("Start over")
+  expect rings(tab) == "2 to 3"
+}
+
+test "a run stops at each way of going back, so no ring hops unasked afterward" {
+  set_time_limit(120s)
+  (key, expected) =
+    each(("ctrl+z", "4 to 5"), ("ctrl+shift+z", "6 to 7"), ("b", "4 to 5"), ("", "2 to 3"))
+  tab = open_game()
+  tab.click("Hop")
+  tab.click("Run")
+  if key.is_empty() { tab.click("Start over") } else { tab.press(key) }
+  wait(2s)
+  expect rings(tab) == expected and tab.is_visible("Run")
+}
 
 test "a ring that drifts out of the picture is still counted" {
   tab = open_game()

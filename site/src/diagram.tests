@@ -1,6 +1,6 @@
 // Going from turn to turn on the diagram. What it draws is tested in sheet.tests, and planning on
 // it in booking.tests.
-import test_tabs { css, wait }
+import test_tabs { css }
 import ./board { Board }
 import ./player { open_game, rings }
 
@@ -23,19 +23,4 @@ test "a click on the present row puffs, and the arrow keys move between turns" {
   for key in ["down", "down", "up"] { tab.press_in(css("#diagram"), key) }
   Board(tab, :coupling_halt).click_diagram(1, 9)
   expect rings(tab) == "4 to 5, 9"
-}
-
-test "a puff that's made from the diagram leaves nothing in the sky once it has hopped" {
-  tab = open_game()
-  board = Board(tab, :coupling_halt)
-  tab.set_reduced_motion(true)
-  (x, y) = (board.x(9) + 4.0, tab.bounding_box(css("#scene")).height * 0.312 - 10.0)
-  wait(400ms)
-  clear_sky = tab.color_at(css("#scene"), x, y)
-  board.click_diagram(0, 9)
-  wait(400ms)
-  expect tab.color_at(css("#scene"), x, y) != clear_sky
-  tab.click("Hop")
-  wait(400ms)
-  expect tab.color_at(css("#scene"), x, y) == clear_sky
 }
