@@ -35,6 +35,30 @@ test "a stray ring that comes and goes costs one star" {
   expect tab.is_visible("Coupling Halt, 2 stars")
 }
 
+test "a win over par is safely in" {
+  tab = open_game()
+  board = Board(tab, :coupling_halt)
+  for (space, button) in [(1, "Hop"), (20, "Hop"), (21, "Run")] {
+    board.puff(space)
+    tab.click(button)
+  }
+
+  wait(10s)
+  expect tab.texts(css(".arrival h3")) == ["Safely in"]
+}
+
+test "a win under a friend's par earns three stars" {
+  tab = open_game("/?puzzle=_0.1.1.5.2.9.3.13.4.40.5.41_7")
+  expect tab.name_of(css("#scene")) == "Rings: none. Chimneys: 8, 11, 14, 17."
+  expect figures(tab) == ["0 of 7", "0", "0", "6"]
+  board = Board(tab, :seven_turn_link)
+  board.puff(1)
+  board.book([(1, 5), (2, 9), (3, 13)])
+  run_to_end(tab)
+  expect tab.count(css(".arrival .earned")) == 3
+  expect tab.texts(css(".arrival :is(h3, p)")) == ["Not a puff wasted", "4 puffs, for a par of 6."]
+}
+
 test "a wasteful win earns one star, and doesn't replace a better one" {
   (saved, label) = each((0, "Coupling Halt, 1 star"), (2, "Coupling Halt, 2 stars"))
   tab = open_game()

@@ -1,7 +1,7 @@
 // The bar under the board: Run, the sentence, and the room that the bar takes.
 import test_tabs { BrowserTab, css, wait }
 import ./board { Board }
-import ./player { figures, open_game, report, rings }
+import ./player { figures, open_game, report, rings, run_to_end }
 
 with test_tabs
 
@@ -45,6 +45,14 @@ test "a run stops at each way of going back, so no ring hops unasked afterward" 
   if key.is_empty() { tab.click("Start over") } else { tab.press(key) }
   wait(2s)
   expect rings(tab) == expected and tab.is_visible("Run")
+}
+
+test "a game that runs out of turns says what to do next" {
+  tab = open_game()
+  tab.click("Little Uncoupling, 0 stars")
+  run_to_end(tab)
+  expect rings(tab) == "19 to 22"
+  expect report(tab) == ["That was the last turn.", "Go back to an earlier one, or start over."]
 }
 
 test "a ring that drifts out of the picture is still counted" {

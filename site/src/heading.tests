@@ -66,6 +66,12 @@ test "the list has each special that was won, with its stars, and the first that
   }
 }
 
+test "with three won, Specials opens the fourth, which is the same for everyone" {
+  tab = open_specials([(1, 3), (2, 3), (3, 3)])
+  expect title(tab) == "Special No. 4" and figures(tab) == ["0 of 7", "0", "0", "3"]
+  expect tab.name_of(css("#scene")) == "Rings: -3 to -1, 5 to 7, 10. Chimneys: 13, 17, 27 to 30."
+}
+
 test "each special has its own game, and choosing the one that's showing changes nothing" {
   tab = open_specials([(1, 2)])
   tab.click("Hop")

@@ -96,3 +96,35 @@ test "a hint goes on from the bookings, or says to clear them" {
   tab.click("Hint")
   expect report(tab)[1].starts_with("Clear the plan.")
 }
+
+test "a hint can say to clear the plan, and to take this puff back as well" {
+  tab = open_game()
+  board = Board(tab, :coupling_halt)
+  board.puff(1)
+  tab.click("Hop")
+  board.puff(20)
+  board.book([(3, 2)])
+  tab.click("Hint")
+  expect report(tab)[1] == "Clear the plan. Take this puff back, and let them run."
+}
+
+test "a hint that says where still says to take this puff back" {
+  tab = open_game()
+  tab.click("Little Uncoupling, 0 stars")
+  Board(tab, :little_uncoupling).puff(9)
+  for _ in 0..2 { tab.click("Hint") }
+  expect report(tab)[1] == "Take this puff back. On turn 2, click space 7."
+}
+
+test "the key gives a hint, which goes at a move and comes back with Undo" {
+  tab = open_game()
+  when = "Look closely at turn 0. Ask again to learn where."
+  tab.press("i")
+  expect report(tab)[1] == when
+  tab.click("Hop")
+  expect report(tab)[1] == "Add or disperse one ring, or just hop."
+  tab.click("Undo")
+  expect report(tab)[1] == when
+  tab.press("i")
+  expect report(tab)[1] == "On turn 0, click space 1."
+}

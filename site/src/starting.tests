@@ -1,6 +1,6 @@
 // Starting the open line from its present turn, from a player's side.
 import random
-import test_tabs { BrowserTab, css, wait }
+import test_tabs { css, wait }
 import ./board { Board, open_empty_line, open_sorting }
 import ./plain
 import ./player { figures, forecast, forecast_for, open_game, report, rings, run_to_end }
@@ -96,45 +96,6 @@ test "rings in the tunnel or past the edge are part of the start, even after a r
   tab.click(start_here)
   tab.reload()
   expect figures(tab)[0] == "0 of 14" and rings(tab) == start and report(tab)[0] == sentence
-}
-
-// Presses Make a puzzle, and reads the toast, which it then waits out.
-fn refusal(tab: BrowserTab) -> List<Text> {
-  tab.click("Make a puzzle")
-  said = tab.texts(css(".toast")).map(text => text.replace(" ×", ""))
-  wait(6s)
-  said
-}
-
-test "a start with a ring past the edge says that it can't make a puzzle, and how to get out" {
-  set_time_limit(120s)
-  past_the_edge = "This start has a ring past the edge, so it can't make a puzzle. Undo if you can, or choose a preset or Shuffle."
-  sorting = open_sorting()
-  tab = sorting.tab
-  sorting.click_number(14)
-  tab.click(start_here)
-  board = Board(tab, :open_line)
-  expect refusal(tab) == [past_the_edge]
-  board.puff(10)
-  tab.click("Hop")
-  expect figures(tab) == ["1 of 14", "1", "0"] and refusal(tab) == [past_the_edge]
-  tab.reload()
-  expect refusal(tab) == [past_the_edge]
-
-  tab.click("Empty")
-  board.puff(3)
-  for button in ["Hop", "Make a puzzle"] { tab.click(button) }
-  expect tab.value("Link").ends_with("/?puzzle=_0.3_1")
-}
-
-test "a ring that started in sight, and has left it since, still asks for another turn" {
-  set_time_limit(120s)
-  board = open_empty_line()
-  tab = board.tab
-  board.puff(52)
-  for button in [start_here, "Hop"] { tab.click(button) }
-  expect rings(tab) == "53"
-  expect refusal(tab) == ["Pick a turn when every ring is out of the tunnel, and still in sight."]
 }
 
 test "it stops a run" {

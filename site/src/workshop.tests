@@ -1,6 +1,6 @@
 import random { Rng }
 import test_tabs { BrowserTab, css, wait }
-import ./board { Board }
+import ./board { Board, open_empty_line, open_sorting }
 import ./player { expect_kept, figures, forecast, open_game, report, rings, run_to_end }
 
 with test_tabs
@@ -37,6 +37,61 @@ test "a game that makes no puzzle says why, and a new pattern can be undone" {
   expect figures(tab) == ["0 of 14", "0", "0"]
   tab.click("Undo")
   expect rings(tab) == "-2 to 0, 4 to 7, 10 to 11, 15"
+}
+
+// Presses Make a puzzle, and reads the toast, which it then waits out.
+fn refusal(tab: BrowserTab) -> List<Text> {
+  tab.click("Make a puzzle")
+  said = tab.texts(css(".toast")).map(text => text.replace(" ×", ""))
+  wait(6s)
+  said
+}
+
+test "a puzzle needs a puff that has hopped, and a ring to put a chimney under" {
+  set_time_limit(120s)
+  too_easy = "Puff a ring and hop first. A puzzle shouldn't solve itself."
+  board = open_empty_line()
+  tab = board.tab
+  expect refusal(tab) == [too_easy]
+  tab.click("Hop")
+  expect refusal(tab) == ["There are no rings to put chimneys under."]
+
+  // Start from here folds the puff into the start, which then needs no help.
+  tab.click("Empty")
+  board.puff(3)
+  for button in ["Start from here", "Hop"] { tab.click(button) }
+  expect refusal(tab) == [too_easy]
+}
+
+test "a start with a ring past the edge says that it can't make a puzzle, and how to get out" {
+  set_time_limit(120s)
+  past_the_edge = "This start has a ring past the edge, so it can't make a puzzle. Undo if you can, or choose a preset or Shuffle."
+  sorting = open_sorting()
+  tab = sorting.tab
+  sorting.click_number(14)
+  tab.click("Start from here")
+  board = Board(tab, :open_line)
+  expect refusal(tab) == [past_the_edge]
+  board.puff(10)
+  tab.click("Hop")
+  expect figures(tab) == ["1 of 14", "1", "0"] and refusal(tab) == [past_the_edge]
+  tab.reload()
+  expect refusal(tab) == [past_the_edge]
+
+  tab.click("Empty")
+  board.puff(3)
+  for button in ["Hop", "Make a puzzle"] { tab.click(button) }
+  expect tab.value("Link").ends_with("/?puzzle=_0.3_1")
+}
+
+test "a ring that started in sight, and has left it since, still asks for another turn" {
+  set_time_limit(120s)
+  board = open_empty_line()
+  tab = board.tab
+  board.puff(52)
+  for button in ["Start from here", "Hop"] { tab.click(button) }
+  expect rings(tab) == "53"
+  expect refusal(tab) == ["Pick a turn when every ring is out of the tunnel, and still in sight."]
 }
 
 test "a look at another line doesn't wipe the open line" {
@@ -122,6 +177,25 @@ test "an open line that can't be read starts afresh" {
   tab.store(:local, "open_line", each("not JSON", `"-99_0.5_3"`))
   tab.click("Open line")
   expect rings(tab) == "-6 to -3, 1 to 3, 8 to 9, 14"
+}
+
+test "an open line that can't be saved says so, and play goes on until a reload" {
+  tab = open_game()
+  tab.click("Open line")
+  tab.set_storage_full(true)
+  tab.click("Empty")
+  Board(tab, :open_line).puff(3)
+  tab.click("Hop")
+  expect rings(tab) == "4" and tab.is_visible("Your changes couldn't be saved on this device.")
+  expect not tab.has_text(css("body"), "won't keep your game")
+  tab.reload()
+  expect rings(tab) == "-6 to -3, 1 to 3, 8 to 9, 14" and figures(tab) == ["0 of 14", "0", "0"]
+}
+
+test "a link makes the first of a turn's puffs, and passes over one that's out of reach" {
+  tab = open_game("/?puzzle=_0.3.0.9.1.99_2")
+  expect tab.name_of(css("#scene")) == "Rings: none. Chimneys: 5."
+  expect figures(tab) == ["0 of 2", "0", "0", "1"]
 }
 
 test "a broken link says so, and opens the main line" {
