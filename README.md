@@ -60,7 +60,7 @@ Where the brief is silent, these were chosen:
 
 ## The rules, and how they're checked
 
-These are **proved**, in site/src/row.stet, game.stet, planner.stet, words.stet, setter.stet, kept.stet, open_line.stet and progress.stet, for every call that returns. (A space's number would overflow near 2^63, which no puzzle, link or amount of play can approach.)
+These are **proved**, in site/src/row.stet, game.stet, solver.stet, words.stet, setter.stet, kept.stet, open_line.stet and progress.stet, for every call that returns. (A space's number would overflow near 2^63, which no puzzle, link or amount of play can approach.)
 
 *The rings*
 
@@ -145,7 +145,7 @@ Tests check which notes are chosen for a hop, but not that they're played, and n
 
 | In site/src | |
 |-|-|
-| The rules, with no vars or views | row, game, planner, stations, setter, specials, open_line, kept, words |
+| The rules, with no vars or views | row, game, solver, stations, setter, specials, open_line, kept, words |
 | Their lemmas | proofs/ |
 | The state | play, progress, sound |
 | Drawing | paint, columns, stage, landscape, town, engine, steam, sheet |

@@ -1,7 +1,7 @@
 import test_tabs { BrowserTab, TestColor, css, open_blank_tab, wait }
 import ./board { Board }
 import ./game { Game }
-import ./planner { best_plan }
+import ./solver { best_solution }
 import ./player { figures, open_game, rings, run_to_end, title }
 import ./specials { special }
 import ./stations { Level }
@@ -116,9 +116,9 @@ test "the night train sets off after a win, and is back in the tunnel after Undo
 }
 
 fn win(board: Board, level: Level) {
-  plan = best_plan(Game(level.puzzle)) else panic("{level.name} has no plan")
-  for turn in 0..Game(level.puzzle).played_out(plan).turn() {
-    for move in plan {
+  solution = best_solution(Game(level.puzzle)) else panic("{level.name} has no solution")
+  for turn in 0..Game(level.puzzle).played_out(solution).turn() {
+    for move in solution {
       if move.turn == turn { board.puff(move.space) }
     }
 

@@ -74,7 +74,7 @@ test "a hint goes on from a puff that's as good as its own" {
   tab = open_game()
   tab.click("Twopenny Bridge, 0 stars")
 
-  // The planner would begin at 1, but this wins in two puffs as well.
+  // The solver would begin at 1, but this wins in two puffs as well.
   Board(tab, :twopenny_bridge).puff(4)
   for _ in 0..2 { tab.click("Hint") }
   expect report(tab)[1] == "On turn 2, click space 7."

@@ -1,7 +1,7 @@
 // Sets a puzzle by putting chimneys under the rings of a game that has been played. The moves of
 // that game solve it, so every such puzzle can be won.
 import ./game { Game, Puzzle }
-import ./planner { best_plan }
+import ./solver { best_solution }
 import ./stations { Level }
 
 pub table Unsuitable | reason: Str {
@@ -31,7 +31,7 @@ pub fn set_level(played: Game, name: Str, brief: Str) -> Level {
 
   puzzle = Puzzle { ..played.puzzle, chimneys, last_turn: played.turn() }
   puffs_played = played.past.count(turn => turn.puff is not none)
-  par = best_plan(Game(puzzle))?.size else puffs_played
+  par = best_solution(Game(puzzle))?.size else puffs_played
   if par == 0 { fail Unsuitable.too_easy }
   Level { name, brief, par, puzzle, line: none }
 }

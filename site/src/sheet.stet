@@ -7,7 +7,7 @@ import ./paint {
   Color, Pen, Surface, begin_frame, block, disc, eased, gold, line, orange, oval, polygon,
   set_stroke, train_color, white,
 }
-import ./planner { approaches }
+import ./solver { approaches }
 import ./row { Row }
 
 // The spaces' numbers go in this margin.

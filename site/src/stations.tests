@@ -1,18 +1,18 @@
 import ./game { Game }
-import ./planner { best_plan }
+import ./solver { best_solution }
 
 test "every station can be won at par, and in no fewer puffs" {
   level = stations[each(0..stations.size)]
   game = Game(level.puzzle)
-  plan = best_plan(game) else panic("{level.name} has no plan")
-  expect plan.size == level.par
-  expect game.played_out(plan).outcome() == :arrived
+  solution = best_solution(game) else panic("{level.name} has no solution")
+  expect solution.size == level.par
+  expect game.played_out(solution).outcome() == :arrived
 }
 
-// Wins that follow the planner up to some turn, make any puff there, and then follow it again.
+// Wins that follow the solver up to some turn, make any puff there, and then follow it again.
 fn wins_after_one_whim(puzzle: Puzzle) -> List<Game> {
-  plan = best_plan(Game(puzzle)) else panic("there's no plan")
-  best = Game(puzzle).played_out(plan)
+  solution = best_solution(Game(puzzle)) else panic("there's no solution")
+  best = Game(puzzle).played_out(solution)
   var wins = List<Game>()
   for turn in 0..best.turn() {
     for space in 1..=puzzle.length {
@@ -20,7 +20,7 @@ fn wins_after_one_whim(puzzle: Puzzle) -> List<Game> {
       game.rewind(turn)
       game = game.without_bookings()
       game.set_puff(space)
-      if best_plan(game.hopped()) is some(rest) { wins.push(game.played_out(rest)) }
+      if best_solution(game.hopped()) is some(rest) { wins.push(game.played_out(rest)) }
     }
   }
 

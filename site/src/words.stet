@@ -1,6 +1,6 @@
 // Puts the state of a game into sentences.
 import ./game { Game, Move }
-import ./planner { best_plan, most_puffs, passes, puffs_from }
+import ./solver { best_solution, most_puffs, passes, puffs_from }
 import ./row { Row }
 
 // Lists a row by its trains, as in "2 to 4, 9".
@@ -76,15 +76,15 @@ pub fn forecast(game: Game) -> Text {
   text
 }
 
-// `moves` are those that the player has yet to make.
-data Plan { moves: List<Move>, keeps_puff: Bool }
+// A way to win from this turn. `moves` are those that the player has yet to make.
+data Route { moves: List<Move>, keeps_puff: Bool }
 
-// How many puffs a plan wins in, from the start of this turn.
-fn Plan.puffs(self) -> Int {
+// How many puffs a route wins in, from the start of this turn.
+fn Route.puffs(self) -> Int {
   @moves.size + (if @keeps_puff { 1 } else { 0 })
 }
 
-fn plan_ahead(game: Game) -> Plan? {
+fn route_ahead(game: Game) -> Route? {
   proved require game.is_unbooked()
 
   // A second click on this turn's puff would take it back, so a hint never asks for one.
@@ -94,38 +94,39 @@ fn plan_ahead(game: Game) -> Plan? {
 
   // A hint never gives up while three puffs would win, or the one that's been chosen and three
   // more.
-  claim if result is none { best_plan(game) is none }
-  claim if result is none and game.now.puff is not none { best_plan(game.hopped()) is none }
+  claim if result is none { best_solution(game) is none }
+  claim if result is none and game.now.puff is not none { best_solution(game.hopped()) is none }
 
   // The player is only asked to give up a puff if every win that keeps it takes more puffs.
   claim every won: Game {
-    if result is some(plan)
-        and not plan.keeps_puff
+    if result is some(route)
+        and not route.keeps_puff
         and game.now.puff is not none
         and not game.hopped().is_over()
         and won.outcome() == :arrived
         and passes(won, game.puzzle, game.hopped().now.landed, game.turn() + 1) {
-      1 + puffs_from(won, game.turn() + 1) > plan.moves.size
+      1 + puffs_from(won, game.turn() + 1) > route.moves.size
     }
   }
 
-  fresh = best_plan(game)
-  space = game.now.puff else return Plan { moves: try fresh, keeps_puff: false }
+  fresh = best_solution(game)
+  space = game.now.puff else return Route { moves: try fresh, keeps_puff: false }
   if fresh is some(moves) and moves.first() == (Move { turn: game.turn(), space }) {
-    return Plan { moves: moves[1..], keeps_puff: true }
+    return Route { moves: moves[1..], keeps_puff: true }
   }
 
-  // The player's puff may be as good as the planner's, or lead further than it can see.
-  if best_plan(game.hopped()) is some(moves) and moves.size < (fresh?.size else most_puffs + 1) {
-    return Plan { moves, keeps_puff: true }
+  // The player's puff may be as good as the solver's, or lead further than it can see.
+  if best_solution(game.hopped()) is some(moves)
+      and moves.size < (fresh?.size else most_puffs + 1) {
+    return Route { moves, keeps_puff: true }
   }
 
-  Plan { moves: try fresh, keeps_puff: false }
+  Route { moves: try fresh, keeps_puff: false }
 }
 
 // For trains that aren't on course, the next puff after the last booking, if a few more would then
 // win and `rival` is no shorter.
-fn puff_after_bookings(game: Game, rival: Plan?) -> Move? {
+fn puff_after_bookings(game: Game, rival: Route?) -> Move? {
   // A click there is in reach, and moves or removes no puff that's been chosen.
   claim if result is some(move) {
     1 <= move.space <= game.puzzle.length
@@ -142,8 +143,8 @@ fn puff_after_bookings(game: Game, rival: Plan?) -> Move? {
           and passes(won, game.puzzle, next.now.landed, next.turn()) {
         more = puffs_from(won, next.turn())
         more > most_puffs
-          or (rival is some(plan)
-            and plan.puffs()
+          or (rival is some(route)
+            and route.puffs()
               < (if game.now.puff is none { 0 } else { 1 }) + game.puffs_to_come().size + more)
       }
     }
@@ -151,9 +152,9 @@ fn puff_after_bookings(game: Game, rival: Plan?) -> Move? {
 
   booked = game.puffs_to_come()
   last = try booked.last()
-  more = try best_plan(game.at(last.turn + 1))
+  more = try best_solution(game.at(last.turn + 1))
   puffs = (if game.now.puff is none { 0 } else { 1 }) + booked.size + more.size
-  if rival is some(plan) and plan.puffs() < puffs { return none }
+  if rival is some(route) and route.puffs() < puffs { return none }
   more.first() else panic("the trains are already on course")
 }
 
@@ -191,24 +192,24 @@ pub fn hint(game: Game, par: Int, is_full: Bool) -> Text {
 
   if game.arrival() is not none { return let_them_run }
   cleared = game.without_bookings()
-  plan = plan_ahead(cleared)
-  if puff_after_bookings(game, rival: plan) is some(move) { return point_out(move, is_full) }
-  advice = hint_from(cleared, plan, par, is_full)
+  route = route_ahead(cleared)
+  if puff_after_bookings(game, rival: route) is some(move) { return point_out(move, is_full) }
+  advice = hint_from(cleared, route, par, is_full)
 
   // A hint that can't see far enough can't tell whether the plan is wrong.
   if game.bookings().is_empty() or advice == too_far { advice } else { clear_first + advice }
 }
 
 // The hint for a game with nothing booked.
-fn hint_from(game: Game, found: Plan?, par: Int, is_full: Bool) -> Text {
+fn hint_from(game: Game, found: Route?, par: Int, is_full: Bool) -> Text {
   claim not result.starts_with("Clear the plan")
   claim result == too_far or says_what_to_do(result)
   claim if result == go_back { found is none and dead_end(game, par) == go_back }
 
   if game.arrival() is not none { return let_them_run }
-  plan = found else return dead_end(game, par)
-  move = plan.moves.first() else return "Take this puff back, and let them run."
-  before = if move.turn > game.turn() and game.now.puff is not none and not plan.keeps_puff {
+  route = found else return dead_end(game, par)
+  move = route.moves.first() else return "Take this puff back, and let them run."
+  before = if move.turn > game.turn() and game.now.puff is not none and not route.keeps_puff {
     "Take this puff back. "
   } else {
     ""
@@ -225,7 +226,7 @@ fn point_out(move: Move, is_full: Bool) -> Text {
   "On turn {move.turn}, click space {move.space}."
 }
 
-// A friend's puzzle may need more puffs than the planner looks for.
+// A friend's puzzle may need more puffs than the solver looks for.
 fn dead_end(game: Game, par: Int) -> Text {
   puffs_left = par - game.past.count(turn => turn.puff is not none)
   turns_left = game.puzzle.last_turn - game.turn()

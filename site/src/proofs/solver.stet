@@ -1,6 +1,6 @@
-// The lemmas behind the claims in planner.stet. They speak of any finished Game, since that type's
+// The lemmas behind the claims in solver.stet. They speak of any finished Game, since that type's
 // claims make each one a record of lawful play.
-part of planner
+part of solver
 
 spec fn is_untouched_after(game: Game, turn: Int) -> Bool {
   every later in turn + 1..game.turn() { game.past[later].puff is none }

@@ -18,18 +18,18 @@ fn fewest_by_trying_all(game: Game) -> Int? {
   counts.min()
 }
 
-expect best_plan(game_of([1], [3])) == []
-expect best_plan(game_of([1], [])) is none
-expect best_plan(game_of([1], [7, 8])) == [Move { turn: 0, space: 2 }]
-expect best_plan(game_of([1], [3, 4, 5, 6, 7])) is none
+expect best_solution(game_of([1], [3])) == []
+expect best_solution(game_of([1], [])) is none
+expect best_solution(game_of([1], [7, 8])) == [Move { turn: 0, space: 2 }]
+expect best_solution(game_of([1], [3, 4, 5, 6, 7])) is none
 
-test "a plan replaces the puff that's been chosen this turn" {
+test "a solution replaces the puff that's been chosen this turn" {
   var game = game_of([1], [7, 8])
   game.set_puff(6)
-  expect best_plan(game) == [Move { turn: 0, space: 2 }]
+  expect best_solution(game) == [Move { turn: 0, space: 2 }]
 }
 
-test "a plan wins, and is as short as the best of all ways to play" (
+test "a solution wins, and is as short as the best of all ways to play" (
   start: List<u8>,
   end: List<u8>,
 ) {
@@ -38,7 +38,7 @@ test "a plan wins, and is as short as the best of all ways to play" (
     start[..min(start.size, 3)].map(space => Int(space) % 7 - 2),
     end[..min(end.size, 3)].map(space => Int(space) % 6 + 3),
   )
-  plan = best_plan(game)
-  expect plan.map(moves => Int(moves.size)) == fewest_by_trying_all(game)
-  if plan is some(moves) { expect game.played_out(moves).outcome() == :arrived }
+  solution = best_solution(game)
+  expect solution.map(moves => Int(moves.size)) == fewest_by_trying_all(game)
+  if solution is some(moves) { expect game.played_out(moves).outcome() == :arrived }
 }

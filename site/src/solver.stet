@@ -2,27 +2,28 @@
 import ./game { Game, Move, Puzzle }
 import ./row { Row, is_hop, one_future, one_past, same_spaces }
 
-part proofs/planner
+part proofs/solver
 
 // Each further puff makes the search about a hundred times longer.
 pub const most_puffs = 3
 
 // `approaches[i]` is the row that arrives by itself after i + 1 hops. A hop can be run backward,
-// so there's only one such row, and the last puff of a plan can be read off without a search.
+// so there's only one such row, and the last puff of a solution can be read off without a search.
 type Search { puzzle: Puzzle, approaches: List<Row> }
   claim not @puzzle.chimneys.rings.is_empty()
   claim @approaches.size == @puzzle.last_turn and leads_to(@approaches, @puzzle.chimneys)
 
-// The shortest plan from the start of this turn, which may undo the puff that's been chosen in it,
-// and takes no account of the bookings. Returns none if there's no plan within `most_puffs`.
-pub fn best_plan(game: Game) -> List<Move>? {
+// The shortest solution from the start of this turn, which may undo the puff that's been chosen in
+// it, and takes no account of the bookings. Returns none if there's no solution within
+// `most_puffs`.
+pub fn best_solution(game: Game) -> List<Move>? {
   claim if result is some(moves) {
     moves.size <= most_puffs
       and is_playable(game.puzzle, game.turn(), moves)
       and game.unplanned().played_out(moves).outcome() == :arrived
   }
 
-  // No way to win from here takes fewer puffs. With no plan, they all take too many.
+  // No way to win from here takes fewer puffs. With no solution, they all take too many.
   claim every won: Game {
     if won.outcome() == :arrived
         and not game.is_over()
@@ -41,7 +42,7 @@ pub fn best_plan(game: Game) -> List<Move>? {
 
   proof needs_a_puff(search, game.now.landed, game.turn())
   for puffs in 1..=most_puffs {
-    if search.plan(game.now.landed, game.turn(), puffs) is some(moves) {
+    if search.solve(game.now.landed, game.turn(), puffs) is some(moves) {
       proof plays_out(game, moves)
       return moves
     }
@@ -96,21 +97,21 @@ pub proof fn tracks_are_the_only_way(game: Game, hops: Size) {
 
 fn Search.approaches_in_time(self, turn: Int) -> [Row] { @approaches[..@puzzle.last_turn - turn] }
 
-// A plan of exactly this many puffs, for a row that has just landed on this turn.
-fn Search.plan(self, row: Row, turn: Int, puffs: Int) -> List<Move>? {
+// A solution of exactly this many puffs, for a row that has just landed on this turn.
+fn Search.solve(self, row: Row, turn: Int, puffs: Int) -> List<Move>? {
   proved require turn >= 0 and puffs >= 1
   claim if result is some(moves) { moves.size == puffs and wins(@puzzle, row, turn, moves) }
   claim if result is none { cannot_win(@puzzle, row, turn, puffs) }
 
   proof only_if_it_might_arrive(self, row, turn, puffs)
   if turn >= @puzzle.last_turn or not @might_arrive(row, puffs) { return none }
-  if @plan_puffing_now(row, turn, puffs) is some(moves) { return moves }
+  if @solve_puffing_now(row, turn, puffs) is some(moves) { return moves }
   next = row.hopped()
   proof cannot_win_either_way(@puzzle, row, next, turn, puffs)
-  @plan(next, turn + 1, puffs)
+  @solve(next, turn + 1, puffs)
 }
 
-fn Search.plan_puffing_now(self, row: Row, turn: Int, puffs: Int) -> List<Move>? {
+fn Search.solve_puffing_now(self, row: Row, turn: Int, puffs: Int) -> List<Move>? {
   proved require 0 <= turn < @puzzle.last_turn and puffs >= 1
   claim if result is some(moves) { moves.size == puffs and wins(@puzzle, row, turn, moves) }
   claim if result is none {
@@ -120,7 +121,7 @@ fn Search.plan_puffing_now(self, row: Row, turn: Int, puffs: Int) -> List<Move>?
   if puffs == 1 { return [Move { turn, space: try @last_puff(row, turn) }] }
   for space in 1..=@puzzle.length {
     next = row.toggled(space).hopped()
-    if @plan(next, turn + 1, puffs - 1) is some(later) {
+    if @solve(next, turn + 1, puffs - 1) is some(later) {
       proof wins_after_puffing(@puzzle, row, next, Move { turn, space }, later)
       return [Move { turn, space }] + later
     }
