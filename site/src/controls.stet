@@ -5,9 +5,9 @@ import ./play
 import ./words
 
 // A hint only shows while the game is the one that it was given for.
-type Hint { game: Game, text: Text }
+type GivenHint { game: Game, text: Text }
 
-var hint: Hint? = none
+var hint: GivenHint? = none
 
 live advice: Text? = if @hint is some(hint) and hint.game == play.game { hint.text } else { none }
 
@@ -16,7 +16,7 @@ pub live can_hint = not play.game.is_over() and not play.game.puzzle.chimneys.ri
 pub fn give_hint() {
   if not @can_hint { return }
   text = words.hint(play.game, play.level.par, is_full: @advice is not none)
-  @hint = Hint { game: play.game, text }
+  @hint = GivenHint { game: play.game, text }
 }
 
 pub view Controls() {

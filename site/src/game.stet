@@ -438,6 +438,13 @@ pub fn Game.moves(self) -> List<Move> {
   puffs_in(@past + [@now])
 }
 
+// How many puffs have hopped, which leaves out this turn's.
+pub fn Game.puffs_played(self) -> Int {
+  claim result == @moves().size - (if @now.puff is none { 0 } else { 1 })
+
+  @past.count(turn => turn.puff is not none)
+}
+
 pub fn puffs_in(turns: [Turn]) -> List<Move> {
   var moves = List<Move>()
   for turn, played in turns {

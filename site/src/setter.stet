@@ -30,8 +30,7 @@ pub fn set_level(played: Game, name: Str, brief: Str) -> Level {
   }
 
   puzzle = Puzzle { ..played.puzzle, chimneys, last_turn: played.turn() }
-  puffs_played = played.past.count(turn => turn.puff is not none)
-  par = best_solution(Game(puzzle))?.size else puffs_played
+  par = best_solution(Game(puzzle))?.size else played.puffs_played()
   if par == 0 { fail Unsuitable.too_easy }
   Level { name, brief, par, puzzle, line: none }
 }

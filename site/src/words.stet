@@ -1,6 +1,7 @@
 // Puts the state of a game into sentences.
 import ./game { Game, Move }
-import ./solver { best_solution, most_puffs, passes, puffs_from }
+import ./solver { most_puffs }
+import ./hints { Step, can_win_at_par, hint_for }
 import ./row { Row }
 
 // Lists a row by its trains, as in "2 to 4, 9".
@@ -76,100 +77,9 @@ pub fn forecast(game: Game) -> Text {
   text
 }
 
-// A way to win from this turn. `moves` are those that the player has yet to make.
-data Route { moves: List<Move>, keeps_puff: Bool }
-
-// How many puffs a route wins in, from the start of this turn.
-fn Route.puffs(self) -> Int {
-  @moves.size + (if @keeps_puff { 1 } else { 0 })
-}
-
-fn route_ahead(game: Game) -> Route? {
-  proved require game.is_unbooked()
-
-  // A second click on this turn's puff would take it back, so a hint never asks for one.
-  claim if result?.moves.first() is some(move) {
-    move.turn > game.turn() or game.now.puff != move.space
-  }
-
-  // A hint never gives up while three puffs would win, or the one that's been chosen and three
-  // more.
-  claim if result is none { best_solution(game) is none }
-  claim if result is none and game.now.puff is not none { best_solution(game.hopped()) is none }
-
-  // The player is only asked to give up a puff if every win that keeps it takes more puffs.
-  claim every won: Game {
-    if result is some(route)
-        and not route.keeps_puff
-        and game.now.puff is not none
-        and not game.hopped().is_over()
-        and won.outcome() == :arrived
-        and passes(won, game.puzzle, game.hopped().now.landed, game.turn() + 1) {
-      1 + puffs_from(won, game.turn() + 1) > route.moves.size
-    }
-  }
-
-  fresh = best_solution(game)
-  space = game.now.puff else return Route { moves: try fresh, keeps_puff: false }
-  if fresh is some(moves) and moves.first() == (Move { turn: game.turn(), space }) {
-    return Route { moves: moves[1..], keeps_puff: true }
-  }
-
-  // The player's puff may be as good as the solver's, or lead further than it can see.
-  if best_solution(game.hopped()) is some(moves)
-      and moves.size < (fresh?.size else most_puffs + 1) {
-    return Route { moves, keeps_puff: true }
-  }
-
-  Route { moves: try fresh, keeps_puff: false }
-}
-
-// For trains that aren't on course, the next puff after the last booking, if a few more would then
-// win and `rival` is no shorter.
-fn puff_after_bookings(game: Game, rival: Route?) -> Move? {
-  // A click there is in reach, and moves or removes no puff that's been chosen.
-  claim if result is some(move) {
-    1 <= move.space <= game.puzzle.length
-      and game.turn() < move.turn < game.puzzle.last_turn
-      and every booking in game.puffs_to_come() { booking.turn < move.turn }
-  }
-
-  // The bookings are only given up if each win that goes on from them is too long, or is beaten.
-  claim every won: Game {
-    if result is none and game.puffs_to_come().last() is some(last) {
-      next = game.at(last.turn + 1)
-      if won.outcome() == :arrived
-          and not next.is_over()
-          and passes(won, game.puzzle, next.now.landed, next.turn()) {
-        more = puffs_from(won, next.turn())
-        more > most_puffs
-          or (rival is some(route)
-            and route.puffs()
-              < (if game.now.puff is none { 0 } else { 1 }) + game.puffs_to_come().size + more)
-      }
-    }
-  }
-
-  booked = game.puffs_to_come()
-  last = try booked.last()
-  more = try best_solution(game.at(last.turn + 1))
-  puffs = (if game.now.puff is none { 0 } else { 1 }) + booked.size + more.size
-  if rival is some(route) and route.puffs() < puffs { return none }
-  more.first() else panic("the trains are already on course")
-}
-
-const let_them_run = "Touch nothing more, and let them run."
 const clear_first = "Clear the plan. "
 const go_back = "No {most_puffs} puffs can save this. Go back a turn or two."
 const too_far = "This takes over {most_puffs} puffs, which is further than a hint can see."
-
-spec fn says_what_to_do(advice: Str) -> Bool {
-  advice.starts_with("Touch nothing more")
-    or advice.starts_with("Take this puff back")
-    or advice.starts_with("Look closely at turn ")
-    or advice.starts_with("On turn ")
-    or advice.ends_with("Go back a turn or two.")
-}
 
 // A first hint only says when to puff. A full one says where, too.
 pub fn hint(game: Game, par: Int, is_full: Bool) -> Text {
@@ -177,45 +87,31 @@ pub fn hint(game: Game, par: Int, is_full: Bool) -> Text {
 
   // A player is never told to clear the plan, and then left with nothing in its place.
   claim if result.starts_with("Clear the plan") {
-    result.strip_prefix("Clear the plan. ") is some(rest) and says_what_to_do(rest)
+    hint_for(game, par) is :clear_plan_then(step)
+      and result == clear_first + instruction(step, is_full)
   }
 
   // A player who can still win at par is never sent back.
-  claim every won: Game {
-    if (result == go_back or result == clear_first + go_back)
-        and not game.is_over()
-        and won.outcome() == :arrived
-        and passes(won, game.puzzle, game.now.landed, game.turn()) {
-      game.past.count(turn => turn.puff is not none) + puffs_from(won, game.turn()) > par
-    }
+  claim if result == go_back or result == clear_first + go_back { not can_win_at_par(game, par) }
+
+  match hint_for(game, par) {
+    :next(step) => instruction(step, is_full)
+    :clear_plan_then(step) => clear_first + instruction(step, is_full)
+    :too_far => too_far
   }
-
-  if game.arrival() is not none { return let_them_run }
-  cleared = game.without_bookings()
-  route = route_ahead(cleared)
-  if puff_after_bookings(game, rival: route) is some(move) { return point_out(move, is_full) }
-  advice = hint_from(cleared, route, par, is_full)
-
-  // A hint that can't see far enough can't tell whether the plan is wrong.
-  if game.bookings().is_empty() or advice == too_far { advice } else { clear_first + advice }
 }
 
-// The hint for a game with nothing booked.
-fn hint_from(game: Game, found: Route?, par: Int, is_full: Bool) -> Text {
-  claim not result.starts_with("Clear the plan")
-  claim result == too_far or says_what_to_do(result)
-  claim if result == go_back { found is none and dead_end(game, par) == go_back }
+fn instruction(step: Step, is_full: Bool) -> Text {
+  // A step's words are never empty, and never those of the rest of a hint.
+  claim result.size > 0 and result != too_far and not result.starts_with("Clear the plan")
 
-  if game.arrival() is not none { return let_them_run }
-  route = found else return dead_end(game, par)
-  move = route.moves.first() else return "Take this puff back, and let them run."
-  before = if move.turn > game.turn() and game.now.puff is not none and not route.keeps_puff {
-    "Take this puff back. "
-  } else {
-    ""
+  match step {
+    :let_run => "Touch nothing more, and let them run."
+    :take_back_and_let_run => "Take this puff back, and let them run."
+    :puff(move) => point_out(move, is_full)
+    :take_back_and_puff(move) => "Take this puff back. " + point_out(move, is_full)
+    :go_back => go_back
   }
-
-  before + point_out(move, is_full)
 }
 
 fn point_out(move: Move, is_full: Bool) -> Text {
@@ -224,11 +120,4 @@ fn point_out(move: Move, is_full: Bool) -> Text {
   }
 
   "On turn {move.turn}, click space {move.space}."
-}
-
-// A friend's puzzle may need more puffs than the solver looks for.
-fn dead_end(game: Game, par: Int) -> Text {
-  puffs_left = par - game.past.count(turn => turn.puff is not none)
-  turns_left = game.puzzle.last_turn - game.turn()
-  if min(puffs_left, turns_left) > most_puffs { too_far } else { go_back }
 }
