@@ -60,7 +60,7 @@ fn follow_pointer(event: PointerEvent) {
   if event.id != held.pointer { return }
   if not held.is_slide and space_under(event) != from and held.turn >= play.game.turn() {
     @press = Press { ..held, is_slide: true }
-    play.begin_slide_on(held.turn, from)
+    play.begin_slide_on_turn(held.turn, from)
   }
 
   play.slide_to(space_under(event))
@@ -73,7 +73,7 @@ fn end_press(event: PointerEvent) {
   held = @press.take() else return
   match held.space {
     some(_) if held.is_slide => play.end_slide()
-    some(space) if held.turn >= play.game.turn() => play.puff_on(held.turn, space)
+    some(space) if held.turn >= play.game.turn() => play.puff_on_turn(held.turn, space)
     else => play.go_to_turn(held.turn)
   }
 }

@@ -395,7 +395,7 @@ pub proof fn arrival_ends_the_forecast(game: Game) {
 
 // The puff that these moves make on a turn, or else the plan's. One that's out of reach is passed
 // over.
-pub spec fn Game.puff_on(self, turn: Int, moves: [Move]) -> Int? {
+pub spec fn Game.choice_with(self, turn: Int, moves: [Move]) -> Int? {
   if moves.first_where(move => move.turn == turn) is some(move)
       and 1 <= move.space <= @puzzle.length {
     return move.space
@@ -410,7 +410,7 @@ pub fn Game.played_out(self, moves: [Move]) -> Game {
   claim if moves.is_empty() { identical(result.plan, @plan) }
   claim if moves.is_empty() { identical(result, left_alone(self, result.turn() - @turn())) }
   claim result.on_turn(@turn()).landed == @now.landed
-  claim every turn in @turn()..result.turn() { result.past[turn].puff == @puff_on(turn, moves) }
+  claim every turn in @turn()..result.turn() { result.past[turn].puff == @choice_with(turn, moves) }
 
   var game = copy self
   while not game.is_over() {

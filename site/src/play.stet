@@ -125,12 +125,12 @@ pub fn slide_to(space: Int) {
 }
 
 // The sky only has this turn's puff, and never an idle booking.
-pub fn begin_slide(space: Int) {
-  if @game.can_touch(space) { begin_slide_on(@game.turn(), space) }
+pub fn begin_slide_in_sky(space: Int) {
+  if @game.can_touch(space) { begin_slide_on_turn(@game.turn(), space) }
 }
 
 // Puts a turn's puff on a space, or takes it back if it's there already.
-pub fn begin_slide_on(turn: Int, space: Int) {
+pub fn begin_slide_on_turn(turn: Int, space: Int) {
   // A second finger is the start of a pinch, and mustn't make the first one's puff final.
   if @slide is not none { return }
   var changed = copy @game
@@ -154,18 +154,18 @@ pub fn move_cursor(by: Int) {
   @cursor = ((@cursor else @game.now.puff else 0) + by).clamp(1, @game.puzzle.length)
 }
 
-pub fn puff_at(space: Int) {
-  begin_slide(space)
+pub fn puff_in_sky(space: Int) {
+  begin_slide_in_sky(space)
   end_slide()
 }
 
-pub fn puff_on(turn: Int, space: Int) {
-  begin_slide_on(turn, space)
+pub fn puff_on_turn(turn: Int, space: Int) {
+  begin_slide_on_turn(turn, space)
   end_slide()
 }
 
 pub fn nudge_puff(by: Int) {
-  if @game.choice(@chosen_turn) is some(space) { puff_on(@chosen_turn, space + by) }
+  if @game.choice(@chosen_turn) is some(space) { puff_on_turn(@chosen_turn, space + by) }
 }
 
 pub fn hop() {

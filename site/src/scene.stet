@@ -78,7 +78,7 @@ pub view Scene() {
     aria-valuemax={play.game.puzzle.length}
     aria-valuenow={play.chosen_space}
     on.mount={await animate(element)}
-    on.pointerdown={if event.button == 0 { play.begin_slide(space_under(event)) }}
+    on.pointerdown={if event.button == 0 { play.begin_slide_in_sky(space_under(event)) }}
     on.pointermove={play.point_at(space_under(event))}
     on.pointerup={play.end_slide()}
     on.pointercancel={play.cancel_slide()}
@@ -87,7 +87,7 @@ pub view Scene() {
     on.blur={play.point_at(none)}
     on.keydown.left.prevent={play.move_cursor(-1)}
     on.keydown.right.prevent={play.move_cursor(1)}
-    on.keydown.enter.prevent={play.puff_at(play.chosen_space)}
+    on.keydown.enter.prevent={play.puff_in_sky(play.chosen_space)}
     on.keydown.space.prevent={play.hop()}
   ></canvas>
 }
