@@ -10,9 +10,14 @@ import ./row { Row }
 import ./sound
 import ./stations { Level }
 
+// What Undo brings back. `numbering` changes whenever a turn's number comes to mean another turn,
+// which is at Start from here and on another level.
+pub data Position { game: Game, numbering: Int = 0 }
+
 pub var level = progress.next_level(:main_line)
-pub var game = progress.game_on(@level)
-pub var history = undo.History<Game>.new()
+var position = Position { game: progress.game_on(@level) }
+pub live game = @position.game
+pub var history = undo.History<Position>.new()
 
 // How far through the latest hop the rings are drawn, from 0 to 1, or none once they've landed.
 pub var flight: F64? = none
@@ -27,21 +32,25 @@ pub live chosen_space = if @cursor is some(space) and space >= 1 {
   @game.now.puff else 1
 }
 
-// `before` is the game as it was when the pointer went down, since a whole slide is one step to
-// undo. `turn` is the one whose puff is being slid.
-data Slide { before: Game, turn: Int }
+// `before` is how things stood when the pointer went down, since a whole slide is one step to
+// undo. `choice` is the puff that's being slid.
+data Slide { before: Position, choice: Choice }
 
 var slide: Slide? = none
 
-// The turn of the puff that the player chose last, until that's gone, passed or idle.
-var last_chosen: Int? = none
+// A puff that the player chose, by its turn's number at the time.
+data Choice { turn: Int, numbering: Int }
+
+// A choice stands until its puff is gone, passed, idle or renumbered.
+fn Position.standing(self, choice: Choice?) -> Choice? {
+  chosen = try choice
+  if chosen.numbering == @numbering and @game.can_move(chosen.turn) { chosen } else { none }
+}
+
+var last_chosen: Choice? = none
 
 // The turn whose puff is named under the sentence, and that the buttons nudge.
-pub live chosen_turn = if (@slide?.turn else @last_chosen) is some(turn) and @game.can_move(turn) {
-  turn
-} else {
-  @game.turn()
-}
+pub live chosen_turn = @position.standing(@slide?.choice else @last_chosen)?.turn else @game.turn()
 
 pub live has_arrived = @game.outcome() == :arrived and @flight is none
 
@@ -55,7 +64,8 @@ task keep_place_on_waking {
 
 pub fn prefers_stillness() -> Bool { Window.matches_media("(prefers-reduced-motion: reduce)") }
 
-// Stops whatever is going on, so that the next move starts from a board at rest.
+// Stops whatever is going on, so that the next move starts from a board at rest. The game
+// stays as it is, with a slide's puff wherever that has got to.
 pub fn settle() {
   end_slide()
   run.stop()
@@ -66,12 +76,14 @@ pub fn settle() {
 // Only a move is saved. Anything less would write over a later one that another tab has made.
 fn finish_move() {
   progress.keep_game(@level, @game)
-  if @last_chosen is some(turn) and not @game.can_move(turn) { @last_chosen = none }
+
+  // A choice that no longer stands is forgotten, so going back or Undo doesn't revive it.
+  @last_chosen = @position.standing(@last_chosen)
 }
 
 // If the game has changed, makes a step to undo, and saves the game and the stars for a win.
-fn record(before: Game) {
-  if before == @game { return }
+fn record(before: Position) {
+  if before.game == @game { return }
   @history.record(before)
   if @game.outcome() == :arrived {
     progress.award(@level.name, @level.stars(@game.moves().size))
@@ -80,13 +92,19 @@ fn record(before: Game) {
   finish_move()
 }
 
+// Stops whatever is going on, and changes the game to this one, as one step to undo.
+fn make_move(take moved: Game, renumbers: Bool = false) {
+  settle()
+  numbering = @position.numbering + (if renumbers { 1 } else { 0 })
+  record(replace(edit @position, Position { game: moved, numbering }))
+}
+
 fn show(chosen: Level) {
   settle()
   @level = chosen
-  @game = progress.game_on(chosen)
+  @position = Position { game: progress.game_on(chosen), numbering: @position.numbering + 1 }
   @history.clear()
   @cursor = none
-  @last_chosen = none
   progress.keep_place(chosen)
 }
 
@@ -114,14 +132,15 @@ pub fn point_at(space: Int?) {
 
 pub fn slide_to(space: Int) {
   held = @slide else return
+  turn = held.choice.turn
 
   // A press on the puff took it back, and it stays that way unless the pointer leaves its space.
-  is_taken_back = @game.choice(held.turn) is none and space == held.before.choice(held.turn)
+  is_taken_back = @game.choice(turn) is none and space == held.before.game.choice(turn)
   if is_taken_back or space < 1 { return }
 
   // An idle booking can't be placed anew, so this leaves it where it was.
-  @game = held.before
-  @game.choose(held.turn, space)
+  @position = held.before
+  @position.game.choose(turn, space)
 }
 
 // The sky only has this turn's puff, and never an idle booking.
@@ -133,21 +152,22 @@ pub fn begin_slide_in_sky(space: Int) {
 pub fn begin_slide_on_turn(turn: Int, space: Int) {
   // A second finger is the start of a pinch, and mustn't make the first one's puff final.
   if @slide is not none { return }
-  var changed = copy @game
-  changed.choose(turn, if @game.choice(turn) == space { none } else { space })
-  if changed == @game { return }
+  var changed = copy @position
+  changed.game.choose(turn, if @game.choice(turn) == space { none } else { space })
+  if changed == @position { return }
   settle()
-  @slide = Slide { before: replace(edit @game, changed), turn }
+  choice = Choice { turn, numbering: @position.numbering }
+  @slide = Slide { before: replace(edit @position, changed), choice }
 }
 
 pub fn end_slide() {
   held = @slide.take() else return
-  @last_chosen = held.turn
+  @last_chosen = held.choice
   record(held.before)
 }
 
 pub fn cancel_slide() {
-  if @slide.take() is some(held) { @game = held.before }
+  if @slide.take() is some(held) { @position = held.before }
 }
 
 pub fn move_cursor(by: Int) {
@@ -175,9 +195,9 @@ pub fn hop() {
 
 fn hop_once() {
   if @game.is_over() { return }
-  later = @game.hopped()
-  before = replace(edit @game, later)
-  sound.play_hop(before.row(), flight_time())
+  later = Position { game: @game.hopped(), numbering: @position.numbering }
+  before = replace(edit @position, later)
+  sound.play_hop(before.game.row(), flight_time())
   record(before)
   if @game.outcome() == :arrived { sound.play_whistle(delay: flight_time()) }
   if not prefers_stillness() { fly(flight_time()) }
@@ -217,52 +237,23 @@ pub fn run_or_pause() {
   }
 }
 
-pub fn undo_step() {
+pub fn undo_step() { retrace(() => @history.undo(edit @position)) }
+
+pub fn redo_step() { retrace(() => @history.redo(edit @position)) }
+
+// Takes a step through the history. `step` returns false if there's none to take.
+fn retrace(step: fn() -> Bool) {
   settle()
-  later = copy @game
-  if not @history.undo(edit @game) { return }
-  forget_choice_if_renumbered(@game, later)
-  finish_move()
+  if step() { finish_move() }
 }
 
-pub fn redo_step() {
-  settle()
-  earlier = copy @game
-  if not @history.redo(edit @game) { return }
-  forget_choice_if_renumbered(earlier, @game)
-  finish_move()
-}
+pub fn go_to_turn(turn: Int) { make_move(@game.at(turn)) }
 
-// On the other side of Start from here, the same turn's number would name another booking.
-fn forget_choice_if_renumbered(earlier: Game, later: Game) {
-  if later == earlier.started_here() { @last_chosen = none }
-}
+pub fn clear_plan() { make_move(@game.without_bookings()) }
 
-pub fn clear_plan() {
-  settle()
-  cleared = @game.without_bookings()
-  record(replace(edit @game, cleared))
-}
-
-pub fn start_from_here() {
-  settle()
-  @last_chosen = none
-  started = @game.started_here()
-  record(replace(edit @game, started))
-}
+pub fn start_from_here() { make_move(@game.started_here(), renumbers: true) }
 
 pub fn start_over() { lay_out(@game.puzzle.start) }
 
 // Begins again from these rings.
-pub fn lay_out(take start: Row) {
-  settle()
-  fresh = Game(Puzzle { ..@game.puzzle, start })
-  record(replace(edit @game, fresh))
-}
-
-pub fn go_to_turn(turn: Int) {
-  settle()
-  before = copy @game
-  @game.go_to(turn)
-  record(before)
-}
+pub fn lay_out(take start: Row) { make_move(Game(Puzzle { ..@game.puzzle, start })) }
