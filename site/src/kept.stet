@@ -1,7 +1,8 @@
-// A puzzle's game as the browser keeps it. Only the puffs are written, and they're played again on
-// the way back, so no text can bring back a game that couldn't have been played.
+// A game as the browser keeps it. Its puffs are written and not its rows, and they're played again
+// on the way back, so no text can bring back a game that couldn't have been played.
 import json { Json }
 import ./game { Game, Puzzle, same_plan_same_game, same_puffs_same_rings }
+import ./open_line { Transcript }
 import ./stations { Level }
 
 // The name isn't enough, since friends' puzzles all have the same one.
@@ -65,3 +66,11 @@ pub proof fn comes_back(left: Game) {
     same_plan_same_game(again, left)
   }
 }
+
+// The player chooses the open line's start, so its text has to hold that as well as the puffs.
+pub fn open_line_to_text(game: Game) -> Text {
+  start = game.puzzle.start.rings
+  Transcript { start, puffs: game.moves() + game.bookings(), turn: game.turn() }.to_text()
+}
+
+pub fn open_line_from_text(text: Str) -> Game? { (try Transcript.from_text(text)).played() }

@@ -1,3 +1,4 @@
+import ./open_line { Pattern, free_play }
 import ./row { Row }
 import ./stations { stations }
 
@@ -44,4 +45,32 @@ test "a text that isn't a game of this puzzle opens afresh, and not halfway" {
     `{"puffs":[4,null,null,null,null,null,null,null,null]}`,
   )
   expect resume(twopenny_bridge, text) == Game(twopenny_bridge)
+}
+
+test "any game on the open line comes back from its text" (
+  pattern: Pattern,
+  puffs: List<u8>,
+  bookings: List<(u8, u8)>,
+) {
+  var game = Game(free_play(Row(pattern.rings)).puzzle)
+  for index, puff in puffs {
+    if index > 0 { game = game.hopped() }
+    game.set_puff(Int(puff) % 64)
+  }
+
+  for (turn, space) in bookings { game.choose(Int(turn) % 16, Int(space) % 64) }
+  expect open_line_from_text(open_line_to_text(game)) == game
+}
+
+test "a game comes back from its text, wherever and however often it was started again" (
+  pattern: Pattern,
+  rounds: List<(u8, u8, u8)>,
+) {
+  set_time_limit(120s)
+  var game = Game(free_play(Row(pattern.rings)).puzzle)
+  for (turn, space, stop) in rounds[..min(rounds.size, 8)] {
+    game.choose(Int(turn) % 16, Int(space) % 64)
+    game = game.at(Int(stop) % 16).started_here()
+    expect open_line_from_text(open_line_to_text(game)) == game
+  }
 }

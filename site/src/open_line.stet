@@ -1,11 +1,10 @@
 // The open line has no chimneys. It's for making patterns, and puzzles to send to a friend.
-import ./game { Game, Move, Puzzle, puffs_in }
+import ./game { Game, Move, Puzzle }
 import ./row { Row }
-import ./setter { set_level }
 import ./stations { Level }
 
 const deepest_space = -6
-const length = 52
+pub const length = 52
 const last_turn = 14
 
 // Starting from a later turn can leave the start's rings ever further past the edge. No play gets
@@ -29,52 +28,30 @@ pub fn free_play(start: Row) -> Level {
   }
 }
 
+// What it takes to play a game on the open line again. A link and the kept game are both written as
+// one, each with its own choice of puffs.
+pub data Transcript { start: List<Int>, puffs: List<Move>, turn: Int }
+
 // "-1.0_2.7_5" starts with rings at -1 and 0, puffs on turn 2 at 7, and has got to turn 5.
-fn code_of(start: Row, puffs: [Move], turn: Int) -> Text {
-  rings = start.rings.map(ring => "{ring}").join(".")
-  moves = puffs.map(move => "{move.turn}.{move.space}").join(".")
-  "{rings}_{moves}_{turn}"
+pub fn Transcript.to_text(self) -> Text {
+  rings = @start.map(ring => "{ring}").join(".")
+  moves = @puffs.map(move => "{move.turn}.{move.space}").join(".")
+  "{rings}_{moves}_{@turn}"
 }
 
-// The whole game, as the browser keeps it.
-pub fn to_code(game: Game) -> Text {
-  code_of(game.puzzle.start, game.moves() + game.bookings(), game.turn())
+pub fn Transcript.from_text(text: Str) -> Transcript? {
+  [some(start), some(pairs), some([turn])] = text.split('_').list().map(numbers) else return none
+  if start.any(ring => not deepest_space <= ring <= farthest_space) { return none }
+  if pairs.size % 2 != 0 or not 0 <= turn <= last_turn { return none }
+
+  puffs = List.filled_by(pairs.size / 2, i => Move { turn: pairs[2 * i], space: pairs[2 * i + 1] })
+  Transcript { start, puffs, turn }
 }
 
-// A link holds the turns that set a puzzle, and not its chimneys, so it can't describe one that
-// has no answer.
-pub fn link_code(game: Game) -> Text {
-  code_of(game.puzzle.start, puffs_in(game.past), game.turn())
-}
-
-// Games that have played the same turns have the same link, so it says nothing of what's planned.
-pub proof fn link_hides_the_plan(a: Game, b: Game) {
-  require a.puzzle == b.puzzle, a.past == b.past
-  claim link_code(a) == link_code(b)
-}
-
-pub fn challenge(game: Game) -> Level {
-  set_level(
-    game,
-    "A private charter",
-    "Someone set this one by hand. Can you land the rings where they did?",
-  )
-}
-
-// A ring that starts past the edge can never be over a chimney, so no link has one.
-pub fn from_code(code: Str) -> Level? {
-  challenge(try replay(code, farthest: length)) catch _ { return none }
-}
-
-// The game on the open line that has this code.
-pub fn replay(code: Str, farthest: Int = farthest_space) -> Game? {
-  [some(rings), some(puffs), some([turns])] = code.split('_').list().map(numbers) else return none
-  if rings.any(ring => not deepest_space <= ring <= farthest) { return none }
-  if puffs.size % 2 != 0 or not 0 <= turns <= last_turn { return none }
-
-  moves = List.filled_by(puffs.size / 2, i => Move { turn: puffs[2 * i], space: puffs[2 * i + 1] })
-  plan = List.filled_by(last_turn, turn => moves.first_where(move => move.turn == turn)?.space)
-  Game(free_play(Row(rings)).puzzle, plan).at(turns)
+// Of two puffs for one turn the first is made, and one that's out of reach is passed over.
+pub fn Transcript.played(self) -> Game {
+  plan = List.filled_by(last_turn, turn => @puffs.first_where(move => move.turn == turn)?.space)
+  Game(free_play(Row(@start)).puzzle, plan).at(@turn)
 }
 
 fn numbers(text: Str) -> List<Int>? {

@@ -4,7 +4,7 @@ import router
 import extra/undo
 import widgets/toasts
 import ./game { Game, Puzzle }
-import ./open_line { from_code }
+import ./links { from_code }
 import ./progress
 import ./row { Row }
 import ./sound

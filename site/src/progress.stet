@@ -5,7 +5,7 @@ import storage
 import widgets/toasts
 import ./game { Game }
 import ./kept
-import ./open_line { Pattern, free_play, replay, to_code }
+import ./open_line { Pattern, free_play }
 import ./row { Row }
 import ./specials { special, special_name, special_number }
 import ./stations { Level, Line, stations }
@@ -26,7 +26,7 @@ fn Progress.award(edit self, name: Str, won: Int) {
 }
 
 live saved = storage.slot("progress", Progress {})
-live open_line_code = storage.slot("open_line", "")
+live open_line_text = storage.slot("open_line", "")
 live last_link = storage.slot<Text?>("friends_puzzle", none)
 
 // The code of the friend's puzzle that was opened last, in any tab.
@@ -39,9 +39,27 @@ pub fn stars(name: Str) -> Int { @saved.value.best(name) }
 
 pub fn award(name: Str, won: Int) { @saved.change(it => it.award(name, won)) }
 
-// Each puzzle has a key to itself, so that two tabs can't lose each other's games as they save.
+// A puzzle's game is kept under a key that includes its start. The open line's start keeps
+// changing, and it has just one game to come back to, so that's kept in a slot, with the start in
+// its text.
 pub fn keep_game(level: Level, game: Game) {
-  if level.line == :open_line { return @open_line_code.set(to_code(game)) }
+  if level.line == :open_line { keep_open_line(game) } else { keep_puzzle(level, game) }
+}
+
+// The game that the player left on a level, or else a new one.
+pub fn game_on(level: Level) -> Game {
+  left = if level.line == :open_line { kept_open_line() } else { kept_puzzle(level) }
+  left else Game(level.puzzle)
+}
+
+// A slot gives its own warning if it can't be saved.
+fn keep_open_line(game: Game) { @open_line_text.set(kept.open_line_to_text(game)) }
+
+fn kept_open_line() -> Game? { kept.open_line_from_text(@open_line_text.value) }
+
+// Each puzzle has a key to itself, so that two tabs can't lose each other's games as they save.
+// There's no end to those keys, so they aren't slots, and the warning has to be given here.
+fn keep_puzzle(level: Level, game: Game) {
   is_kept = Storage.set(:local, kept.key(level), kept.to_text(game))
   if not is_kept and not @has_failed_to_keep {
     toasts.show("This browser won't keep your game. Its storage may be full.", kind: :warning)
@@ -50,15 +68,8 @@ pub fn keep_game(level: Level, game: Game) {
   @has_failed_to_keep = not is_kept
 }
 
-// The game that the player left on a level, or else a new one.
-pub fn game_on(level: Level) -> Game {
-  left = if level.line == :open_line {
-    replay(@open_line_code.value)
-  } else {
-    Storage.get(:local, kept.key(level)).map(text => kept.resume(level.puzzle, text))
-  }
-
-  left else Game(level.puzzle)
+fn kept_puzzle(level: Level) -> Game? {
+  Storage.get(:local, kept.key(level)).map(text => kept.resume(level.puzzle, text))
 }
 
 // If this can't be saved, a reload only goes to the main line, which isn't worth a warning.

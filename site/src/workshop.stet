@@ -4,7 +4,8 @@ import icons { Icon }
 import random
 import widgets/dialog
 import widgets/toasts
-import ./open_line { Pattern, challenge, link_code }
+import ./links { challenge, to_code }
+import ./open_line { Pattern }
 import ./play
 import ./row { Row }
 import ./specials { random_trains }
@@ -25,7 +26,7 @@ pub view Workshop() {
       return
     }
 
-    @code = link_code(play.game)
+    @code = to_code(play.game)
   }
 
   <div class="workshop">
