@@ -1,9 +1,10 @@
 // The canvas that shows the past turns and the forecast, with its key.
 import browser
-import ./columns { Columns, left_margin }
+import ./columns { left_margin }
 import ./paint { surface_of, train_colors }
 import ./play
-import ./sheet { Sheet, turn_at }
+import ./pointer { space_under, turn_under }
+import ./sheet { Sheet }
 import ./words
 
 var shows_tracks = false
@@ -36,14 +37,6 @@ fn keep_drawn(canvas: HTMLCanvasElement) {
     latest.draw(pen)
     @drawn = latest
   }
-}
-
-fn turn_under(event: PointerEvent) -> Int? {
-  turn_at(event.y, event.height, play.game.puzzle.last_turn)
-}
-
-fn space_under(event: PointerEvent) -> Int {
-  Columns(play.game.puzzle, event.width).space_at(event.x)
 }
 
 fn begin_press(event: PointerEvent) {

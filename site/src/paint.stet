@@ -95,7 +95,7 @@ pub fn glow(pen: Pen, x: F64, y: F64, radius: F64, color: Color, opacity: F64) {
   pen.fill_rect(x - radius, y - radius, radius * 2.0, radius * 2.0)
 }
 
-// Chooses how `line` and `oval` draw.
+// Chooses how `line`, `sign` and `oval` draw.
 pub fn set_stroke(pen: Pen, color: Str, width: F64) {
   pen.stroke_style = color
   pen.line_width = width
@@ -106,6 +106,12 @@ pub fn line(pen: Pen, from_x: F64, from_y: F64, to_x: F64, to_y: F64) {
   pen.move_to(from_x, from_y)
   pen.line_to(to_x, to_y)
   pen.stroke()
+}
+
+// A puff's plus or minus.
+pub fn sign(pen: Pen, x: F64, y: F64, arm: F64, is_added: Bool) {
+  line(pen, x - arm, y, x + arm, y)
+  if is_added { line(pen, x, y - arm, x, y + arm) }
 }
 
 pub fn oval(pen: Pen, x: F64, y: F64, radius_x: F64, radius_y: F64) {

@@ -3,8 +3,9 @@ import browser
 import ./columns { Columns }
 import ./engine { draw_train }
 import ./landscape { draw_landscape }
-import ./paint { Pen, Surface, begin_frame, disc, line, oval, set_stroke, surface_of, white }
+import ./paint { Pen, Surface, begin_frame, disc, oval, set_stroke, sign, surface_of, white }
 import ./play
+import ./pointer { space_under }
 import ./row { Row }
 import ./stage { Stage }
 import ./steam { draw_hopping, draw_resting }
@@ -46,26 +47,21 @@ fn draw(pen: Pen, surface: Surface, seconds: F64, since_win: F64) {
 
 // Marks this turn's puff, and more faintly what a click would do.
 fn draw_choices(pen: Pen, stage: Stage) {
-  if play.game.now.puff is some(space) { draw_sign(pen, stage, space, opacity: 1.0) }
+  if play.game.now.puff is some(space) { draw_badge(pen, stage, space, opacity: 1.0) }
   if play.cursor is some(space) and play.game.can_touch(space) {
     (wide, tall) = stage.ring_radii()
-    draw_sign(pen, stage, space, opacity: 0.5)
+    draw_badge(pen, stage, space, opacity: 0.5)
     set_stroke(pen, white.css(0.5), 1.5)
     oval(pen, stage.columns.middle(space), stage.lane(), wide * 1.55, tall * 1.35)
   }
 }
 
-fn draw_sign(pen: Pen, stage: Stage, space: Int, opacity: F64) {
+fn draw_badge(pen: Pen, stage: Stage, space: Int, opacity: F64) {
   x = stage.columns.middle(space)
   y = stage.lane() - stage.ring_radii().1 * 1.35 - 14.0
   disc(pen, x, y, 8.0, white.css(opacity))
   set_stroke(pen, "#1c1d4a", 2.0)
-  line(pen, x - 4.0, y, x + 4.0, y)
-  if not play.game.now.landed.has(space) { line(pen, x, y - 4.0, x, y + 4.0) }
-}
-
-fn space_under(event: PointerEvent) -> Int {
-  Columns(play.game.puzzle, event.width).space_at(event.x)
+  sign(pen, x, y, 4.0, is_added: not play.game.now.landed.has(space))
 }
 
 pub view Scene() {

@@ -4,8 +4,8 @@ import browser
 import ./columns { Columns, left_margin }
 import ./game { Game, Move }
 import ./paint {
-  Color, Pen, Surface, begin_frame, block, disc, eased, gold, line, orange, oval, polygon,
-  set_stroke, train_color, white,
+  Color, Pen, Surface, begin_frame, block, disc, eased, gold, orange, oval, polygon, set_stroke,
+  sign, train_color, white,
 }
 import ./solver { approaches }
 import ./row { Row }
@@ -148,7 +148,7 @@ fn Sheet.draw_ring(self, pen: Pen, turn: Int, space: Int, color: Color) {
 
 fn Sheet.draw_puff(self, pen: Pen, turn: Int, space: Int, is_added: Bool) {
   set_stroke(pen, if is_added { "#14152e" } else { "white" }, 2.0)
-  draw_sign(pen, @x(space), @y(turn), @radius() * 0.6, is_added)
+  sign(pen, @x(space), @y(turn), @radius() * 0.6, is_added)
 }
 
 // A booking's sign is in a box, which stays large enough to see on a phone.
@@ -156,10 +156,5 @@ fn Sheet.draw_booking(self, pen: Pen, booking: Move, is_idle: Bool) {
   (x, y, reach) = (@x(booking.space), @y(booking.turn), max(@radius() * 1.2, 6.0))
   set_stroke(pen, orange.css(if is_idle { 0.35 } else { 1.0 }), min(reach / 5.0, 2.0))
   pen.stroke_rect(x - reach, y - reach, reach * 2.0, reach * 2.0)
-  draw_sign(pen, x, y, max(@radius() * 0.5, 4.0), is_added: @game.would_add(booking))
-}
-
-fn draw_sign(pen: Pen, x: F64, y: F64, arm: F64, is_added: Bool) {
-  line(pen, x - arm, y, x + arm, y)
-  if is_added { line(pen, x, y - arm, x, y + arm) }
+  sign(pen, x, y, max(@radius() * 0.5, 4.0), is_added: @game.would_add(booking))
 }
