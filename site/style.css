@@ -13,12 +13,6 @@
 
 html, body { background: var(--night) }
 
-/* The controls stick to the bottom of the window, and would otherwise cover what takes the focus. */
-html { scroll-padding-bottom: 10rem }
-
-/* Their own buttons are always in sight, so they need no such room. */
-.controls button { scroll-margin-block: 10rem -10rem }
-
 main, [role="tabpanel"] {
   display: grid;
   grid-template-columns: minmax(0, 1fr);
@@ -71,6 +65,20 @@ main {
 
 button.primary { background: var(--gold); color: #241a05; font-weight: 650 }
 
+.buttons { display: flex; align-items: center; gap: 0.375rem; margin-inline-start: auto }
+
+/* The bar sticks to the bottom of the window, so a toast, and whatever takes the focus, have to
+   stay above it. These are the heights that are allowed for it. It's tallest on a phone, and the
+   focus keeps clear of that at every width. */
+:root {
+  --bar-height: 5rem;
+  --tallest-bar: 9.5rem;
+  --focus-clearance: calc(var(--tallest-bar) + 0.5rem);
+}
+
+.toasts { --toasts-inset: auto 1rem var(--bar-height) auto }
+html { scroll-padding-bottom: var(--focus-clearance) }
+
 .controls {
   position: sticky;
   bottom: 0;
@@ -85,9 +93,10 @@ button.primary { background: var(--gold); color: #241a05; font-weight: 650 }
   .run { min-width: 5.75rem }
   .primary { min-width: clamp(5rem, 14vw, 8.5rem) }
   .run, .primary { min-height: 2.75rem }
-}
 
-.buttons { display: flex; align-items: center; gap: 0.375rem; margin-inline-start: auto }
+  /* The bar's own buttons are always in sight, so they need no clearance. */
+  button { scroll-margin-block: var(--focus-clearance) calc(-1 * var(--focus-clearance)) }
+}
 
 .report {
   display: grid;
@@ -103,29 +112,35 @@ button.primary { background: var(--gold); color: #241a05; font-weight: 650 }
 }
 
 /* A phone's row of buttons is full, so Clear plan goes over the nudges, and into the bar's padding. */
-.plan-tools { display: grid; justify-items: center; margin-block: -0.5rem }
+.plan-tools {
+  display: grid;
+  justify-items: center;
+  margin-block: -0.5rem;
 
-@media (pointer: coarse) {
-  .plan-tools button { min-height: 2.75rem }
+  @media (pointer: coarse) {
+    button { min-height: 2.75rem }
+  }
 }
 
 .nudges { display: none }
 
+/* The bar on a phone, from the widest screen down. */
 @media (width < 48rem) {
+  :root { --bar-height: var(--tallest-bar) }
   .nudges { display: flex }
   .plan-tools { align-self: end }
   .report { flex-basis: 12rem; min-height: 4rem; font-size: 0.85rem; line-height: 1.25 }
   .report strong { font-size: 0.92rem }
-}
 
-/* The icons stay a finger wide, so Run and Hop share what's left of the row. */
-@media (width < 25.5rem) {
-  .controls .buttons { width: 100%; gap: 0 }
-  .controls :is(.run, .primary) { flex: 1; min-width: 0; margin-inline-start: 0.25rem; padding-inline: 0 }
-}
+  /* The icons stay a finger wide, so Run and Hop share what's left of the row. */
+  @media (width < 25.5rem) {
+    .controls .buttons { width: 100%; gap: 0 }
+    .controls :is(.run, .primary) { flex: 1; min-width: 0; margin-inline-start: 0.25rem; padding-inline: 0 }
+  }
 
-@media (width < 22.5rem) {
-  .run svg { display: none }
+  @media (width < 22.5rem) {
+    .run svg { display: none }
+  }
 }
 
 #diagram {
@@ -231,12 +246,6 @@ button.primary { background: var(--gold); color: #241a05; font-weight: 650 }
 
 .workshop { display: flex; flex-wrap: wrap; gap: 0.125rem }
 .workshop .buttons { margin: 0 }
-.toasts { --toasts-inset: auto 1rem 5rem auto }
-
-/* The bar is taller here, and a toast mustn't cover Clear plan. */
-@media (width < 48rem) {
-  .toasts { --toasts-inset: auto 1rem 9.5rem auto }
-}
 
 .help {
   width: min(50rem, 100vw - 2rem);
