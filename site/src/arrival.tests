@@ -1,8 +1,8 @@
 import test_tabs { BrowserTab, TestColor, css, open_blank_tab, wait }
 import ./board { Board }
 import ./game { Game }
-import ./solver { best_solution }
 import ./player { figures, open_game, rings, run_to_end, title }
+import ./solver { best_solution }
 import ./specials { special }
 import ./stations { Level }
 

@@ -1,7 +1,7 @@
 // The bar under the board: Run, the sentence, and the room that the bar takes.
 import test_tabs { BrowserTab, css, wait }
 import ./board { Board }
-import ./player { figures, open_game, report, rings, run_to_end }
+import ./player { open_game, report, rings, run_to_end }
 
 with test_tabs
 

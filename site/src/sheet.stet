@@ -7,8 +7,8 @@ import ./paint {
   Color, Pen, Surface, begin_frame, block, disc, eased, gold, orange, oval, polygon, set_stroke,
   sign, train_color, white,
 }
-import ./solver { approaches }
 import ./row { Row }
+import ./solver { approaches }
 
 // The spaces' numbers go in this margin.
 const top_margin = 20.0

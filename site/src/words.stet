@@ -1,8 +1,8 @@
 // Puts the state of a game into sentences.
 import ./game { Game, Move }
-import ./solver { most_puffs }
 import ./hints { Step, can_win_at_par, hint_for }
 import ./row { Row }
+import ./solver { most_puffs }
 
 // Lists a row by its trains, as in "2 to 4, 9".
 pub fn spaces(row: Row) -> Text {
